@@ -7,6 +7,7 @@ pub type Milliohms = Decimal(4)
 pub type Volts = Decimal(5)
 pub type Celsius = Decimal(2)
 pub type Ratio = Decimal(4)
+pub type Percentage = Decimal(2)
 
 // What a technician can enter.
 pub type Capacity = AmpHours where 0 <= it <= 1_000_000
@@ -18,6 +19,10 @@ pub type Resistance = Milliohms where 0 < it <= 1_000_000
 
 // A cell that has been driven into reverse reads below zero.
 pub type Voltage = Volts where -1000 <= it <= 1000
+
+// How far apart two readings may be.
+pub type Percent = Percentage where 0 <= it <= 1_000_000
+pub type VoltageGap = Volts where 0 <= it <= 1000
 
 // A reading that has been multiplied by a Factor.
 pub type CorrectedCapacity = AmpHours where 0 <= it <= 1_000_000_000
