@@ -1,0 +1,36 @@
+// The correction table and the acceptance limits that the technician sets for each type of module.
+// A reading that's right on a limit passes.
+
+import ./bench { Name }
+import ./correction
+import ./units { Capacity, Resistance, Voltage }
+import ./weak_cells
+
+pub data ModuleType { name: Name, correction: correction.Table, limits: Limits }
+
+pub data Limits {
+  safety: Safety,
+  weak_cell: weak_cells.Tolerance,
+  vehicle: Acceptance,
+  stationary: Acceptance,
+} where vehicle.is_as_strict_as(stationary), "a vehicle limit is looser than the stationary one"
+
+// A module with a cell outside these is never reused.
+pub data Safety {
+  min_cell_voltage_v: Voltage,
+  max_cell_voltage_v: Voltage,
+  max_cell_resistance_mohm: Resistance,
+} where min_cell_voltage_v <= max_cell_voltage_v, "the lowest voltage is above the highest"
+
+// What a safe module needs for one kind of use.
+pub data Acceptance {
+  min_capacity_ah: Capacity,
+  max_cell_resistance_mohm: Resistance,
+  max_weak_cells: Size,
+}
+
+fn Acceptance.is_as_strict_as(self, other: Acceptance) -> Bool {
+  @min_capacity_ah >= other.min_capacity_ah
+    and @max_cell_resistance_mohm <= other.max_cell_resistance_mohm
+    and @max_weak_cells <= other.max_weak_cells
+}
