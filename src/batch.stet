@@ -1,0 +1,53 @@
+// Grades a list of modules, such as the shop's stock or a customer's pack, each by its own type.
+
+must only panic explicitly
+
+import ./bench { Module }
+import ./grading { Graded }
+import ./standards { ModuleType }
+
+// Each of these would mean guessing which limits, or which readings, the technician meant.
+pub type Problem =
+  | repeated_type(name: Text)
+  | repeated_id(id: Text)
+  | unknown_type(id: Text, type_name: Text)
+
+Problem is Shown {
+  fn text(self) -> Text {
+    match self {
+      :repeated_type(name) => "the limits list the type {name} more than once"
+      :repeated_id(id) => "module {id} is listed more than once"
+      :unknown_type(id, type_name) => "module {id} is of type {type_name}, which has no limits"
+    }
+  }
+}
+
+// Returns the modules' grades in the same order.
+pub fn grade_all(modules: [Module], types: [ModuleType]) -> List<Graded> fails Problem {
+  claim if succeeds { result.size == modules.size }
+  claim if succeeds {
+    every at, module in modules {
+      any each in types {
+        each.name == module.type_name and result[at] == grading.grade(module, each)
+      }
+    }
+  }
+
+  if first_repeat(types.map(each => each.name)) is some(name) { fail :repeated_type(name) }
+  if first_repeat(modules.map(module => module.id)) is some(id) { fail :repeated_id(id) }
+
+  modules.map(module => {
+    module_type = types.first_where(each => each.name == module.type_name)
+      else fail Problem.unknown_type(module.id, module.type_name)
+    grading.grade(module, module_type)
+  })
+}
+
+fn first_repeat(names: [Text]) -> Text? {
+  var seen = Set<Text>()
+  for name in names {
+    if not seen.add(name) { return name }
+  }
+
+  none
+}
