@@ -1,5 +1,6 @@
 // What the technician measured on the bench.
 
+import json { Json }
 import ./units { Capacity, Resistance, Temperature, Voltage }
 
 pub type Name = Text where not it.is_blank(), "can't be blank"
@@ -16,3 +17,5 @@ pub data Module {
   capacity_ah: Capacity,
   cells: List<Cell>,
 }
+
+Module is Json

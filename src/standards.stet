@@ -1,12 +1,15 @@
 // The correction table and the acceptance limits that the technician sets for each type of module.
 // A reading that's right on a limit passes.
 
+import json { Json }
 import ./bench { Name }
 import ./correction
 import ./units { Capacity, Resistance, Voltage }
 import ./weak_cells
 
 pub data ModuleType { name: Name, correction: correction.Table, limits: Limits }
+
+ModuleType is Json
 
 pub data Limits {
   safety: Safety,
