@@ -57,6 +57,12 @@ pub fn grade(module: Module, module_type: ModuleType) -> Graded {
   Graded { module, limits, corrected, weak_cells: weak, grade: verdict, reasons }
 }
 
+pub fn Graded.readings(self) -> read Corrected {
+  require @corrected is not none
+
+  @corrected else never
+}
+
 fn correct(module: Module, rows: correction.Table) -> Corrected? {
   claim (result is not none) == correction.covers(rows, module.temperature_c)
   claim if result is some(corrected) {

@@ -2,7 +2,7 @@
 
 import printf
 import unicode
-import ./grading { Corrected, Graded, Reason }
+import ./grading { Graded, Reason }
 
 // A table of the grades, and then the reasons for each module that isn't vehicle grade.
 pub fn grades(modules: [Graded]) -> Text {
@@ -59,7 +59,7 @@ fn explain(graded: Graded, reason: Reason) -> Text {
     :wrong_number_of_readings =>
       "it has {module.cell_count.with_noun("cell", "cells")}, but readings for {module.cells.size}"
     :low_capacity => {
-      capacity = short(corrected(graded).capacity_ah.text())
+      capacity = short(graded.readings().capacity_ah.text())
       "it holds {capacity} Ah, and {use} use needs {short(needed.min_capacity_ah.text())} Ah"
     }
     :high_resistance(cell) => {
@@ -78,11 +78,7 @@ fn voltage_of(graded: Graded, cell: Int) -> Text {
 }
 
 fn resistance_of(graded: Graded, cell: Int) -> Text {
-  "cell {cell + 1} has {short(corrected(graded).resistances_mohm[cell].text())} mΩ"
-}
-
-fn corrected(graded: Graded) -> read Corrected {
-  graded.corrected else panic("only corrected readings are judged")
+  "cell {cell + 1} has {short(graded.readings().resistances_mohm[cell].text())} mΩ"
 }
 
 fn short(number: Str) -> Text { number.without_trailing_zeros() }

@@ -2,7 +2,7 @@
 
 import ./bench { Cell, Module, Name }
 import ./correction { Row }
-import ./standards { Acceptance, Limits, ModuleType, Safety }
+import ./standards { Acceptance, AllowedSpread, Limits, ModuleType, Safety }
 import ./units { Capacity, Resistance, Voltage }
 import ./weak_cells { Tolerance }
 
@@ -17,6 +17,7 @@ pub const leaf = ModuleType {
     weak_cell: Tolerance { max_resistance_rise_percent: 25, max_voltage_drop_v: 0.05 },
     vehicle: Acceptance { min_capacity_ah: 45, max_cell_resistance_mohm: 2, max_weak_cells: 0 },
     stationary: Acceptance { min_capacity_ah: 30, max_cell_resistance_mohm: 3, max_weak_cells: 1 },
+    pack_spread: AllowedSpread { capacity_ah: 4, resistance_mohm: 0.5, voltage_v: 0.05 },
   },
 }
 

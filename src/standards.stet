@@ -4,7 +4,7 @@
 import json { Json }
 import ./bench { Name }
 import ./correction
-import ./units { Capacity, Resistance, Voltage }
+import ./units { Capacity, Resistance, ResistanceGap, Voltage, VoltageGap }
 import ./weak_cells
 
 pub data ModuleType { name: Name, correction: correction.Table, limits: Limits }
@@ -16,6 +16,7 @@ pub data Limits {
   weak_cell: weak_cells.Tolerance,
   vehicle: Acceptance,
   stationary: Acceptance,
+  pack_spread: AllowedSpread,
 } where vehicle.is_as_strict_as(stationary), "a vehicle limit is looser than the stationary one"
 
 // A module with a cell outside these is never reused.
@@ -30,6 +31,14 @@ pub data Acceptance {
   min_capacity_ah: Capacity,
   max_cell_resistance_mohm: Resistance,
   max_weak_cells: Size,
+}
+
+// How far the highest reading in a pack may be above the lowest. Capacity is compared between its
+// modules, and the other two between all of its cells.
+pub data AllowedSpread {
+  capacity_ah: Capacity,
+  resistance_mohm: ResistanceGap,
+  voltage_v: VoltageGap,
 }
 
 fn Acceptance.is_as_strict_as(self, other: Acceptance) -> Bool {

@@ -22,6 +22,7 @@ pub type Voltage = Volts where -1000 <= it <= 1000
 
 // How far apart two readings may be.
 pub type Percent = Percentage where 0 <= it <= 1_000_000
+pub type ResistanceGap = Milliohms where 0 <= it <= 1_000_000
 pub type VoltageGap = Volts where 0 <= it <= 1000
 
 // A reading that has been multiplied by a Factor.
