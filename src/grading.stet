@@ -36,6 +36,10 @@ pub type Graded {
   // Nothing is reused unless every one of its cells was measured and found safe.
   claim if @grade is :vehicle | :stationary { @is_known_safe() }
 
+  // Whatever its wear, a module is known to be safe unless it needs a retest or failed on safety.
+  claim @is_known_safe()
+    == (@grade != :retest and not fails_safety(@module, @corrected, @limits.safety))
+
 pub fn grade(module: Module, module_type: ModuleType) -> Graded {
   require module.type_name == module_type.name
 
@@ -55,6 +59,12 @@ pub fn grade(module: Module, module_type: ModuleType) -> Graded {
   weak = weak_cells.find(module.cells, limits.weak_cell)
   (verdict, reasons) = decide(module, corrected, weak.size, limits)
   Graded { module, limits, corrected, weak_cells: weak, grade: verdict, reasons }
+}
+
+pub fn Graded.is_unsafe(self) -> Bool {
+  claim result == fails_safety(@module, @corrected, @limits.safety)
+
+  not find_hazards(@module, @corrected, @limits.safety).is_empty()
 }
 
 pub fn Graded.readings(self) -> read Corrected {

@@ -10,7 +10,7 @@ import ./units { AmpHours, Capacity, Milliohms, ResistanceGap, VoltageGap, Volts
 pub data Spread { capacity_ah: AmpHours, resistance_mohm: Milliohms, voltage_v: Volts }
 
 pub fn measure(pack: [Graded]) -> Spread {
-  require pack.all(each => each.corrected is not none)
+  proved require pack.all(each => each.corrected is not none)
 
   claim every allowed: AllowedSpread { result.is_within(allowed) == is_even(pack, allowed) }
 
@@ -28,7 +28,7 @@ pub fn Spread.is_within(self, allowed: AllowedSpread) -> Bool {
 }
 
 fn capacity_spread(pack: [Graded]) -> AmpHours {
-  require pack.all(each => each.corrected is not none)
+  proved require pack.all(each => each.corrected is not none)
 
   claim every allowed: Capacity { (result <= allowed) == has_even_capacity(pack, allowed) }
 
@@ -39,7 +39,7 @@ fn capacity_spread(pack: [Graded]) -> AmpHours {
 }
 
 fn resistance_spread(pack: [Graded]) -> Milliohms {
-  require pack.all(each => each.corrected is not none)
+  proved require pack.all(each => each.corrected is not none)
 
   claim every allowed: ResistanceGap { (result <= allowed) == has_even_resistance(pack, allowed) }
 

@@ -1,0 +1,148 @@
+// Finds the modules in stock that could replace one module of a customer's pack.
+
+must not panic
+
+import ./bench { Name }
+import ./grading { Grade, Graded }
+import ./spread { Spread }
+import ./units { CorrectedCapacity }
+
+// Every module in stock is in one of the two lists.
+pub data Matches { offers: List<Offer>, rejections: List<Rejection> }
+
+// A replacement, and what the pack would be like with it.
+pub data Offer {
+  id: Name,
+  limiting_id: Name,  // The modules are in series, so the pack holds only as much as this one.
+  capacity_ah: CorrectedCapacity,
+  spread: Spread,
+}
+
+pub data Rejection { id: Name, objection: Objection }
+
+pub type Objection =
+  | already_in_pack
+  | other_type
+  | other_cell_count
+  | not_for_vehicles(Grade)
+  | too_uneven(Spread)
+
+// Why no replacement could make the pack fit to go back in the car.
+pub type Blocked = keeps_unsafe(id: Name) | keeps_untested(id: Name) | keeps_uneven(Spread)
+
+// `slot` is the position in `pack` of the module that's taken out, and that module's type sets the
+// allowed spread. The offers that leave the pack with the most capacity come first. Among those,
+// the closest match is first, which saves the better modules for packs that can use them.
+pub fn find_replacements(pack: [Graded], slot: Size, stock: [Graded]) -> Matches fails Blocked {
+  require slot < pack.size
+
+  claim if succeeds {
+    every offer in result.offers {
+      any candidate in stock {
+        is_compatible(pack, slot, candidate) and describes(offer, pack, slot, candidate)
+      }
+    }
+  }
+
+  claim every candidate in stock {
+    if is_compatible(pack, slot, candidate) {
+      succeeds and result.offers.any(offer => offer.id == candidate.module.id)
+    }
+  }
+
+  claim if succeeds { result.offers.size + result.rejections.size == stock.size }
+
+  check_kept_modules(pack, slot)
+
+  var offers = List<Offer>(), rejections = List<Rejection>()
+  for candidate in stock {
+    match consider(pack, slot, candidate) {
+      :offered(offer) => offers.push(offer)
+      :rejected(objection) => rejections.push(Rejection { id: candidate.module.id, objection })
+    }
+  }
+
+  offers.sort_by(offer => (-offer.capacity_ah.units, offer.spread.capacity_ah))
+  Matches { offers, rejections }
+}
+
+fn check_kept_modules(pack: [Graded], slot: Size) fails Blocked {
+  require slot < pack.size
+
+  claim succeeds == is_sound(pack[..slot] + pack[slot + 1..], pack[slot])
+
+  kept = pack[..slot] + pack[slot + 1..]
+  if kept.first_where(each => each.is_unsafe()) is some(found) {
+    fail :keeps_unsafe(found.module.id)
+  }
+
+  if kept.first_where(each => each.grade == :retest) is some(found) {
+    fail :keeps_untested(found.module.id)
+  }
+
+  measured = spread.measure(kept)
+  if not measured.is_within(pack[slot].limits.pack_spread) { fail :keeps_uneven(measured) }
+}
+
+type Decision = offered(Offer) | rejected(Objection)
+
+fn consider(pack: [Graded], slot: Size, candidate: Graded) -> Decision {
+  require slot < pack.size
+  proved require every at, each in pack { at == slot or each.corrected is not none }
+
+  claim if every at, each in pack { at == slot or each.is_known_safe() } {
+    (result is :offered(_)) == is_compatible(pack, slot, candidate)
+  }
+
+  claim if result is :offered(offer) { describes(offer, pack, slot, candidate) }
+
+  removed = pack[slot]
+  id = candidate.module.id
+  if pack.any(each => each.module.id == id) { return :rejected(:already_in_pack) }
+  if candidate.module.type_name != removed.module.type_name { return :rejected(:other_type) }
+  if candidate.module.cell_count != removed.module.cell_count {
+    return :rejected(:other_cell_count)
+  }
+
+  if candidate.grade != :vehicle { return :rejected(:not_for_vehicles(candidate.grade)) }
+
+  var repaired = copy pack
+  repaired[slot] = candidate
+  measured = spread.measure(repaired)
+  if not measured.is_within(removed.limits.pack_spread) { return :rejected(:too_uneven(measured)) }
+
+  limiting = repaired.min_by(each => each.readings().capacity_ah) else never
+  capacity_ah = limiting.readings().capacity_ah
+  :offered(Offer { id, limiting_id: limiting.module.id, capacity_ah, spread: measured })
+}
+
+// The rest of this file states the rules for the claims above.
+
+spec fn is_compatible(pack: [Graded], slot: Size, candidate: Graded) -> Bool {
+  pack.get(slot) is some(removed)
+    and candidate.grade == :vehicle
+    and candidate.module.type_name == removed.module.type_name
+    and candidate.module.cell_count == removed.module.cell_count
+    and not pack.any(each => each.module.id == candidate.module.id)
+    and is_sound(swapped(pack, slot, candidate), removed)
+}
+
+spec fn is_sound(modules: [Graded], removed: Graded) -> Bool {
+  modules.all(each => each.is_known_safe()) and spread.is_even(modules, removed.limits.pack_spread)
+}
+
+// The offer is for this candidate, and names a module that no other in the repaired pack is below.
+spec fn describes(offer: Offer, pack: [Graded], slot: Size, candidate: Graded) -> Bool {
+  repaired = swapped(pack, slot, candidate)
+  offer.id == candidate.module.id
+    and repaired.all(each => each.corrected is some(x) and x.capacity_ah >= offer.capacity_ah)
+    and repaired.any(each => {
+      each.module.id == offer.limiting_id
+        and each.corrected is some(x)
+        and x.capacity_ah == offer.capacity_ah
+    })
+}
+
+spec fn swapped(pack: [Graded], slot: Size, candidate: Graded) -> [Graded] {
+  if slot < pack.size { pack[..slot] + [candidate] + pack[slot + 1..] } else { pack }
+}

@@ -1,0 +1,96 @@
+import ./batch
+import ./bench { Module }
+import ./samples { cell, leaf, leaf_module }
+import ./standards { ModuleType }
+
+fn graded(modules: [Module]) -> List<Graded> {
+  batch.grade_all(modules, [leaf, ModuleType { ..leaf, name: "zoe" }])
+}
+
+// The pack's first module is the one that's replaced.
+fn replace_first(pack: [Module], stock: [Module]) -> Matches {
+  find_replacements(graded(pack), 0, graded(stock))
+}
+
+const dead = leaf_module("dead", 5, voltage_v: 1)
+const customer: List<Module> = [dead, leaf_module("P1", 49), leaf_module("P2", 51)]
+
+fn objection_to(candidate: Module) -> Objection? {
+  replace_first(customer, [candidate]).rejections.first()?.objection
+}
+
+test "the type and the cell count have to match" {
+  expect objection_to(leaf_module()) is none
+  expect objection_to(Module { ..leaf_module(), type_name: "zoe" }) == :other_type
+  three_cells = Module { ..leaf_module(), cell_count: 3, cells: [cell(), cell(), cell()] }
+  expect objection_to(three_cells) == :other_cell_count
+}
+
+test "only vehicle grade is offered, however close the readings are" {
+  expect objection_to(Module { ..leaf_module(), cells: [cell(), cell(1.3)] })
+    == :not_for_vehicles(:stationary)
+  expect objection_to(Module { ..leaf_module(), temperature_c: 26 }) == :not_for_vehicles(:retest)
+  expect objection_to(leaf_module(voltage_v: 2)) == :not_for_vehicles(:recycle)
+}
+
+test "a replacement can take the spread up to its limit, in either direction" {
+  candidate = each(
+    leaf_module(capacity_ah: each(47, 53)),
+    leaf_module(resistance_mohm: each(0.5, 1.5)),
+    leaf_module(voltage_v: each(3.75, 3.85)),
+  )
+
+  expect objection_to(candidate) is none
+}
+
+test "but not past it" {
+  candidate = each(
+    leaf_module(capacity_ah: each(46.999, 53.001)),
+    leaf_module(resistance_mohm: each(0.4999, 1.5001)),
+    leaf_module(voltage_v: each(3.74999, 3.85001)),
+  )
+
+  expect objection_to(candidate) is some(:too_uneven(_))
+}
+
+test "a module can't be fitted twice, or replace itself" {
+  expect objection_to(leaf_module(each("P1", "dead"))) == :already_in_pack
+}
+
+test "the offers name the limiting module, with the most capacity and then the closest first" {
+  stock = [leaf_module("low", 48), leaf_module("high", 53), leaf_module("close", 50)]
+  offers = replace_first(customer, stock).offers
+  expect offers.map(offer => "{offer.id} {offer.limiting_id} {offer.capacity_ah}")
+    == ["close P1 49.000", "high P1 49.000", "low low 48.000"]
+}
+
+test "of modules that tie, the first in the pack limits it" {
+  stock = graded([leaf_module("new")])
+  pack = graded([leaf_module("P1"), leaf_module("P2")])
+  expect find_replacements(pack, 0, stock).offers[0].limiting_id == "new"
+  expect find_replacements(pack, 1, stock).offers[0].limiting_id == "P1"
+}
+
+test "the only module of a pack can be replaced, even if it needs a retest" {
+  pack = [Module { ..leaf_module("P1"), cells: [] }]
+  expect replace_first(pack, [leaf_module("new")]).offers[0].limiting_id == "new"
+}
+
+test "a worn module can stay in the pack" {
+  pack = [dead, leaf_module("worn", 43)]
+  expect replace_first(pack, [leaf_module("new", 46)]).offers[0].limiting_id == "worn"
+}
+
+test "nothing is offered while the rest of the pack is unsafe, untested or uneven" {
+  stock = [leaf_module()]
+  cold = Module { ..leaf_module("cold"), temperature_c: -9 }
+  expect replace_first(
+    [dead, cold, leaf_module("hot", resistance_mohm: 6)],
+    stock,
+  ) fails :keeps_unsafe("hot")
+  expect replace_first([dead, cold], stock) fails :keeps_untested("cold")
+  expect replace_first(
+    [dead, leaf_module("P1", 47), leaf_module("P2", 52)],
+    stock,
+  ) fails :keeps_uneven(_)
+}
