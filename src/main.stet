@@ -8,21 +8,35 @@ import system
 import ./batch
 import ./bench { Module }
 import ./grading { Graded }
+import ./matching
 import ./report
 import ./standards { ModuleType }
 
-// Grades used battery modules from their bench results.
+// Grades used battery modules from their bench results, and finds replacements for a pack.
 data Options { command: Command }
 
 type Command =
-  | grade(modules: cli.File, Grading)  // grade each module in a file
+  | grade(modules: cli.File, Grading)   // grade each module in a file
+  | replace(pack: cli.File, Replacing)  // list the replacements for one module of a pack
 
 data Grading {
   limits: cli.File,  // the correction table and limits for each type of module
 }
 
+data Replacing {
+  limits: cli.File,  // the correction table and limits for each type of module
+  stock: cli.File,   // the modules to choose from
+  module: Text?,     // the module to take out, if not the pack's worst
+}
+
 Options is cli.Cli { command as "COMMAND" }
 Grading is cli.Cli { limits as "--limits FILE" }
+
+Replacing is cli.Cli {
+  limits as "--limits FILE", stock as "--stock FILE", module as "--module ID"
+}
+
+data Outcome { report: Text, exit_code: u8 }
 
 // A file couldn't be read, or what it holds can't be used.
 type BadInput { message: Text }
@@ -41,24 +55,46 @@ fn read_and_grade(file: cli.File, types: [ModuleType]) -> List<Graded> {
   batch.grade_all(modules, types) catch e { fail BadInput { message: "{file.text()}: {e}" } }
 }
 
-fn run(command: Command) -> Text {
+fn run_grade(file: cli.File, options: Grading) -> Outcome {
+  types = read_json<List<ModuleType>>(options.limits)
+  Outcome { report: report.grades(read_and_grade(file, types)), exit_code: 0 }
+}
+
+fn run_replace(file: cli.File, options: Replacing) -> Outcome {
+  types = read_json<List<ModuleType>>(options.limits)
+  pack = read_and_grade(file, types)
+  stock = read_and_grade(options.stock, types)
+  slot = if options.module is some(id) {
+    pack.find_where(each => each.module.id == id)
+      else fail BadInput { message: "{file.text()}: the pack has no module {id}" }
+  } else {
+    matching.find_worst(pack) else fail BadInput { message: "{file.text()}: the pack is empty" }
+  }
+
+  matches = matching.find_replacements(pack, slot, stock) catch why {
+    return Outcome { report: report.blocked(pack[slot], why), exit_code: 1 }
+  }
+
+  exit_code: u8 = if matches.offers.is_empty() { 1 } else { 0 }
+  Outcome { report: report.replacements(pack[slot], matches), exit_code }
+}
+
+fn run(command: Command) -> Outcome {
   match command {
-    :grade(modules, options) => {
-      types = read_json<List<ModuleType>>(options.limits)
-      report.grades(read_and_grade(modules, types))
-    }
+    :grade(file, options) => run_grade(file, options)
+    :replace(file, options) => run_replace(file, options)
   }
 }
 
 fn main() -> u8 {
   options = cli.read<Options>("battery") catch e { return cli.report(e) }
-  output = run(options.command) catch e {
+  outcome = run(options.command) catch e {
     return io.report(2, "battery: {system.unquoted_line(e.message)}")
   }
 
-  io.with_stdout(add => add(output)) catch e {
+  io.with_stdout(add => add(outcome.report)) catch e {
     return io.report(3, "battery: the report is incomplete: {e}")
   }
 
-  0
+  outcome.exit_code
 }

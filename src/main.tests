@@ -4,9 +4,15 @@ import server/scenarios { CommandResult, run_command, start_command, write_file 
 
 const limits: Str = embed "../demo/limits.json"
 const stock: Str = embed "../demo/stock.json"
+const pack: Str = embed "../demo/pack.json"
 
 fn with_demo(scene: fn()) {
-  scenarios.run(main, autostart: false, files: [("limits", limits), ("stock", stock)], scene)
+  scenarios.run(
+    main,
+    autostart: false,
+    files: [("limits", limits), ("stock", stock), ("pack", pack)],
+    scene,
+  )
 }
 
 fn expect_refusal(arguments: Str, message: Str) {
@@ -36,6 +42,57 @@ test "the demo's stock is graded" with scenarios {
 
   with_demo(() => {
     expect run_command("grade stock --limits limits") == CommandResult { stdout: expected }
+  })
+}
+
+const replace_in_pack = "replace pack --stock stock --limits limits"
+
+test "the demo's pack is offered two replacements for its worst module" with scenarios {
+  expected = """
+    Replacing P3 (leaf-24, 2 cells, stationary)
+
+    Replacement  Limited by  Pack Ah  Spread Ah  Spread mΩ  Spread V
+    S1           P2           48.760      1.590     0.2100   0.02000
+    S2           S2           47.515      2.305     0.1400   0.02000
+
+    Not offered:
+      S3: the pack would spread by 9.24 Ah (4 allowed)
+      S4: it's graded stationary
+      S5: it's graded recycle
+      S6: it's graded retest
+
+    """
+
+  with_demo(() => {
+    expect run_command(replace_in_pack) == CommandResult { stdout: expected }
+    expect run_command("{replace_in_pack} --module P3") == CommandResult { stdout: expected }
+  })
+}
+
+test "taking out a good module and leaving the bad one offers nothing" with scenarios {
+  expected = "Replacing P1 (leaf-24, 2 cells, vehicle)\n\n"
+    + "Nothing can be offered: the rest of the pack already spreads by 11.13 Ah (4 allowed)"
+    + " and 0.77 mΩ (0.5 allowed) and 0.08 V (0.05 allowed).\n"
+
+  with_demo(() => {
+    expect run_command("{replace_in_pack} --module P1")
+      == CommandResult { exit_code: 1, stdout: expected }
+  })
+}
+
+test "an empty stock exits with 1" with scenarios {
+  expected = "Replacing P3 (leaf-24, 2 cells, stationary)\n\nNothing in stock is compatible.\n"
+  with_demo(() => {
+    write_file("stock", "[]")
+    expect run_command(replace_in_pack) == CommandResult { exit_code: 1, stdout: expected }
+  })
+}
+
+test "there has to be a module to take out" with scenarios {
+  with_demo(() => {
+    expect_refusal("{replace_in_pack} --module S1", "pack: the pack has no module S1")
+    write_file("pack", "[]")
+    expect_refusal(replace_in_pack, "pack: the pack is empty")
   })
 }
 

@@ -66,6 +66,23 @@ pub fn find_replacements(pack: [Graded], slot: Size, stock: [Graded]) -> Matches
   Matches { offers, rejections }
 }
 
+// Returns the position of the module that most needs replacing, or none if the pack is empty.
+// That's an unsafe one if there is one, and otherwise the one with the least capacity in the lowest
+// grade.
+pub fn find_worst(pack: [Graded]) -> Size? {
+  pack.find_min_by(each => {
+    (not each.is_unsafe(), rank(each.grade), each.corrected?.capacity_ah else 0)
+  })
+}
+
+// A module that needs a retest comes last, since nothing is known to be wrong with it.
+table rank(grade: Grade) -> Int {
+  :recycle    => 0
+  :stationary => 1
+  :vehicle    => 2
+  :retest     => 3
+}
+
 fn check_kept_modules(pack: [Graded], slot: Size) fails Blocked {
   require slot < pack.size
 

@@ -94,3 +94,21 @@ test "nothing is offered while the rest of the pack is unsafe, untested or uneve
     stock,
   ) fails :keeps_uneven(_)
 }
+
+test "the worst module is an unsafe one, or else the emptiest of the lowest grade" {
+  cold = Module { ..leaf_module("cold"), temperature_c: -9 }
+  modules = [
+    leaf_module("good", 50),
+    leaf_module("lower", 46),
+    leaf_module("resistive", 60, resistance_mohm: 2.5),
+    leaf_module("spent", 10),
+    leaf_module("unsafe", 70, voltage_v: 2),
+  ]
+
+  // Each is worse than all of those before it.
+  for count in 1..=modules.size {
+    expect find_worst(graded([cold] + modules[..count])) == count
+  }
+
+  expect find_worst([]) is none
+}

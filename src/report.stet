@@ -3,6 +3,9 @@
 import printf
 import unicode
 import ./grading { Graded, Reason }
+import ./matching { Blocked, Matches, Objection, Offer }
+import ./spread { Spread }
+import ./standards { AllowedSpread }
 
 // A table of the grades, and then the reasons for each module that isn't vehicle grade.
 pub fn grades(modules: [Graded]) -> Text {
@@ -14,7 +17,7 @@ pub fn grades(modules: [Graded]) -> Text {
 
   for graded in modules {
     if graded.reasons.is_empty() { continue }
-    text.add("\n{printf.replace_control_chars(graded.module.id)}: {graded.grade.name}\n")
+    text.add("\n{printable(graded.module.id)}: {graded.grade.name}\n")
     for reason in graded.reasons { text.add("  {explain(graded, reason)}\n") }
   }
 
@@ -80,5 +83,90 @@ fn voltage_of(graded: Graded, cell: Int) -> Text {
 fn resistance_of(graded: Graded, cell: Int) -> Text {
   "cell {cell + 1} has {short(graded.readings().resistances_mohm[cell].text())} mΩ"
 }
+
+// A table of the offers, and then why each other module in stock isn't offered.
+pub fn replacements(removed: Graded, matches: Matches) -> Text {
+  var text = "{heading(removed)}\n"
+  if matches.offers.is_empty() {
+    text.add("Nothing in stock is compatible.\n")
+  } else {
+    var rows: List<List<Text>> = [
+      ["Replacement", "Limited by", "Pack Ah", "Spread Ah", "Spread mΩ", "Spread V"],
+    ]
+    for offer in matches.offers { rows.push(offer_row(offer)) }
+    text.add(unicode.format_table(rows, [:left, :left, :right, :right, :right, :right]))
+  }
+
+  if not matches.rejections.is_empty() { text.add("\nNot offered:\n") }
+  for rejection in matches.rejections {
+    why = explain_objection(rejection.objection, removed.limits.pack_spread)
+    text.add("  {printable(rejection.id)}: {why}\n")
+  }
+
+  text
+}
+
+pub fn blocked(removed: Graded, why: Blocked) -> Text {
+  cause = match why {
+    :keeps_unsafe(id) => "{printable(id)} would stay in the pack, and it's unsafe"
+    :keeps_untested(id) => "{printable(id)} would stay in the pack, and it needs a retest"
+    :keeps_uneven(measured) =>
+      "the rest of the pack already spreads by {excesses(measured, removed.limits.pack_spread)}"
+  }
+
+  "{heading(removed)}\nNothing can be offered: {cause}.\n"
+}
+
+fn heading(removed: Graded) -> Text {
+  module = removed.module
+  cells = module.cell_count.with_noun("cell", "cells")
+  state = if removed.is_unsafe() { "unsafe" } else { removed.grade.name }
+  "Replacing {printable(module.id)} ({printable(module.type_name)}, {cells}, {state})\n"
+}
+
+fn offer_row(offer: Offer) -> List<Text> {
+  [
+    offer.id,
+    offer.limiting_id,
+    "{offer.capacity_ah}",
+    "{offer.spread.capacity_ah}",
+    "{offer.spread.resistance_mohm}",
+    "{offer.spread.voltage_v}",
+  ]
+}
+
+fn explain_objection(objection: Objection, allowed: AllowedSpread) -> Text {
+  match objection {
+    :already_in_pack => "it's listed in this pack too"
+    :other_type => "it's of another type"
+    :other_cell_count => "it has another number of cells"
+    :not_for_vehicles(grade) => "it's graded {grade.name}"
+    :too_uneven(measured) => "the pack would spread by {excesses(measured, allowed)}"
+  }
+}
+
+// Names each part of the spread that's over its limit.
+fn excesses(measured: Spread, allowed: AllowedSpread) -> Text {
+  var parts = List<Text>()
+  if measured.capacity_ah > allowed.capacity_ah {
+    parts.push(excess(measured.capacity_ah.text(), allowed.capacity_ah.text(), "Ah"))
+  }
+
+  if measured.resistance_mohm > allowed.resistance_mohm {
+    parts.push(excess(measured.resistance_mohm.text(), allowed.resistance_mohm.text(), "mΩ"))
+  }
+
+  if measured.voltage_v > allowed.voltage_v {
+    parts.push(excess(measured.voltage_v.text(), allowed.voltage_v.text(), "V"))
+  }
+
+  parts.join(" and ")
+}
+
+fn excess(measured: Str, allowed: Str, unit: Str) -> Text {
+  "{short(measured)} {unit} ({short(allowed)} allowed)"
+}
+
+fn printable(name: Str) -> Text { printf.replace_control_chars(name) }
 
 fn short(number: Str) -> Text { number.without_trailing_zeros() }

@@ -32,3 +32,17 @@ test "an id can't forge a line of the report" {
 }
 
 test "an empty file says so" { expect grades([]) == "There are no modules to grade.\n" }
+
+test "a module that blocks the repair is named" {
+  removed = grading.grade(leaf_module("A", voltage_v: 1), leaf)
+  start = "Replacing A (leaf, 2 cells, unsafe)\n\nNothing can be offered: B would stay in the pack"
+  expect blocked(removed, :keeps_unsafe("B")) == "{start}, and it's unsafe.\n"
+  expect blocked(removed, :keeps_untested("B")) == "{start}, and it needs a retest.\n"
+}
+
+test "a mismatch says what differs" {
+  allowed = leaf.limits.pack_spread
+  expect explain_objection(:other_type, allowed) == "it's of another type"
+  expect explain_objection(:other_cell_count, allowed) == "it has another number of cells"
+  expect explain_objection(:already_in_pack, allowed) == "it's listed in this pack too"
+}

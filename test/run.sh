@@ -23,6 +23,9 @@ demo=$(dirname "$0")/../demo
 expect_exit 0 "$PROGRAM" grade "$demo/stock.json" --limits "$demo/limits.json"
 expect_text out 'UNSAFE: cell 2 rests at 2.1 V, under 3 V'
 
+expect_exit 0 "$PROGRAM" replace "$demo/pack.json" --stock "$demo/stock.json" --limits "$demo/limits.json"
+expect_text out 'Replacing P3'
+
 expect_exit 2 "$PROGRAM" grade missing --limits "$demo/limits.json"
 expect_text err 'no such file or folder'
 
