@@ -1,6 +1,6 @@
 // Grades a list of modules, such as the shop's stock or a customer's pack, each by its own type.
 
-must only panic explicitly
+must not panic
 
 import ./bench { Module }
 import ./grading { Graded }
