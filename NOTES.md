@@ -27,3 +27,22 @@ SPEC.md leaves these open. Each has the answer that the program gives today.
 5. A replacement is offered only if it's vehicle grade, its type and cell count match, and the pack
    stays within the allowed spread. Every such module in stock is offered.
 6. The module that's said to limit the pack has the lowest capacity in it after the swap.
+
+## Other rules
+- Safety and acceptance limits on capacity and resistance apply to corrected readings, as does the
+  spread. Those are rounded once: capacity down to 0.001 Ah, and resistance up to 0.0001 mΩ.
+- A module with more readings than cells needs a retest, like one with fewer.
+- A pack may mix types and cell counts. The replacement has to match the module that's taken out,
+  whose type also sets the allowed spread.
+- A module in stock isn't offered if its id is in the pack, even as the one that's taken out.
+- Ids and type names are compared exactly, so `s1` and `S1` are two modules.
+- If several modules tie for the lowest capacity, the first in the pack is named. The replacement
+  takes the place of the one that's taken out.
+- A pack's worst module is an unsafe one if it has one, and otherwise the one with the least capacity
+  in the lowest grade. One that needs a retest is only chosen if they all do.
+- A whole file is refused for a missing or unknown field, a repeated id or type, a type with no
+  limits, a resistance of zero, a table that isn't in rising order, or a vehicle limit that's looser
+  than the stationary one.
+- A number is refused, and not rounded, if it has too many decimal places: more than 3 for Ah, 4 for
+  mΩ and factors, 5 for V, and 2 for °C and percent. So is one outside the ranges in src/units.stet,
+  which are far beyond any real module.
