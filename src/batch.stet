@@ -33,6 +33,19 @@ pub fn grade_all(modules: [Module], types: [ModuleType]) -> List<Graded> fails P
     }
   }
 
+  // A module has only one record, so one that passes can't hide one that fails.
+  claim if succeeds {
+    every i, a in modules {
+      every j, b in modules { i == j or a.id != b.id }
+    }
+  }
+
+  // A batch is refused only for a problem that it has, and always if it has one.
+  claim succeeds
+    == (are_distinct(types.map(each => each.name))
+      and are_distinct(modules.map(module => module.id))
+      and modules.all(module => types.any(each => each.name == module.type_name)))
+
   if first_repeat(types.map(each => each.name)) is some(name) { fail :repeated_type(name) }
   if first_repeat(modules.map(module => module.id)) is some(id) { fail :repeated_id(id) }
 
@@ -44,10 +57,23 @@ pub fn grade_all(modules: [Module], types: [ModuleType]) -> List<Graded> fails P
 }
 
 fn first_repeat(names: [Text]) -> Text? {
+  claim (result is none) == are_distinct(names)
+  claim if result is some(name) {
+    any at in 0..names.size { names[at] == name and names[..at].has(name) }
+  }
+
   var seen = Set<Text>()
-  for name in names {
+  for at, name in names {
+    invariant every each: Text { seen.has(each) == names[..at].has(each) }
+
     if not seen.add(name) { return name }
   }
 
   none
+}
+
+spec fn are_distinct(names: [Text]) -> Bool {
+  every j in 0..names.size {
+    every i in 0..j { names[i] != names[j] }
+  }
 }

@@ -19,3 +19,23 @@ test "a type needs exactly one set of limits" {
   expect grade_all([leaf_module()], []) fails :unknown_type("A", "leaf")
   expect grade_all([leaf_module()], [leaf, leaf]) fails :repeated_type("leaf")
 }
+
+test "a repeat is found wherever it is in a long list" {
+  names = List.filled_by(300, n => "N{n}")
+  modules = names.map(name => leaf_module(name))
+  types = [leaf] + names.map(name => ModuleType { ..leaf, name })
+  expect grade_all(modules, types).size == 300
+
+  name = each("N0", "N150", "N299")
+  expect grade_all(modules + [leaf_module(name, voltage_v: 1)], types) fails :repeated_id(name)
+  expect grade_all(modules, types + [ModuleType { ..leaf, name }]) fails :repeated_type(name)
+}
+
+test "ids and type names are compared exactly" {
+  expect grade_all([leaf_module("s1"), leaf_module("S1"), leaf_module("S1 ")], [leaf]).size == 3
+  type_name = each("Leaf", "leaf ", "lea", "leaf-24")
+  expect grade_all([Module { ..leaf_module(), type_name }], [leaf]) fails :unknown_type(
+    "A",
+    type_name,
+  )
+}
