@@ -49,6 +49,12 @@ pub fn grade(module: Module, module_type: ModuleType) -> Graded {
   claim result.grade == deserved_grade(result)
   claim result.reasons.is_empty() == (result.grade == :vehicle)
 
+  // Nothing goes into a car that isn't even fit for stationary use.
+  claim if result.grade == :vehicle {
+    result.corrected is some(readings)
+      and meets(readings, result.weak_cells.size, result.limits.stationary)
+  }
+
   // Without a correction, the only verdict is to recycle a module for its voltage.
   claim if not correction.covers(module_type.correction, module.temperature_c) {
     result.grade == if has_safe_voltages(module, result.limits.safety) { :retest } else { :recycle }

@@ -126,6 +126,7 @@ test "bench results that can't be trusted are refused" with scenarios {
 }
 
 test "limits that make no sense are refused" with scenarios {
+  looser = `9: "[0].limits": a vehicle limit is looser than the stationary one`
   (from, to, message) = each(
     (
       ": 10,",
@@ -134,7 +135,9 @@ test "limits that make no sense are refused" with scenarios {
     ),
     ("1.15", "0", `5: "[0].correction[0].capacity_factor": must be more than 0 and at most 1000`),
     ("4.2", "2.9", `10: "[0].limits.safety": the lowest voltage is above the highest`),
-    ("45", "29", `9: "[0].limits": a vehicle limit is looser than the stationary one`),
+    ("45", "29", looser),
+    (`ohm": 2,`, `ohm": 3.0001,`, looser),
+    (`cells": 0`, `cells": 2`, looser),
   )
 
   expect_bad_edit("limits", from, to, "limits:{message}")
