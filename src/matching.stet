@@ -68,8 +68,18 @@ pub fn find_replacements(pack: [Graded], slot: Size, stock: [Graded]) -> Matches
 
 // Returns the position of the module that most needs replacing, or none if the pack is empty.
 // That's an unsafe one if there is one, and otherwise the one with the least capacity in the lowest
-// grade.
+// grade. Of several that tie, it's the first.
 pub fn find_worst(pack: [Graded]) -> Size? {
+  claim (result is none) == pack.is_empty()
+  claim if result is some(worst) {
+    worst < pack.size
+      and not pack.any(each => is_worse(each, pack[worst]))
+      and pack[..worst].all(each => is_worse(pack[worst], each))
+  }
+
+  // A module is never left in the pack, unsafe, while a safe one is taken out.
+  claim if result is some(worst) and pack.any(each => each.is_unsafe()) { pack[worst].is_unsafe() }
+
   pack.find_min_by(each => {
     (not each.is_unsafe(), rank(each.grade), each.corrected?.capacity_ah else 0)
   })
@@ -158,6 +168,18 @@ spec fn describes(offer: Offer, pack: [Graded], slot: Size, candidate: Graded) -
         and each.corrected is some(x)
         and x.capacity_ah == offer.capacity_ah
     })
+}
+
+spec fn is_worse(a: Graded, b: Graded) -> Bool {
+  if a.is_unsafe() != b.is_unsafe() { return a.is_unsafe() }
+  if a.grade != b.grade {
+    return a.grade == :recycle
+      or b.grade == :retest
+      or (a.grade, b.grade) == (:stationary, :vehicle)
+  }
+
+  // A module that was measured outside the table isn't credited with any capacity.
+  (a.corrected?.capacity_ah else 0) < (b.corrected?.capacity_ah else 0)
 }
 
 spec fn swapped(pack: [Graded], slot: Size, candidate: Graded) -> [Graded] {

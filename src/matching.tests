@@ -112,3 +112,14 @@ test "the worst module is an unsafe one, or else the emptiest of the lowest grad
 
   expect find_worst([]) is none
 }
+
+test "the worst module is chosen by its corrected capacity" {
+  cold = Module { ..leaf_module("cold", 40), temperature_c: 0 }  // This is 50 Ah when it's warm.
+  expect find_worst(graded([cold, leaf_module("warm", 49.999)])) == 1
+  expect find_worst(graded([leaf_module("warm", 50.001), cold])) == 1
+}
+
+test "of equally bad modules the first is the worst, even if they all need a retest" {
+  module = Module { ..leaf_module(), temperature_c: each(25, -9) }
+  expect find_worst(graded([module, Module { ..module, id: "B" }])) == 0
+}
