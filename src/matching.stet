@@ -52,6 +52,12 @@ pub fn find_replacements(pack: [Graded], slot: Size, stock: [Graded]) -> Matches
 
   claim if succeeds { result.offers.size + result.rejections.size == stock.size }
 
+  claim if succeeds {
+    every j in 0..result.offers.size {
+      every i in 0..j { not is_better(result.offers[j], result.offers[i]) }
+    }
+  }
+
   check_kept_modules(pack, slot)
 
   var offers = List<Offer>(), rejections = List<Rejection>()
@@ -158,16 +164,23 @@ spec fn is_sound(modules: [Graded], removed: Graded) -> Bool {
   modules.all(each => each.is_known_safe()) and spread.is_even(modules, removed.limits.pack_spread)
 }
 
-// The offer is for this candidate, and names a module that no other in the repaired pack is below.
+// The offer is for this candidate, gives the repaired pack's spread, and names a module that no
+// other in that pack is below.
 spec fn describes(offer: Offer, pack: [Graded], slot: Size, candidate: Graded) -> Bool {
   repaired = swapped(pack, slot, candidate)
   offer.id == candidate.module.id
+    and offer.spread.is_spread_of(repaired)
     and repaired.all(each => each.corrected is some(x) and x.capacity_ah >= offer.capacity_ah)
     and repaired.any(each => {
       each.module.id == offer.limiting_id
         and each.corrected is some(x)
         and x.capacity_ah == offer.capacity_ah
     })
+}
+
+spec fn is_better(a: Offer, b: Offer) -> Bool {
+  a.capacity_ah > b.capacity_ah
+    or (a.capacity_ah == b.capacity_ah and a.spread.capacity_ah < b.spread.capacity_ah)
 }
 
 spec fn is_worse(a: Graded, b: Graded) -> Bool {

@@ -4,7 +4,7 @@ must not panic
 
 import ./grading { Graded }
 import ./standards { AllowedSpread }
-import ./units { AmpHours, Capacity, Milliohms, ResistanceGap, VoltageGap, Volts }
+import ./units { AmpHours, Milliohms, Volts }
 
 // The highest reading in a pack minus the lowest.
 pub data Spread { capacity_ah: AmpHours, resistance_mohm: Milliohms, voltage_v: Volts }
@@ -13,6 +13,7 @@ pub fn measure(pack: [Graded]) -> Spread {
   proved require pack.all(each => each.corrected is not none)
 
   claim every allowed: AllowedSpread { result.is_within(allowed) == is_even(pack, allowed) }
+  claim result.is_spread_of(pack)
 
   Spread {
     capacity_ah: capacity_spread(pack),
@@ -30,7 +31,7 @@ pub fn Spread.is_within(self, allowed: AllowedSpread) -> Bool {
 fn capacity_spread(pack: [Graded]) -> AmpHours {
   proved require pack.all(each => each.corrected is not none)
 
-  claim every allowed: Capacity { (result <= allowed) == has_even_capacity(pack, allowed) }
+  claim is_capacity_spread(result, pack)
 
   capacities = pack.map(each => each.readings().capacity_ah)
   lowest = capacities.min() else return 0
@@ -41,7 +42,7 @@ fn capacity_spread(pack: [Graded]) -> AmpHours {
 fn resistance_spread(pack: [Graded]) -> Milliohms {
   proved require pack.all(each => each.corrected is not none)
 
-  claim every allowed: ResistanceGap { (result <= allowed) == has_even_resistance(pack, allowed) }
+  claim is_resistance_spread(result, pack)
 
   resistances = pack.flat_map(each => each.readings().resistances_mohm)
   lowest = resistances.min() else return 0
@@ -50,7 +51,7 @@ fn resistance_spread(pack: [Graded]) -> Milliohms {
 }
 
 fn voltage_spread(pack: [Graded]) -> Volts {
-  claim every allowed: VoltageGap { (result <= allowed) == has_even_voltage(pack, allowed) }
+  claim is_voltage_spread(result, pack)
 
   cells = pack.flat_map(each => each.module.cells)
   lowest = cells.min_by(cell => cell.voltage_v) else return 0
@@ -65,7 +66,32 @@ pub spec fn is_even(pack: [Graded], allowed: AllowedSpread) -> Bool {
     and has_even_voltage(pack, allowed.voltage_v)
 }
 
-spec fn has_even_capacity(pack: [Graded], allowed: Capacity) -> Bool {
+// Each figure is the smallest limit that the pack would stay within.
+pub spec fn Spread.is_spread_of(self, pack: [Graded]) -> Bool {
+  is_capacity_spread(@capacity_ah, pack)
+    and is_resistance_spread(@resistance_mohm, pack)
+    and is_voltage_spread(@voltage_v, pack)
+}
+
+spec fn is_capacity_spread(gap: AmpHours, pack: [Graded]) -> Bool {
+  every limit: AmpHours {
+    (gap <= limit) == (limit >= 0 and has_even_capacity(pack, limit))
+  }
+}
+
+spec fn is_resistance_spread(gap: Milliohms, pack: [Graded]) -> Bool {
+  every limit: Milliohms {
+    (gap <= limit) == (limit >= 0 and has_even_resistance(pack, limit))
+  }
+}
+
+spec fn is_voltage_spread(gap: Volts, pack: [Graded]) -> Bool {
+  every limit: Volts {
+    (gap <= limit) == (limit >= 0 and has_even_voltage(pack, limit))
+  }
+}
+
+spec fn has_even_capacity(pack: [Graded], allowed: AmpHours) -> Bool {
   every a in pack {
     every b in pack {
       a.corrected is some(x) and b.corrected is some(y) and x.capacity_ah - y.capacity_ah <= allowed
@@ -73,7 +99,7 @@ spec fn has_even_capacity(pack: [Graded], allowed: Capacity) -> Bool {
   }
 }
 
-spec fn has_even_resistance(pack: [Graded], allowed: ResistanceGap) -> Bool {
+spec fn has_even_resistance(pack: [Graded], allowed: Milliohms) -> Bool {
   every a in pack {
     every b in pack {
       a.corrected is some(x)
@@ -83,7 +109,7 @@ spec fn has_even_resistance(pack: [Graded], allowed: ResistanceGap) -> Bool {
   }
 }
 
-spec fn has_even_voltage(pack: [Graded], allowed: VoltageGap) -> Bool {
+spec fn has_even_voltage(pack: [Graded], allowed: Volts) -> Bool {
   every a in pack {
     every b in pack {
       a.module.cells.all(p => b.module.cells.all(q => p.voltage_v - q.voltage_v <= allowed))
