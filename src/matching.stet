@@ -58,6 +58,16 @@ pub fn find_replacements(pack: [Graded], slot: Size, stock: [Graded]) -> Matches
     }
   }
 
+  // The reasons that are given for not offering a module are true.
+  claim if fails Blocked(why) { blocks(why, pack[..slot] + pack[slot + 1..], pack[slot]) }
+  claim if succeeds {
+    every rejection in result.rejections {
+      any candidate in stock {
+        candidate.module.id == rejection.id and applies(rejection.objection, pack, slot, candidate)
+      }
+    }
+  }
+
   check_kept_modules(pack, slot)
 
   var offers = List<Offer>(), rejections = List<Rejection>()
@@ -103,6 +113,7 @@ fn check_kept_modules(pack: [Graded], slot: Size) fails Blocked {
   require slot < pack.size
 
   claim succeeds == is_sound(pack[..slot] + pack[slot + 1..], pack[slot])
+  claim if fails Blocked(why) { blocks(why, pack[..slot] + pack[slot + 1..], pack[slot]) }
 
   kept = pack[..slot] + pack[slot + 1..]
   if kept.first_where(each => each.is_unsafe()) is some(found) {
@@ -128,6 +139,7 @@ fn consider(pack: [Graded], slot: Size, candidate: Graded) -> Decision {
   }
 
   claim if result is :offered(offer) { describes(offer, pack, slot, candidate) }
+  claim if result is :rejected(objection) { applies(objection, pack, slot, candidate) }
 
   removed = pack[slot]
   id = candidate.module.id
@@ -164,18 +176,39 @@ spec fn is_sound(modules: [Graded], removed: Graded) -> Bool {
   modules.all(each => each.is_known_safe()) and spread.is_even(modules, removed.limits.pack_spread)
 }
 
-// The offer is for this candidate, gives the repaired pack's spread, and names a module that no
-// other in that pack is below.
+// The offer is for this candidate, gives the repaired pack's spread, and names the first of the
+// modules that have the least capacity in that pack.
 spec fn describes(offer: Offer, pack: [Graded], slot: Size, candidate: Graded) -> Bool {
   repaired = swapped(pack, slot, candidate)
   offer.id == candidate.module.id
     and offer.spread.is_spread_of(repaired)
     and repaired.all(each => each.corrected is some(x) and x.capacity_ah >= offer.capacity_ah)
-    and repaired.any(each => {
-      each.module.id == offer.limiting_id
-        and each.corrected is some(x)
-        and x.capacity_ah == offer.capacity_ah
-    })
+    and repaired.first_where(each => each.corrected?.capacity_ah == offer.capacity_ah)
+      is some(limiting)
+    and limiting.module.id == offer.limiting_id
+}
+
+spec fn applies(objection: Objection, pack: [Graded], slot: Size, candidate: Graded) -> Bool {
+  removed = pack.get(slot) else return false
+  match objection {
+    :already_in_pack => pack.any(each => each.module.id == candidate.module.id)
+    :other_type => candidate.module.type_name != removed.module.type_name
+    :other_cell_count => candidate.module.cell_count != removed.module.cell_count
+    :not_for_vehicles(grade) => grade == candidate.grade and grade != :vehicle
+    :too_uneven(measured) => is_too_wide(measured, swapped(pack, slot, candidate), removed)
+  }
+}
+
+spec fn blocks(why: Blocked, kept: [Graded], removed: Graded) -> Bool {
+  match why {
+    :keeps_unsafe(id) => kept.any(each => each.module.id == id and each.is_unsafe())
+    :keeps_untested(id) => kept.any(each => each.module.id == id and each.grade == :retest)
+    :keeps_uneven(measured) => is_too_wide(measured, kept, removed)
+  }
+}
+
+spec fn is_too_wide(measured: Spread, modules: [Graded], removed: Graded) -> Bool {
+  measured.is_spread_of(modules) and not spread.is_even(modules, removed.limits.pack_spread)
 }
 
 spec fn is_better(a: Offer, b: Offer) -> Bool {
