@@ -17,6 +17,9 @@ SPEC.md leaves these open. Each has the answer that the program gives today.
    evenly worn. But nothing is offered while one of them is unsafe or needs a retest.
 6. **Can several modules be replaced at once?** No. For two, list a likely replacement for one of
    them in the pack, and ask for the other.
+7. **What if the pack and the stock both list a module, with different readings?** The pack's are
+   used, unless those in stock fail on safety. Then nothing is offered while that module would stay
+   in the pack. So a customer's modules need ids that the stock doesn't use for other modules.
 
 ## Rules that must always hold
 1. A module that fails a safety measurement is never reused, whatever its capacity.
@@ -25,7 +28,8 @@ SPEC.md leaves these open. Each has the answer that the program gives today.
 3. A correction follows the technician's table, and rounding never makes a module look better.
 4. A module gets the best grade whose limits it meets, and no better.
 5. A replacement is offered only if it's vehicle grade, its type and cell count match, and the pack
-   stays within the allowed spread. Every such module in stock is offered.
+   stays within the allowed spread. Every such module in stock is offered, unless one that would
+   stay in the pack is unsafe or needs a retest.
 6. The module that's said to limit the pack has the lowest capacity in it after the swap.
 
 ## Other rules

@@ -28,7 +28,11 @@ pub type Objection =
   | too_uneven(Spread)
 
 // Why no replacement could make the pack fit to go back in the car.
-pub type Blocked = keeps_unsafe(id: Name) | keeps_untested(id: Name) | keeps_uneven(Spread)
+pub type Blocked =
+  | keeps_unsafe(id: Name)
+  | keeps_untested(id: Name)
+  | keeps_uneven(Spread)
+  | keeps_unsafe_in_stock(id: Name)
 
 // `slot` is the position in `pack` of the module that's taken out, and that module's type sets the
 // allowed spread. The offers that leave the pack with the most capacity come first. Among those,
@@ -45,8 +49,15 @@ pub fn find_replacements(pack: [Graded], slot: Size, stock: [Graded]) -> Matches
   }
 
   claim every candidate in stock {
-    if is_compatible(pack, slot, candidate) {
+    if is_compatible(pack, slot, candidate) and not keeps_condemned(pack, slot, stock) {
       succeeds and result.offers.any(offer => offer.id == candidate.module.id)
+    }
+  }
+
+  // No module stays in the pack if any record of it, there or in stock, failed on safety.
+  claim if succeeds {
+    every at, kept in pack {
+      at == slot or (not kept.is_unsafe() and not is_condemned(kept.module.id, stock))
     }
   }
 
@@ -59,7 +70,10 @@ pub fn find_replacements(pack: [Graded], slot: Size, stock: [Graded]) -> Matches
   }
 
   // The reasons that are given for not offering a module are true.
-  claim if fails Blocked(why) { blocks(why, pack[..slot] + pack[slot + 1..], pack[slot]) }
+  claim if fails Blocked(why) {
+    blocks(why, pack[..slot] + pack[slot + 1..], pack[slot], stock)
+  }
+
   claim if succeeds {
     every rejection in result.rejections {
       any candidate in stock {
@@ -68,7 +82,7 @@ pub fn find_replacements(pack: [Graded], slot: Size, stock: [Graded]) -> Matches
     }
   }
 
-  check_kept_modules(pack, slot)
+  check_kept_modules(pack, slot, stock)
 
   var offers = List<Offer>(), rejections = List<Rejection>()
   for candidate in stock {
@@ -109,15 +123,26 @@ table rank(grade: Grade) -> Int {
   :retest     => 3
 }
 
-fn check_kept_modules(pack: [Graded], slot: Size) fails Blocked {
+fn check_kept_modules(pack: [Graded], slot: Size, stock: [Graded]) fails Blocked {
   require slot < pack.size
 
-  claim succeeds == is_sound(pack[..slot] + pack[slot + 1..], pack[slot])
-  claim if fails Blocked(why) { blocks(why, pack[..slot] + pack[slot + 1..], pack[slot]) }
+  claim succeeds
+    == (is_sound(pack[..slot] + pack[slot + 1..], pack[slot])
+      and not keeps_condemned(pack, slot, stock))
+  claim if fails Blocked(why) {
+    blocks(why, pack[..slot] + pack[slot + 1..], pack[slot], stock)
+  }
 
   kept = pack[..slot] + pack[slot + 1..]
   if kept.first_where(each => each.is_unsafe()) is some(found) {
     fail :keeps_unsafe(found.module.id)
+  }
+
+  // A module may be listed in both, and then a pass in the pack mustn't hide a failure in stock.
+  for record in stock {
+    if kept.any(each => each.module.id == record.module.id) and record.is_unsafe() {
+      fail :keeps_unsafe_in_stock(record.module.id)
+    }
   }
 
   if kept.first_where(each => each.grade == :retest) is some(found) {
@@ -176,6 +201,14 @@ spec fn is_sound(modules: [Graded], removed: Graded) -> Bool {
   modules.all(each => each.is_known_safe()) and spread.is_even(modules, removed.limits.pack_spread)
 }
 
+spec fn keeps_condemned(pack: [Graded], slot: Size, stock: [Graded]) -> Bool {
+  any at, each in pack { at != slot and is_condemned(each.module.id, stock) }
+}
+
+spec fn is_condemned(id: Name, stock: [Graded]) -> Bool {
+  stock.any(record => record.module.id == id and record.is_unsafe())
+}
+
 // The offer is for this candidate, gives the repaired pack's spread, and names the first of the
 // modules that have the least capacity in that pack.
 spec fn describes(offer: Offer, pack: [Graded], slot: Size, candidate: Graded) -> Bool {
@@ -199,11 +232,12 @@ spec fn applies(objection: Objection, pack: [Graded], slot: Size, candidate: Gra
   }
 }
 
-spec fn blocks(why: Blocked, kept: [Graded], removed: Graded) -> Bool {
+spec fn blocks(why: Blocked, kept: [Graded], removed: Graded, stock: [Graded]) -> Bool {
   match why {
     :keeps_unsafe(id) => kept.any(each => each.module.id == id and each.is_unsafe())
     :keeps_untested(id) => kept.any(each => each.module.id == id and each.grade == :retest)
     :keeps_uneven(measured) => is_too_wide(measured, kept, removed)
+    :keeps_unsafe_in_stock(id) => kept.any(each => each.module.id == id) and is_condemned(id, stock)
   }
 }
 

@@ -95,6 +95,16 @@ test "nothing is offered while the rest of the pack is unsafe, untested or uneve
   ) fails :keeps_uneven(_)
 }
 
+test "a pass in the pack doesn't hide a safety failure of the same module in stock" {
+  stock = [leaf_module("new"), leaf_module("P2", voltage_v: 1)]
+  expect replace_first(customer, stock) fails :keeps_unsafe_in_stock("P2")
+}
+
+test "a record in stock blocks nothing if it's safe, or is of the module that's taken out" {
+  record = each(dead, leaf_module("P2", 1), Module { ..leaf_module("P2"), temperature_c: -9 })
+  expect replace_first(customer, [record, leaf_module("new")]).offers.size == 1
+}
+
 test "the worst module is an unsafe one, or else the emptiest of the lowest grade" {
   cold = Module { ..leaf_module("cold"), temperature_c: -9 }
   modules = [

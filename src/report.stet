@@ -109,6 +109,8 @@ pub fn replacements(removed: Graded, matches: Matches) -> Text {
 pub fn blocked(removed: Graded, why: Blocked) -> Text {
   cause = match why {
     :keeps_unsafe(id) => "{printable(id)} would stay in the pack, and it's unsafe"
+    :keeps_unsafe_in_stock(id) =>
+      "{printable(id)} would stay in the pack, and its readings in the stock are unsafe"
     :keeps_untested(id) => "{printable(id)} would stay in the pack, and it needs a retest"
     :keeps_uneven(measured) =>
       "the rest of the pack already spreads by {excesses(measured, removed.limits.pack_spread)}"

@@ -38,6 +38,8 @@ test "a module that blocks the repair is named" {
   start = "Replacing A (leaf, 2 cells, unsafe)\n\nNothing can be offered: B would stay in the pack"
   expect blocked(removed, :keeps_unsafe("B")) == "{start}, and it's unsafe.\n"
   expect blocked(removed, :keeps_untested("B")) == "{start}, and it needs a retest.\n"
+  expect blocked(removed, :keeps_unsafe_in_stock("B"))
+    == "{start}, and its readings in the stock are unsafe.\n"
 }
 
 test "a mismatch says what differs" {
