@@ -5,7 +5,7 @@ must not panic
 import ./bench { Module }
 import ./correction
 import ./standards { Acceptance, Limits, ModuleType, Safety }
-import ./units { CorrectedCapacity, CorrectedResistance }
+import ./units { CorrectedCapacity, CorrectedResistance, Resistance }
 import ./weak_cells
 
 pub type Grade = vehicle | stationary | recycle | retest
@@ -39,6 +39,11 @@ pub type Graded {
   // Whatever its wear, a module is known to be safe unless it needs a retest or failed on safety.
   claim @is_known_safe()
     == (@grade != :retest and not fails_safety(@module, @corrected, @limits.safety))
+
+  // The reasons are all of those that apply, and no others.
+  claim every reason: Reason { @reasons.has(reason) == @is_explained_by(reason) }
+
+  claim every at in @weak_cells { 0 <= at < @module.cells.size }
 
 pub fn grade(module: Module, module_type: ModuleType) -> Graded {
   require module.type_name == module_type.name
@@ -123,6 +128,9 @@ fn decide(
 
 fn find_hazards(module: Module, corrected: Corrected?, safety: Safety) -> List<Reason> {
   claim result.is_empty() == not fails_safety(module, corrected, safety)
+  claim every reason: Reason {
+    result.has(reason) == is_hazard(reason, module, corrected, safety)
+  }
 
   var hazards = List<Reason>()
   for at, cell in module.cells {
@@ -141,6 +149,9 @@ fn find_hazards(module: Module, corrected: Corrected?, safety: Safety) -> List<R
 
 fn find_shortfalls(readings: Corrected, weak_count: Int, needed: Acceptance) -> List<Reason> {
   claim result.is_empty() == meets(readings, weak_count, needed)
+  claim every reason: Reason {
+    result.has(reason) == is_shortfall(reason, readings, weak_count, needed)
+  }
 
   var shortfalls = List<Reason>()
   if readings.capacity_ah < needed.min_capacity_ah { shortfalls.push(:low_capacity) }
@@ -185,4 +196,49 @@ spec fn meets(readings: Corrected, weak_count: Int, needed: Acceptance) -> Bool 
   readings.capacity_ah >= needed.min_capacity_ah
     and readings.resistances_mohm.all(each => each <= needed.max_cell_resistance_mohm)
     and weak_count <= needed.max_weak_cells
+}
+
+// A shortfall is measured against the grade above the one that the module got.
+spec fn Graded.is_explained_by(self, reason: Reason) -> Bool {
+  if fails_safety(@module, @corrected, @limits.safety) {
+    return is_hazard(reason, @module, @corrected, @limits.safety)
+  }
+
+  if @grade == :retest {
+    return (reason == :outside_table and @corrected is none)
+      or (reason == :wrong_number_of_readings and @module.cells.size != @module.cell_count)
+  }
+
+  needed = if @grade == :recycle { @limits.stationary } else { @limits.vehicle }
+  @corrected is some(readings) and is_shortfall(reason, readings, @weak_cells.size, needed)
+}
+
+spec fn is_hazard(reason: Reason, module: Module, corrected: Corrected?, safety: Safety) -> Bool {
+  match reason {
+    :unsafe_low_voltage(at) =>
+      module.cells.get(at) is some(cell) and cell.voltage_v < safety.min_cell_voltage_v
+    :unsafe_high_voltage(at) =>
+      module.cells.get(at) is some(cell) and cell.voltage_v > safety.max_cell_voltage_v
+    :unsafe_resistance(at) =>
+      corrected is some(readings) and is_over(readings, at, safety.max_cell_resistance_mohm)
+    else => false
+  }
+}
+
+spec fn is_shortfall(
+  reason: Reason,
+  readings: Corrected,
+  weak_count: Int,
+  needed: Acceptance,
+) -> Bool {
+  match reason {
+    :low_capacity => readings.capacity_ah < needed.min_capacity_ah
+    :high_resistance(at) => is_over(readings, at, needed.max_cell_resistance_mohm)
+    :too_many_weak_cells => weak_count > needed.max_weak_cells
+    else => false
+  }
+}
+
+spec fn is_over(readings: Corrected, at: Int, limit: Resistance) -> Bool {
+  readings.resistances_mohm.get(at) is some(resistance) and resistance > limit
 }

@@ -1,5 +1,7 @@
 // Puts the library's answers into words for the technician, who counts cells from 1.
 
+must only panic explicitly
+
 import printf
 import unicode
 import ./grading { Graded, Reason }
@@ -39,6 +41,8 @@ fn grade_row(graded: Graded) -> List<Text> {
 }
 
 fn explain(graded: Graded, reason: Reason) -> Text {
+  proved require graded.reasons.has(reason)
+
   module = graded.module
   safety = graded.limits.safety
 
@@ -77,10 +81,14 @@ fn explain(graded: Graded, reason: Reason) -> Text {
 }
 
 fn voltage_of(graded: Graded, cell: Int) -> Text {
+  proved require 0 <= cell < graded.module.cells.size
+
   "cell {cell + 1} rests at {short(graded.module.cells[cell].voltage_v.text())} V"
 }
 
 fn resistance_of(graded: Graded, cell: Int) -> Text {
+  proved require graded.corrected is some(readings) and 0 <= cell < readings.resistances_mohm.size
+
   "cell {cell + 1} has {short(graded.readings().resistances_mohm[cell].text())} mΩ"
 }
 
