@@ -51,16 +51,34 @@ fn read_json<T: Json + Owned>(file: cli.File) -> T {
 }
 
 fn read_and_grade(file: cli.File, types: [ModuleType]) -> List<Graded> {
+  // Every module in the file is graded, just as it was read.
+  claim if succeeds {
+    any read_json<List<Module>>(source) returned listed {
+      source == file
+        and any batch.grade_all(given, _) returned graded { given == listed and graded == result }
+    }
+  }
+
   modules = read_json<List<Module>>(file)
   batch.grade_all(modules, types) catch e { fail BadInput { message: "{file.text()}: {e}" } }
 }
 
 fn run_grade(file: cli.File, options: Grading) -> Outcome {
+  claim before report.grades(graded) { read_and_grade(file, _) returned graded }
+
   types = read_json<List<ModuleType>>(options.limits)
   Outcome { report: report.grades(read_and_grade(file, types)), exit_code: 0 }
 }
 
 fn run_replace(file: cli.File, options: Replacing) -> Outcome {
+  // The whole pack is matched with the whole stock, and the whole answer goes into the report.
+  claim before matching.find_replacements(whole_pack, _, whole_stock) {
+    read_and_grade(file, _) returned whole_pack
+      and read_and_grade(options.stock, _) returned whole_stock
+  }
+
+  claim before report.replacements(_, found) { matching.find_replacements returned found }
+
   types = read_json<List<ModuleType>>(options.limits)
   pack = read_and_grade(file, types)
   stock = read_and_grade(options.stock, types)
@@ -87,6 +105,8 @@ fn run(command: Command) -> Outcome {
 }
 
 fn main() -> u8 {
+  claim if io.with_stdout failed { result == 3 }
+
   options = cli.read<Options>("battery") catch e { return cli.report(e) }
   outcome = run(options.command) catch e {
     return io.report(2, "battery: {system.unquoted_line(e.message)}")

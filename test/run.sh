@@ -29,5 +29,19 @@ expect_text out 'Replacing P3'
 expect_exit 2 "$PROGRAM" grade missing --limits "$demo/limits.json"
 expect_text err 'no such file or folder'
 
+# A report that can't be written mustn't pass for a whole one, or for "nothing to offer".
+without_output() { "$@" >&-; }
+
+expect_exit 3 without_output "$PROGRAM" grade "$demo/stock.json" --limits "$demo/limits.json"
+expect_text err 'the report is incomplete'
+
+for module in P1 P3; do
+  expect_exit 3 without_output "$PROGRAM" replace "$demo/pack.json" --module $module \
+    --stock "$demo/stock.json" --limits "$demo/limits.json"
+done
+
+expect_exit 2 "$PROGRAM" grade "$demo/stock.json"
+expect_text err --limits
+
 expect_exit 0 "$PROGRAM" --help
 expect_text out usage
