@@ -1,6 +1,11 @@
 // These tests run the real main on a simulated machine.
 
+import random
 import server/scenarios { CommandResult, run_command, start_command, write_file }
+import ./model { draw_module, model_grade, model_offers }
+import ./samples { cell, leaf, leaf_module }
+import ./standards { AllowedSpread, Limits }
+import ./units { AmpHours, Capacity }
 
 const limits: Str = embed "../demo/limits.json"
 const stock: Str = embed "../demo/stock.json"
@@ -96,6 +101,108 @@ test "there has to be a module to take out" with scenarios {
   })
 }
 
+fn write_workshop(types: List<ModuleType>, in_pack: List<Module>, in_stock: List<Module>) {
+  write_file("limits", json.encode(types))
+  write_file("pack", json.encode(in_pack))
+  write_file("stock", json.encode(in_stock))
+}
+
+fn zoe_module(id: Text, capacity_ah: Capacity) -> Module {
+  Module { ..leaf_module(id, capacity_ah), type_name: "zoe", cell_count: 1, cells: [cell()] }
+}
+
+test "in a mixed pack, the module that's taken out sets the type, cells and spread" with scenarios {
+  pack_spread = AllowedSpread { ..leaf.limits.pack_spread, capacity_ah: 6 }
+  zoe = ModuleType { ..leaf, name: "zoe", limits: Limits { ..leaf.limits, pack_spread } }
+  in_pack = [leaf_module("P1", 50), zoe_module("P2", 46), leaf_module("P3", 49)]
+  in_stock = [
+    leaf_module("L1", 50),
+    zoe_module("Z1", 55),
+    leaf_module("L2", 51),
+    zoe_module("Z2", 55.001),
+    Module { ..leaf_module("Z3", 50), type_name: "zoe" },
+  ]
+
+  for_zoe = """
+    Replacing P2 (zoe, 1 cell, vehicle)
+
+    Replacement  Limited by  Pack Ah  Spread Ah  Spread mΩ  Spread V
+    Z1           P3           49.000      6.000     0.0000   0.00000
+
+    Not offered:
+      L1: it's of another type
+      L2: it's of another type
+      Z2: the pack would spread by 6.001 Ah (6 allowed)
+      Z3: it has another number of cells
+
+    """
+
+  for_leaf = """
+    Replacing P3 (leaf, 2 cells, vehicle)
+
+    Replacement  Limited by  Pack Ah  Spread Ah  Spread mΩ  Spread V
+    L1           P2           46.000      4.000     0.0000   0.00000
+
+    Not offered:
+      Z1: it's of another type
+      L2: the pack would spread by 5 Ah (4 allowed)
+      Z2: it's of another type
+      Z3: it's of another type
+
+    """
+
+  with_demo(() => {
+    write_workshop([leaf, zoe], in_pack, in_stock)
+    expect run_command(replace_in_pack) == CommandResult { stdout: for_zoe }
+    expect run_command("{replace_in_pack} --module P3") == CommandResult { stdout: for_leaf }
+  })
+}
+
+test "a module in the pack that the stock shows to be unsafe stops the repair" with scenarios {
+  expected = "Replacing P3 (leaf-24, 2 cells, stationary)\n\n"
+    + "Nothing can be offered: P1 would stay in the pack, and its readings in the stock are unsafe.\n"
+
+  with_demo(() => {
+    write_file("stock", stock.replace("S5", "P1"))
+    expect run_command(replace_in_pack) == CommandResult { exit_code: 1, stdout: expected }
+  })
+}
+
+// The first three columns of each row of the report's table that's about a module in stock.
+fn stock_rows(printed: Str) -> List<Text> {
+  rows = printed.lines().filter(line => line.starts_with("S") and not line.contains(":"))
+  rows.map(row => row.words().list()[..3].join(" "))
+}
+
+test "what the command prints agrees with the model, in mixed workshops" with scenarios {
+  with_demo(() => {
+    var rng = random.new(2), offer_count = 0
+    for _ in 0..60 {
+      var in_pack = List<Module>(), in_stock = List<Module>()
+      for n in 0..=rng.below(3) { in_pack.push(draw_module(edit rng, "P{n}")) }
+      for n in 0..24 { in_stock.push(draw_module(edit rng, "S{n}")) }
+      for edit module in in_pack { module.type_name = ["leaf", "zoe"][rng.below(2)] }
+      for edit module in in_stock { module.type_name = ["leaf", "zoe"][rng.below(2)] }
+      write_workshop([leaf, ModuleType { ..leaf, name: "zoe" }], in_pack, in_stock)
+
+      graded = run_command("grade stock --limits limits")
+      expect graded.exit_code == 0
+      expect stock_rows(graded.stdout)
+        == in_stock.map(each => "{each.id} {each.type_name} {model_grade(each).name}")
+
+      slot = rng.below(in_pack.size)
+      offers = model_offers(in_pack, slot, in_stock)
+      replaced = run_command("{replace_in_pack} --module P{slot}")
+      expect replaced.exit_code == if offers.is_empty() { 1 } else { 0 }
+      expect stock_rows(replaced.stdout)
+        == offers.map(offer => "{offer.id} {offer.limiting_id} {AmpHours.units(offer.capacity)}")
+      offer_count += offers.size
+    }
+
+    expect offer_count > 50  // Otherwise the two could agree just by refusing everything.
+  })
+}
+
 // Makes one edit to a file of the demo, and expects it to be refused with this message.
 fn expect_bad_edit(file: Str, from: Str, to: Str, message: Str) {
   with_demo(() => {
@@ -119,6 +226,13 @@ test "bench results that can't be trusted are refused" with scenarios {
     ("1.9", "1,9", "stock:4: must be JSON, but has a syntax error at line 4, column 37"),
     ("S1", " ", `stock:3: "[0].id": can't be blank`),
     ("S2", "S1", "stock: module S1 is listed more than once"),
+    (`"S1"`, `"S1", "id": "S7"`, `stock:3: "[0].id": appears twice`),
+    (`"cell_count": 2`, `"cell_count": 0`, `stock:3: "[0].cell_count": must be at least 1`),
+    (
+      `"S1", "type_name": "leaf-24"`,
+      `"A\nB", "type_name": "zoe"`,
+      `stock: module A\x0aB is of type zoe, which has no limits`,
+    ),
     ("leaf-24", "zoe", "stock: module S1 is of type zoe, which has no limits"),
   )
 
@@ -141,6 +255,76 @@ test "limits that make no sense are refused" with scenarios {
   )
 
   expect_bad_edit("limits", from, to, "limits:{message}")
+}
+
+// Every way to leave one number out of a JSON object in this text.
+fn without_one_number(text: Str) -> List<Text> {
+  var variants = List<Text>()
+  for colon in 0..text.size - 1 {
+    if text[colon] != ':' or not text[colon + 1].is_digit() { continue }
+    start = text[..colon - 1].find_last('"') else panic("a name comes before a colon")
+    end = text.bytes.skip(colon + 1, number_bytes)
+    variants.push(
+      if text[end] == ',' {
+        text[..start] + text[end + 1..]
+      } else {
+        text[..start - 1] + text[end..]
+      }
+    )
+  }
+
+  variants
+}
+
+const number_bytes = ascii_set("0123456789.")
+
+test "no reading or limit is filled in if it's left out" with scenarios {
+  (file, complete, count) =
+    each(("stock", json.encode([leaf_module()]), 7), ("limits", json.encode([leaf]), 20))
+  variants = without_one_number(complete)
+  expect variants.size == count
+  with_demo(() => {
+    write_workshop([leaf], [], [leaf_module()])
+    for variant in variants {
+      write_file(file, variant)
+      refused = run_command("grade stock --limits limits")
+      expect refused.exit_code == 2 and refused.stderr.ends_with("is needed\n")
+    }
+  })
+}
+
+test "a number with too many places is refused, and not rounded into a limit" with scenarios {
+  (from, to, field, places) = each(
+    (": 10,", ": -0.001,", `3: "[0].temperature_c"`, 2),
+    ("1.9", "1.90001", `4: "[0].cells[0].resistance_mohm"`, 4),
+    ("3.85", "2.999999", `4: "[0].cells[0].voltage_v"`, 5),
+  )
+
+  expect_bad_edit(
+    "stock",
+    from,
+    to,
+    "stock:{field}: must have at most {places} digits after the point",
+  )
+}
+
+test "a type that has two sets of limits is refused" with scenarios {
+  with_demo(() => {
+    write_workshop([leaf, leaf], [], [])
+    expect_refusal(
+      "grade stock --limits limits",
+      "stock: the limits list the type leaf more than once",
+    )
+  })
+}
+
+test "replace refuses a repeated id in the pack or in the stock" with scenarios {
+  (file, contents, id) =
+    each(("pack", pack.replace("P4", "P1"), "P1"), ("stock", stock.replace("S5", "S1"), "S1"))
+  with_demo(() => {
+    write_file(file, contents)
+    expect_refusal(replace_in_pack, "{file}: module {id} is listed more than once")
+  })
 }
 
 test "a missing file is named" with scenarios {

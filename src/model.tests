@@ -28,7 +28,7 @@ fn is_unsafe(module: Module) -> Bool {
     or (is_in_table(module) and resistances(module).any(each => each > 50_000))
 }
 
-fn model_grade(module: Module) -> Grade {
+pub fn model_grade(module: Module) -> Grade {
   if is_unsafe(module) { return :recycle }
   if not is_in_table(module) or module.cells.size != module.cell_count { return :retest }
 
@@ -44,9 +44,9 @@ fn model_grade(module: Module) -> Grade {
 
 fn are_within(values: [Int], gap: Int) -> Bool { values.all(a => values.all(b => a - b <= gap)) }
 
-data ModelOffer { id: Text, limiting_id: Text, capacity: Int, spread: Int }
+pub data ModelOffer { id: Text, limiting_id: Text, capacity: Int, spread: Int }
 
-fn model_offers(pack: [Module], slot: Int, stock: [Module]) -> List<ModelOffer> {
+pub fn model_offers(pack: [Module], slot: Int, stock: [Module]) -> List<ModelOffer> {
   var offers = List<ModelOffer>()
   for candidate in stock {
     repaired = pack[..slot] + [candidate] + pack[slot + 1..]
@@ -104,7 +104,7 @@ fn draw<T: Copy>(edit rng: random.Rng, ordinary: [T], odd: [T]) -> T {
   choices[rng.below(choices.size)]
 }
 
-fn draw_module(edit rng: random.Rng, id: Text) -> Module {
+pub fn draw_module(edit rng: random.Rng, id: Text) -> Module {
   cell_count = draw<Int>(edit rng, [2], [1, 3])
   var cells = List<Cell>()
   for _ in 0..draw<Int>(edit rng, [cell_count], [0, 2, 3]) {

@@ -35,3 +35,10 @@ expect_lines 5000 'leaf-24  recycle'
 "$PROGRAM" replace pack.json --stock stock.json --limits "$limits" > out
 expect_lines 3500 '^S'
 expect_lines 16500 '^  S'
+
+# A second record of a module is found even at the far end of the stock.
+sed 's/"S19999"/"S19998"/' stock.json > repeated.json
+code=0
+"$PROGRAM" grade repeated.json --limits "$limits" > out 2>&1 || code=$?
+[ "$code" = 2 ] || { echo "expected exit code 2 for a repeated id, but got $code"; exit 1; }
+expect_lines 1 'module S19998 is listed more than once'
