@@ -41,6 +41,7 @@ test "a table can't be empty, out of order or have a temperature twice" {
   expect Table.of([]) is none
   expect Table.of([workshop[1], workshop[0]]) is none
   expect Table.of([workshop[1], workshop[1]]) is none
+  expect Table.of(workshop + [workshop[each(0..3)]]) is none
 }
 
 test "the largest readings can be corrected by the widest table" {

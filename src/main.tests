@@ -96,6 +96,8 @@ test "an empty stock exits with 1" with scenarios {
 test "there has to be a module to take out" with scenarios {
   with_demo(() => {
     expect_refusal("{replace_in_pack} --module S1", "pack: the pack has no module S1")
+    expect_refusal("{replace_in_pack} --module P", "pack: the pack has no module P")
+    expect_refusal("{replace_in_pack} --module p3", "pack: the pack has no module p3")
     write_file("pack", "[]")
     expect_refusal(replace_in_pack, "pack: the pack is empty")
   })
@@ -306,6 +308,13 @@ test "a number with too many places is refused, and not rounded into a limit" wi
     to,
     "stock:{field}: must have at most {places} digits after the point",
   )
+}
+
+test "the lowest safe voltage may equal the highest" with scenarios {
+  with_demo(() => {
+    write_file("limits", limits.replace("4.2", "3.0"))
+    expect run_command("grade stock --limits limits").exit_code == 0
+  })
 }
 
 test "a type that has two sets of limits is refused" with scenarios {
