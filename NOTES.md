@@ -19,7 +19,8 @@ SPEC.md leaves these open. Each has the answer that the program gives today.
    them in the pack, and ask for the other.
 7. **What if the pack and the stock both list a module, with different readings?** The pack's are
    used, unless those in stock fail on safety. Then nothing is offered while that module would stay
-   in the pack. So a customer's modules need ids that the stock doesn't use for other modules.
+   in the pack, though it can be taken out with `--module`. So a customer's modules need ids that
+   the stock doesn't use for other modules.
 
 ## Rules that must always hold
 1. A module that fails a safety measurement is never reused, whatever its capacity.
@@ -43,7 +44,8 @@ SPEC.md leaves these open. Each has the answer that the program gives today.
 - If several modules tie for the lowest capacity, the first in the pack is named. The replacement
   takes the place of the one that's taken out.
 - A pack's worst module is an unsafe one if it has one, and otherwise the one with the least capacity
-  in the lowest grade. One that needs a retest is only chosen if they all do.
+  in the lowest grade, after correction. Of a tie, it's the first. One that needs a retest is only
+  chosen if they all do.
 - A whole file is refused for a missing or unknown field, a repeated id or type, a type with no
   limits, a resistance of zero, a table that isn't in rising order, or a vehicle limit that's looser
   than the stationary one.

@@ -80,20 +80,54 @@ pub fn best_offer(pack: [Module], stock: [Module], types: [ModuleType]) -> Offer
 ```
 
 ## What's proved
-For all readings and limits:
+For all readings and limits, in grading:
 - A module is only graded for reuse if all of its cells were measured, and are within the safety
   limits. One that fails a safety limit is recycled, whatever its capacity.
 - A module that was measured outside the table gets a retest, unless its voltage is unsafe.
 - A corrected reading is on the straight line between the two nearest rows of the table, with
   capacity rounded down and resistance up, by less than the last decimal place.
-- The weak cells that are listed are exactly those too far behind another cell of their module.
+- The weak cells that are found are exactly those too far behind another cell of their module.
 - A safe, fully measured module gets the best grade whose limits it meets, by its own type's limits.
+  One that's vehicle grade meets the stationary limits too.
+- A grade's reasons are all of its safety failures if it has any, or else all that calls for a retest,
+  or else all that keeps it from the next grade up. Each names the right cell.
+- A list of modules is graded if and only if no id or type is repeated, and each module's type has
+  limits. So within a file, a record that passes can't hide one that fails.
+
+In matching:
 - A module in stock is offered if and only if it's vehicle grade, matches in type and cell count, isn't
   in the pack already, and leaves a pack whose modules are all known to be safe and within the spread.
-- The limiting module has the lowest capacity in the repaired pack, and that's the capacity given.
-- Correcting, grading and matching don't crash, given a position that's in the pack.
+  A module that stays in the pack doesn't count as safe if the stock has an unsafe record of it.
+- An offer gives the repaired pack's exact spread and lowest capacity, and names the first module in
+  the pack that has that capacity.
+- The offers that leave the most capacity come first, and among those the least spread in capacity.
+- A reason for not offering a module, or for offering nothing, is true, and so are its figures.
+- The worst module is an unsafe one if there is one, and otherwise the first with the least corrected
+  capacity in the lowest grade. One that needs a retest comes last.
+
+In the command:
+- Every module that's read from a file is graded. The whole pack is matched with the whole stock, and
+  all of the grades or matches are handed to the report.
+- If writing the report fails, the exit code is 3. A closed pipe ends the command with 141 instead.
+
+Correcting, grading and matching don't crash, given a position that's in the pack. Nor can the report
+fail to find a cell or a reading that it names.
+
+## Where the proofs stop
+They're about the values that were read and the values that are handed to the report, and not about
+the text of either. Matching doesn't look for repeated ids itself, so a caller of the library has to
+grade a pack or a stock with one call of `batch.grade_all`, as above.
+
+These are checked at run time, as a file is read or a value is built: the ranges of numbers, that a
+table is in rising order, and that no vehicle limit is looser than the stationary one. So is that the
+position to replace is in the pack, and that `grading.grade` is given the module's own type.
 
 ## What's only tested
-Reading the files and refusing bad ones, the printed reports, the reasons and the spread figures in
-them, the order of the offers, and the choice of the worst module. Grades and offers are also compared
-with a separate, plain model. The ranges of numbers are checked as they're read.
+- Reading the files, and refusing a missing or unknown field or a number with too many places.
+- The text of the reports and the errors, and that a name can't put control characters in them.
+- That the command uses the limits that it read, takes out the module that was named or else the
+  worst, and exits with 0, 1 or 2 when it should.
+- A stock of 20,000 modules, through the built program.
+
+Grades and offers are also compared with a separate, plain model, both in the library and as the
+command prints them for packs and stocks of mixed types.
