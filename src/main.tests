@@ -336,6 +336,17 @@ test "replace refuses a repeated id in the pack or in the stock" with scenarios 
   })
 }
 
+test "an option that's given twice is refused, and its first value isn't dropped" with scenarios {
+  (arguments, option) = each(
+    ("{replace_in_pack} --module P1 --module P3", "--module"),
+    ("{replace_in_pack} --stock pack", "--stock"),
+    ("{replace_in_pack} --limits limits", "--limits"),
+    ("grade stock --limits lost --limits limits", "--limits"),
+  )
+
+  with_demo(() => expect_refusal(arguments, "{option} was given twice (see --help)"))
+}
+
 test "a missing file is named" with scenarios {
   with_demo(() => expect_refusal("grade lost --limits limits", "lost: no such file or folder"))
 }
