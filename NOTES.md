@@ -46,6 +46,7 @@ SPEC.md leaves these open. Each has the answer that the program gives today.
 - A pack's worst module is an unsafe one if it has one, and otherwise the one with the least capacity
   in the lowest grade, after correction. Of a tie, it's the first. One that needs a retest is only
   chosen if they all do.
+- An option that's given twice is refused.
 - A whole file is refused for a missing or unknown field, a repeated id or type, a type with no
   limits, a resistance of zero, a table that isn't in rising order, or a vehicle limit that's looser
   than the stationary one.

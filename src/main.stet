@@ -107,7 +107,7 @@ fn run(command: Command) -> Outcome {
 fn main() -> u8 {
   claim if io.with_stdout failed { result == 3 }
 
-  options = cli.read<Options>("battery") catch e { return cli.report(e) }
+  options = cli.read<Options>("battery", reject_repeats: true) catch e { return cli.report(e) }
   outcome = run(options.command) catch e {
     return io.report(2, "battery: {system.unquoted_line(e.message)}")
   }
