@@ -322,7 +322,7 @@ test "a type that has two sets of limits is refused" with scenarios {
     write_workshop([leaf, leaf], [], [])
     expect_refusal(
       "grade stock --limits limits",
-      "stock: the limits list the type leaf more than once",
+      "limits: the limits list the type leaf more than once",
     )
   })
 }
