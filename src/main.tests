@@ -327,6 +327,30 @@ test "a type that has two sets of limits is refused" with scenarios {
   })
 }
 
+test "a refusal begins with the file that needs mending" with scenarios {
+  (arguments, file, contents) = each(
+    ("grade stock --limits limits", "stock", stock),
+    ("grade stock --limits limits", "limits", limits),
+    ("{replace_in_pack}", "pack", pack),
+    ("{replace_in_pack}", "stock", stock),
+    ("{replace_in_pack}", "limits", limits),
+  )
+
+  entries = contents.trim().trim_prefix("[").trim_suffix("]")
+  spoiled = each(
+    "[{entries}, {entries}]",
+    "[{entries}",
+    "[{entries}, \{}]",
+    contents.replace(": 10,", ": -300,"),
+  )
+
+  with_demo(() => {
+    write_file(file, spoiled)
+    refused = run_command(arguments)
+    expect refused.exit_code == 2 and refused.stderr.starts_with("battery: {file}:")
+  })
+}
+
 test "replace refuses a repeated id in the pack or in the stock" with scenarios {
   (file, contents, id) =
     each(("pack", pack.replace("P4", "P1"), "P1"), ("stock", stock.replace("S5", "S1"), "S1"))
