@@ -50,7 +50,7 @@ fn read_json<T: Json + Owned>(file: cli.File) -> T {
   }
 }
 
-fn read_and_grade(file: cli.File, types: [ModuleType]) -> List<Graded> {
+fn read_and_grade(file: cli.File, types: [ModuleType], limits_file: cli.File) -> List<Graded> {
   // Every module in the file is graded, just as it was read.
   claim if succeeds {
     any read_json<List<Module>>(source) returned listed {
@@ -60,28 +60,31 @@ fn read_and_grade(file: cli.File, types: [ModuleType]) -> List<Graded> {
   }
 
   modules = read_json<List<Module>>(file)
-  batch.grade_all(modules, types) catch e { fail BadInput { message: "{file.text()}: {e}" } }
+  batch.grade_all(modules, types) catch e {
+    at_fault = if e is :repeated_type(_) { limits_file } else { file }
+    fail BadInput { message: "{at_fault.text()}: {e}" }
+  }
 }
 
 fn run_grade(file: cli.File, options: Grading) -> Outcome {
-  claim before report.grades(graded) { read_and_grade(file, _) returned graded }
+  claim before report.grades(graded) { read_and_grade(file, _, _) returned graded }
 
   types = read_json<List<ModuleType>>(options.limits)
-  Outcome { report: report.grades(read_and_grade(file, types)), exit_code: 0 }
+  Outcome { report: report.grades(read_and_grade(file, types, options.limits)), exit_code: 0 }
 }
 
 fn run_replace(file: cli.File, options: Replacing) -> Outcome {
   // The whole pack is matched with the whole stock, and the whole answer goes into the report.
   claim before matching.find_replacements(whole_pack, _, whole_stock) {
-    read_and_grade(file, _) returned whole_pack
-      and read_and_grade(options.stock, _) returned whole_stock
+    read_and_grade(file, _, _) returned whole_pack
+      and read_and_grade(options.stock, _, _) returned whole_stock
   }
 
   claim before report.replacements(_, found) { matching.find_replacements returned found }
 
   types = read_json<List<ModuleType>>(options.limits)
-  pack = read_and_grade(file, types)
-  stock = read_and_grade(options.stock, types)
+  pack = read_and_grade(file, types, options.limits)
+  stock = read_and_grade(options.stock, types, options.limits)
   slot = if options.module is some(id) {
     pack.find_where(each => each.module.id == id)
       else fail BadInput { message: "{file.text()}: the pack has no module {id}" }
