@@ -105,6 +105,11 @@ test "a record in stock blocks nothing if it's safe, or is of the module that's 
   expect replace_first(customer, [record, leaf_module("new")]).offers.size == 1
 }
 
+test "a module that failed on safety isn't offered because it passed on another day" {
+  stock = graded([leaf_module("S1", voltage_v: 1)]) + graded([leaf_module("S1")])
+  expect find_replacements(graded(customer), 0, stock).offers.is_empty()
+}
+
 test "the worst module is an unsafe one, or else the emptiest of the lowest grade" {
   cold = Module { ..leaf_module("cold"), temperature_c: -9 }
   modules = [
