@@ -54,6 +54,13 @@ pub fn find_replacements(pack: [Graded], slot: Size, stock: [Graded]) -> Matches
     }
   }
 
+  // No module goes into the pack if any record of it, there or in stock, failed on safety.
+  claim if succeeds {
+    every offer in result.offers {
+      not is_condemned(offer.id, pack) and not is_condemned(offer.id, stock)
+    }
+  }
+
   // No module stays in the pack if any record of it, there or in stock, failed on safety.
   claim if succeeds {
     every at, kept in pack {
@@ -205,8 +212,8 @@ spec fn keeps_condemned(pack: [Graded], slot: Size, stock: [Graded]) -> Bool {
   any at, each in pack { at != slot and is_condemned(each.module.id, stock) }
 }
 
-spec fn is_condemned(id: Name, stock: [Graded]) -> Bool {
-  stock.any(record => record.module.id == id and record.is_unsafe())
+spec fn is_condemned(id: Name, records: [Graded]) -> Bool {
+  records.any(record => record.module.id == id and record.is_unsafe())
 }
 
 // The offer is for this candidate, gives the repaired pack's spread, and names the first of the
