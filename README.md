@@ -74,7 +74,7 @@ import ./standards { ModuleType }
 
 pub fn best_offer(pack: [Module], stock: [Module], types: [ModuleType]) -> Offer? {
   graded_pack = batch.grade_all(pack, types)
-  slot = try matching.find_worst(graded_pack)
+  slot = try matching.find_worst(graded_pack.modules)
   matching.find_replacements(graded_pack, slot, batch.grade_all(stock, types)).offers.first()
 }
 ```
@@ -92,12 +92,13 @@ For all readings and limits, in grading:
 - A grade's reasons are all of its safety failures if it has any, or else all that calls for a retest,
   or else all that keeps it from the next grade up. Each names the right cell.
 - A list of modules is graded if and only if no id or type is repeated, and each module's type has
-  limits. So within a file, a record that passes can't hide one that fails.
+  limits. Matching only takes a list that was graded whole, so a record that passes can't hide one that fails.
 
 In matching:
 - A module in stock is offered if and only if it's vehicle grade, matches in type and cell count, isn't
   in the pack already, and leaves a pack whose modules are all known to be safe and within the spread.
   A module that stays in the pack doesn't count as safe if the stock has an unsafe record of it.
+- No module is offered if the pack or the stock has an unsafe record of it.
 - An offer gives the repaired pack's exact spread and lowest capacity, and names the first module in
   the pack that has that capacity.
 - The offers that leave the most capacity come first, and among those the least spread in capacity.
@@ -115,8 +116,8 @@ fail to find a cell or a reading that it names.
 
 ## Where the proofs stop
 They're about the values that were read and the values that are handed to the report, and not about
-the text of either. Matching doesn't look for repeated ids itself, so a caller of the library has to
-grade a pack or a stock with one call of `batch.grade_all`, as above.
+the text of either. Matching trusts the limits that each batch was graded by, so a caller of the
+library has to grade the pack and the stock by the same ones, as above.
 
 These are checked at run time, as a file is read or a value is built: the ranges of numbers, that a
 table is in rising order, and that no vehicle limit is looser than the stationary one. So is that the

@@ -22,21 +22,21 @@ Problem is Shown {
   }
 }
 
+// A whole pack or a whole stock. Only `grade_all` makes one, so two can't be joined unchecked.
+pub type Batch { pub readonly modules: List<Graded> }
+  // A module has only one record, so one that passes can't hide one that fails.
+  claim every i, a in @modules {
+    every j, b in @modules { i == j or a.module.id != b.module.id }
+  }
+
 // Returns the modules' grades in the same order.
-pub fn grade_all(modules: [Module], types: [ModuleType]) -> List<Graded> fails Problem {
-  claim if succeeds { result.size == modules.size }
+pub fn grade_all(modules: [Module], types: [ModuleType]) -> Batch fails Problem {
+  claim if succeeds { result.modules.size == modules.size }
   claim if succeeds {
     every at, module in modules {
       any each in types {
-        each.name == module.type_name and result[at] == grading.grade(module, each)
+        each.name == module.type_name and result.modules[at] == grading.grade(module, each)
       }
-    }
-  }
-
-  // A module has only one record, so one that passes can't hide one that fails.
-  claim if succeeds {
-    every i, a in modules {
-      every j, b in modules { i == j or a.id != b.id }
     }
   }
 
@@ -49,11 +49,14 @@ pub fn grade_all(modules: [Module], types: [ModuleType]) -> List<Graded> fails P
   if first_repeat(types.map(each => each.name)) is some(name) { fail :repeated_type(name) }
   if first_repeat(modules.map(module => module.id)) is some(id) { fail :repeated_id(id) }
 
-  modules.map(module => {
+  var graded = List<Graded>()
+  for module in modules {
     module_type = types.first_where(each => each.name == module.type_name)
       else fail Problem.unknown_type(module.id, module.type_name)
-    grading.grade(module, module_type)
-  })
+    graded.push(grading.grade(module, module_type))
+  }
+
+  Batch { modules: graded }
 }
 
 fn first_repeat(names: [Text]) -> Text? {

@@ -5,9 +5,8 @@ import io
 import json { Json }
 import scan
 import system
-import ./batch
+import ./batch { Batch }
 import ./bench { Module }
-import ./grading { Graded }
 import ./matching
 import ./report
 import ./standards { ModuleType }
@@ -50,7 +49,7 @@ fn read_json<T: Json + Owned>(file: cli.File) -> T {
   }
 }
 
-fn read_and_grade(file: cli.File, types: [ModuleType], limits_file: cli.File) -> List<Graded> {
+fn read_and_grade(file: cli.File, types: [ModuleType], limits_file: cli.File) -> Batch {
   // Every module in the file is graded, just as it was read.
   claim if succeeds {
     any read_json<List<Module>>(source) returned listed {
@@ -67,10 +66,13 @@ fn read_and_grade(file: cli.File, types: [ModuleType], limits_file: cli.File) ->
 }
 
 fn run_grade(file: cli.File, options: Grading) -> Outcome {
-  claim before report.grades(graded) { read_and_grade(file, _, _) returned graded }
+  claim before report.grades(graded) {
+    any read_and_grade(source, _, _) returned whole { source == file and graded == whole.modules }
+  }
 
   types = read_json<List<ModuleType>>(options.limits)
-  Outcome { report: report.grades(read_and_grade(file, types, options.limits)), exit_code: 0 }
+  graded = read_and_grade(file, types, options.limits)
+  Outcome { report: report.grades(graded.modules), exit_code: 0 }
 }
 
 fn run_replace(file: cli.File, options: Replacing) -> Outcome {
@@ -86,18 +88,19 @@ fn run_replace(file: cli.File, options: Replacing) -> Outcome {
   pack = read_and_grade(file, types, options.limits)
   stock = read_and_grade(options.stock, types, options.limits)
   slot = if options.module is some(id) {
-    pack.find_where(each => each.module.id == id)
+    pack.modules.find_where(each => each.module.id == id)
       else fail BadInput { message: "{file.text()}: the pack has no module {id}" }
   } else {
-    matching.find_worst(pack) else fail BadInput { message: "{file.text()}: the pack is empty" }
+    matching.find_worst(pack.modules)
+      else fail BadInput { message: "{file.text()}: the pack is empty" }
   }
 
   matches = matching.find_replacements(pack, slot, stock) catch why {
-    return Outcome { report: report.blocked(pack[slot], why), exit_code: 1 }
+    return Outcome { report: report.blocked(pack.modules[slot], why), exit_code: 1 }
   }
 
   exit_code: u8 = if matches.offers.is_empty() { 1 } else { 0 }
-  Outcome { report: report.replacements(pack[slot], matches), exit_code }
+  Outcome { report: report.replacements(pack.modules[slot], matches), exit_code }
 }
 
 fn run(command: Command) -> Outcome {

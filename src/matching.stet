@@ -2,6 +2,7 @@
 
 must not panic
 
+import ./batch { Batch }
 import ./bench { Name }
 import ./grading { Grade, Graded }
 import ./spread { Spread }
@@ -37,19 +38,21 @@ pub type Blocked =
 // `slot` is the position in `pack` of the module that's taken out, and that module's type sets the
 // allowed spread. The offers that leave the pack with the most capacity come first. Among those,
 // the closest match is first, which saves the better modules for packs that can use them.
-pub fn find_replacements(pack: [Graded], slot: Size, stock: [Graded]) -> Matches fails Blocked {
-  require slot < pack.size
+pub fn find_replacements(pack: Batch, slot: Size, stock: Batch) -> Matches fails Blocked {
+  require slot < pack.modules.size
 
   claim if succeeds {
     every offer in result.offers {
-      any candidate in stock {
-        is_compatible(pack, slot, candidate) and describes(offer, pack, slot, candidate)
+      any candidate in stock.modules {
+        is_compatible(pack.modules, slot, candidate)
+          and describes(offer, pack.modules, slot, candidate)
       }
     }
   }
 
-  claim every candidate in stock {
-    if is_compatible(pack, slot, candidate) and not keeps_condemned(pack, slot, stock) {
+  claim every candidate in stock.modules {
+    if is_compatible(pack.modules, slot, candidate)
+        and not keeps_condemned(pack.modules, slot, stock.modules) {
       succeeds and result.offers.any(offer => offer.id == candidate.module.id)
     }
   }
@@ -57,18 +60,20 @@ pub fn find_replacements(pack: [Graded], slot: Size, stock: [Graded]) -> Matches
   // No module goes into the pack if any record of it, there or in stock, failed on safety.
   claim if succeeds {
     every offer in result.offers {
-      not is_condemned(offer.id, pack) and not is_condemned(offer.id, stock)
+      not is_condemned(offer.id, pack.modules) and not is_condemned(offer.id, stock.modules)
     }
   }
 
   // No module stays in the pack if any record of it, there or in stock, failed on safety.
   claim if succeeds {
-    every at, kept in pack {
-      at == slot or (not kept.is_unsafe() and not is_condemned(kept.module.id, stock))
+    every at, kept in pack.modules {
+      at == slot or (not kept.is_unsafe() and not is_condemned(kept.module.id, stock.modules))
     }
   }
 
-  claim if succeeds { result.offers.size + result.rejections.size == stock.size }
+  claim if succeeds {
+    result.offers.size + result.rejections.size == stock.modules.size
+  }
 
   claim if succeeds {
     every j in 0..result.offers.size {
@@ -78,22 +83,23 @@ pub fn find_replacements(pack: [Graded], slot: Size, stock: [Graded]) -> Matches
 
   // The reasons that are given for not offering a module are true.
   claim if fails Blocked(why) {
-    blocks(why, pack[..slot] + pack[slot + 1..], pack[slot], stock)
+    blocks(why, pack.modules[..slot] + pack.modules[slot + 1..], pack.modules[slot], stock.modules)
   }
 
   claim if succeeds {
     every rejection in result.rejections {
-      any candidate in stock {
-        candidate.module.id == rejection.id and applies(rejection.objection, pack, slot, candidate)
+      any candidate in stock.modules {
+        candidate.module.id == rejection.id
+          and applies(rejection.objection, pack.modules, slot, candidate)
       }
     }
   }
 
-  check_kept_modules(pack, slot, stock)
+  check_kept_modules(pack.modules, slot, stock.modules)
 
   var offers = List<Offer>(), rejections = List<Rejection>()
-  for candidate in stock {
-    match consider(pack, slot, candidate) {
+  for candidate in stock.modules {
+    match consider(pack.modules, slot, candidate) {
       :offered(offer) => offers.push(offer)
       :rejected(objection) => rejections.push(Rejection { id: candidate.module.id, objection })
     }

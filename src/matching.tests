@@ -3,7 +3,7 @@ import ./bench { Module }
 import ./samples { cell, leaf, leaf_module }
 import ./standards { ModuleType }
 
-fn graded(modules: [Module]) -> List<Graded> {
+fn graded(modules: [Module]) -> Batch {
   batch.grade_all(modules, [leaf, ModuleType { ..leaf, name: "zoe" }])
 }
 
@@ -105,10 +105,7 @@ test "a record in stock blocks nothing if it's safe, or is of the module that's 
   expect replace_first(customer, [record, leaf_module("new")]).offers.size == 1
 }
 
-test "a module that failed on safety isn't offered because it passed on another day" {
-  stock = graded([leaf_module("S1", voltage_v: 1)]) + graded([leaf_module("S1")])
-  expect find_replacements(graded(customer), 0, stock).offers.is_empty()
-}
+fn worst_of(pack: [Module]) -> Size? { find_worst(graded(pack).modules) }
 
 test "the worst module is an unsafe one, or else the emptiest of the lowest grade" {
   cold = Module { ..leaf_module("cold"), temperature_c: -9 }
@@ -121,20 +118,18 @@ test "the worst module is an unsafe one, or else the emptiest of the lowest grad
   ]
 
   // Each is worse than all of those before it.
-  for count in 1..=modules.size {
-    expect find_worst(graded([cold] + modules[..count])) == count
-  }
+  for count in 1..=modules.size { expect worst_of([cold] + modules[..count]) == count }
 
-  expect find_worst([]) is none
+  expect worst_of([]) is none
 }
 
 test "the worst module is chosen by its corrected capacity" {
   cold = Module { ..leaf_module("cold", 40), temperature_c: 0 }  // This is 50 Ah when it's warm.
-  expect find_worst(graded([cold, leaf_module("warm", 49.999)])) == 1
-  expect find_worst(graded([leaf_module("warm", 50.001), cold])) == 1
+  expect worst_of([cold, leaf_module("warm", 49.999)]) == 1
+  expect worst_of([leaf_module("warm", 50.001), cold]) == 1
 }
 
 test "of equally bad modules the first is the worst, even if they all need a retest" {
   module = Module { ..leaf_module(), temperature_c: each(25, -9) }
-  expect find_worst(graded([module, Module { ..module, id: "B" }])) == 0
+  expect worst_of([module, Module { ..module, id: "B" }]) == 0
 }

@@ -78,8 +78,8 @@ fn compare_with_model(pack: [Module], slot: Int, stock: [Module]) -> Int {
   types = [leaf, ModuleType { ..leaf, name: "zoe" }]
   graded_pack = batch.grade_all(pack, types)
   graded_stock = batch.grade_all(stock, types)
-  expect graded_pack.map(each => each.grade) == pack.map(model_grade)
-  expect graded_stock.map(each => each.grade) == stock.map(model_grade)
+  expect graded_pack.modules.map(each => each.grade) == pack.map(model_grade)
+  expect graded_stock.modules.map(each => each.grade) == stock.map(model_grade)
 
   expected = model_offers(pack, slot, stock)
   matches = matching.find_replacements(graded_pack, slot, graded_stock) catch _ {
