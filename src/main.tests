@@ -170,6 +170,18 @@ test "a module in the pack that the stock shows to be unsafe stops the repair" w
   })
 }
 
+test "a module that's taken out isn't called fit for a car if the stock shows it's unsafe"
+    with scenarios {
+  in_pack = [leaf_module("P1", 49), leaf_module("P2")]
+  with_demo(() => {
+    write_workshop([leaf], in_pack, [leaf_module("P1", voltage_v: 1), leaf_module("S1")])
+    replaced = run_command(replace_in_pack)
+    expect replaced.exit_code == 0
+    expect replaced.stdout.lines()[0]
+      == "Replacing P1 (leaf, 2 cells, unsafe by the stock's readings)"
+  })
+}
+
 // The first three columns of each row of the report's table that's about a module in stock.
 fn stock_rows(printed: Str) -> List<Text> {
   rows = printed.lines().filter(line => line.starts_with("S") and not line.contains(":"))
