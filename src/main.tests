@@ -2,7 +2,7 @@
 
 import random
 import server/scenarios { CommandResult, run_command, start_command, write_file }
-import ./model { draw_module, model_grade, model_offers }
+import ./model { ModelOffer, draw_module, model_grade, model_offers, model_state }
 import ./samples { cell, leaf, leaf_module }
 import ./standards { AllowedSpread, Limits }
 import ./units { AmpHours, Capacity }
@@ -188,6 +188,10 @@ fn stock_rows(printed: Str) -> List<Text> {
   rows.map(row => row.words().list()[..3].join(" "))
 }
 
+fn offer_columns(offer: ModelOffer) -> Text {
+  "{offer.id} {offer.limiting_id} {AmpHours.units(offer.capacity)}"
+}
+
 test "what the command prints agrees with the model, in mixed workshops" with scenarios {
   with_demo(() => {
     var rng = random.new(2), offer_count = 0
@@ -208,12 +212,36 @@ test "what the command prints agrees with the model, in mixed workshops" with sc
       offers = model_offers(in_pack, slot, in_stock)
       replaced = run_command("{replace_in_pack} --module P{slot}")
       expect replaced.exit_code == if offers.is_empty() { 1 } else { 0 }
-      expect stock_rows(replaced.stdout)
-        == offers.map(offer => "{offer.id} {offer.limiting_id} {AmpHours.units(offer.capacity)}")
+      expect stock_rows(replaced.stdout) == offers.map(offer_columns)
       offer_count += offers.size
     }
 
     expect offer_count > 50  // Otherwise the two could agree just by refusing everything.
+  })
+}
+
+test "it agrees with the model when the stock lists the pack's modules too" with scenarios {
+  with_demo(() => {
+    var rng = random.new(3), offer_count = 0, unsafe_count = 0
+    for _ in 0..100 {
+      var in_pack = List<Module>(), in_stock = List<Module>()
+      for n in 0..=rng.below(3) { in_pack.push(draw_module(edit rng, "P{n}")) }
+      for each in in_pack { in_stock.push(draw_module(edit rng, each.id)) }
+      for n in 0..8 { in_stock.push(draw_module(edit rng, "S{n}")) }
+      write_workshop([leaf, ModuleType { ..leaf, name: "zoe" }], in_pack, in_stock)
+
+      slot = rng.below(in_pack.size)
+      offers = model_offers(in_pack, slot, in_stock)
+      state = model_state(in_pack[slot], in_stock)
+      replaced = run_command("{replace_in_pack} --module P{slot}")
+      expect replaced.stdout.lines()[0].contains(", {state}")
+      expect replaced.exit_code == if offers.is_empty() { 1 } else { 0 }
+      expect stock_rows(replaced.stdout) == offers.map(offer_columns)
+      offer_count += offers.size
+      if state == "unsafe" { unsafe_count += 1 }
+    }
+
+    expect offer_count > 50 and unsafe_count > 10
   })
 }
 

@@ -44,6 +44,19 @@ pub fn model_grade(module: Module) -> Grade {
 
 fn are_within(values: [Int], gap: Int) -> Bool { values.all(a => values.all(b => a - b <= gap)) }
 
+fn has_unsafe_record(id: Str, records: [Module]) -> Bool {
+  records.any(record => record.id == id and is_unsafe(record))
+}
+
+// The first word of what the report should say about the module that's taken out.
+pub fn model_state(removed: Module, stock: [Module]) -> Text {
+  if has_unsafe_record(removed.id, stock + [removed]) {
+    "unsafe"
+  } else {
+    model_grade(removed).name
+  }
+}
+
 pub data ModelOffer { id: Text, limiting_id: Text, capacity: Int, spread: Int }
 
 pub fn model_offers(pack: [Module], slot: Int, stock: [Module]) -> List<ModelOffer> {
@@ -53,7 +66,9 @@ pub fn model_offers(pack: [Module], slot: Int, stock: [Module]) -> List<ModelOff
     fits = model_grade(candidate) == :vehicle
       and candidate.type_name == pack[slot].type_name
       and candidate.cell_count == pack[slot].cell_count
+      and not pack.any(each => each.id == candidate.id)
       and repaired.all(each => not is_unsafe(each) and model_grade(each) != :retest)
+      and not repaired.any(each => has_unsafe_record(each.id, stock))
       and are_within(repaired.map(capacity), 4000)
       and are_within(repaired.flat_map(resistances), 5000)
       and are_within(repaired.flat_map(each => each.cells.map(cell => cell.voltage_v.units)), 5000)
