@@ -19,8 +19,9 @@ SPEC.md leaves these open. Each has the answer that the program gives today.
    them in the pack, and ask for the other.
 7. **What if the pack and the stock both list a module, with different readings?** The pack's are
    used, unless those in stock fail on safety. Then nothing is offered while that module would stay
-   in the pack, though it can be taken out with `--module`. So a customer's modules need ids that
-   the stock doesn't use for other modules.
+   in the pack, and it's called unsafe when it's taken out. That may need `--module`, since the
+   pack's worst is chosen by the pack's readings alone. So a customer's modules need ids that the
+   stock doesn't use for other modules.
 
 ## Rules that must always hold
 1. A module that fails a safety measurement is never reused, whatever its capacity.

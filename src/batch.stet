@@ -29,6 +29,11 @@ pub type Batch { pub readonly modules: List<Graded> }
     every j, b in @modules { i == j or a.module.id != b.module.id }
   }
 
+// Whether this batch has a record of a module from another one, which failed on safety.
+pub fn Batch.shows_unsafe(self, other: Graded) -> Bool {
+  @modules.any(record => record.module.id == other.module.id and record.is_unsafe())
+}
+
 // Returns the modules' grades in the same order.
 pub fn grade_all(modules: [Module], types: [ModuleType]) -> Batch fails Problem {
   claim if succeeds { result.modules.size == modules.size }

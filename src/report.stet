@@ -4,6 +4,7 @@ must only panic explicitly
 
 import printf
 import unicode
+import ./batch { Batch }
 import ./grading { Graded, Reason }
 import ./matching { Blocked, Matches, Objection, Offer }
 import ./spread { Spread }
@@ -93,8 +94,8 @@ fn resistance_of(graded: Graded, cell: Int) -> Text {
 }
 
 // A table of the offers, and then why each other module in stock isn't offered.
-pub fn replacements(removed: Graded, matches: Matches) -> Text {
-  var text = "{heading(removed)}\n"
+pub fn replacements(removed: Graded, stock: Batch, matches: Matches) -> Text {
+  var text = "{heading(removed, stock)}\n"
   if matches.offers.is_empty() {
     text.add("Nothing in stock is compatible.\n")
   } else {
@@ -114,7 +115,7 @@ pub fn replacements(removed: Graded, matches: Matches) -> Text {
   text
 }
 
-pub fn blocked(removed: Graded, why: Blocked) -> Text {
+pub fn blocked(removed: Graded, stock: Batch, why: Blocked) -> Text {
   cause = match why {
     :keeps_unsafe(id) => "{printable(id)} would stay in the pack, and it's unsafe"
     :keeps_unsafe_in_stock(id) =>
@@ -124,13 +125,20 @@ pub fn blocked(removed: Graded, why: Blocked) -> Text {
       "the rest of the pack already spreads by {excesses(measured, removed.limits.pack_spread)}"
   }
 
-  "{heading(removed)}\nNothing can be offered: {cause}.\n"
+  "{heading(removed, stock)}\nNothing can be offered: {cause}.\n"
 }
 
-fn heading(removed: Graded) -> Text {
+fn heading(removed: Graded, stock: Batch) -> Text {
   module = removed.module
   cells = module.cell_count.with_noun("cell", "cells")
-  state = if removed.is_unsafe() { "unsafe" } else { removed.grade.name }
+  state = if removed.is_unsafe() {
+    "unsafe"
+  } else if stock.shows_unsafe(removed) {
+    "unsafe by the stock's readings"
+  } else {
+    removed.grade.name
+  }
+
   "Replacing {printable(module.id)} ({printable(module.type_name)}, {cells}, {state})\n"
 }
 

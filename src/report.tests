@@ -1,7 +1,10 @@
+import ./batch
 import ./bench { Module }
 import ./matching { Rejection }
 import ./samples { cell, leaf, leaf_module }
 import ./standards { ModuleType }
+
+const no_stock = batch.grade_all([], [])
 
 fn explanations(module: Module) -> List<Text> {
   graded = grading.grade(module, leaf)
@@ -45,10 +48,10 @@ fn reports_naming(name: Text) -> List<Text> {
 
   [
     grades([graded]),
-    replacements(graded, matches),
-    blocked(graded, :keeps_unsafe(name)),
-    blocked(graded, :keeps_unsafe_in_stock(name)),
-    blocked(graded, :keeps_untested(name)),
+    replacements(graded, no_stock, matches),
+    blocked(graded, no_stock, :keeps_unsafe(name)),
+    blocked(graded, no_stock, :keeps_unsafe_in_stock(name)),
+    blocked(graded, no_stock, :keeps_untested(name)),
   ]
 }
 
@@ -112,9 +115,9 @@ test "an empty file says so" { expect grades([]) == "There are no modules to gra
 test "a module that blocks the repair is named" {
   removed = grading.grade(leaf_module("A", voltage_v: 1), leaf)
   start = "Replacing A (leaf, 2 cells, unsafe)\n\nNothing can be offered: B would stay in the pack"
-  expect blocked(removed, :keeps_unsafe("B")) == "{start}, and it's unsafe.\n"
-  expect blocked(removed, :keeps_untested("B")) == "{start}, and it needs a retest.\n"
-  expect blocked(removed, :keeps_unsafe_in_stock("B"))
+  expect blocked(removed, no_stock, :keeps_unsafe("B")) == "{start}, and it's unsafe.\n"
+  expect blocked(removed, no_stock, :keeps_untested("B")) == "{start}, and it needs a retest.\n"
+  expect blocked(removed, no_stock, :keeps_unsafe_in_stock("B"))
     == "{start}, and its readings in the stock are unsafe.\n"
 }
 
