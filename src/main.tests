@@ -367,6 +367,16 @@ test "a type that has two sets of limits is refused" with scenarios {
   })
 }
 
+test "a space after an id doesn't hide that the module failed on safety" with scenarios {
+  with_demo(() => {
+    write_file("stock", stock.replace("S5", "S1 "))
+    expect_refusal(replace_in_pack, "stock: module S1  is listed more than once")
+
+    write_file("stock", stock.replace("S5", "P1 "))
+    expect run_command(replace_in_pack).stdout.contains("its readings in the stock are unsafe")
+  })
+}
+
 test "a refusal begins with the file that needs mending" with scenarios {
   (arguments, file, contents) = each(
     ("grade stock --limits limits", "stock", stock),
