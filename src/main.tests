@@ -4,6 +4,7 @@ import random
 import server/scenarios { CommandResult, run_command, start_command, write_file }
 import ./model { ModelOffer, draw_module, model_grade, model_offers, model_state }
 import ./samples { cell, leaf, leaf_module }
+import ./spelling { draw_spelling }
 import ./standards { AllowedSpread, Limits }
 import ./units { AmpHours, Capacity }
 
@@ -374,6 +375,18 @@ test "a space after an id doesn't hide that the module failed on safety" with sc
 
     write_file("stock", stock.replace("S5", "P1 "))
     expect run_command(replace_in_pack).stdout.contains("its readings in the stock are unsafe")
+  })
+}
+
+test "--module finds an id however the pack spells it" with scenarios {
+  with_demo(() => {
+    var rng = random.new(4)
+    for _ in 0..20 {
+      in_pack = [leaf_module("P1", 49), leaf_module(draw_spelling(edit rng))]
+      write_workshop([leaf], in_pack, [leaf_module("S1")])
+      replaced = run_command("{replace_in_pack} --module 'Blå 7'")
+      expect stock_rows(replaced.stdout) == ["S1 P1 49.000"]
+    }
   })
 }
 
