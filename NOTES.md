@@ -22,6 +22,9 @@ SPEC.md leaves these open. Each has the answer that the program gives today.
    in the pack, and it's called unsafe when it's taken out. That may need `--module`, since the
    pack's worst is chosen by the pack's readings alone. So a customer's modules need ids that the
    stock doesn't use for other modules.
+8. **Are `s1` and `S1` the same module?** No, since they look different. So a failed record under
+   `s1` doesn't stop `S1` from being offered, and nor does any other typo in an id. Ignoring case
+   would catch that one, but would refuse a stock that uses both for different modules.
 
 ## Rules that must always hold
 1. A module that fails a safety measurement is never reused, whatever its capacity.
@@ -41,7 +44,9 @@ SPEC.md leaves these open. Each has the answer that the program gives today.
 - A pack may mix types and cell counts. The replacement has to match the module that's taken out,
   whose type also sets the allowed spread.
 - A module in stock isn't offered if its id is in the pack, even as the one that's taken out.
-- Ids and type names are compared exactly, so `s1` and `S1` are two modules.
+- Two ids are the same if they differ only in spaces at either end, in the kind or amount of space
+  between words, in invisible characters, or in whether a letter such as å is one character or two.
+  So are two types in the limits. A module's type has to be spelled exactly as it is there.
 - If several modules tie for the lowest capacity, the first in the pack is named. The replacement
   takes the place of the one that's taken out.
 - A pack's worst module is an unsafe one if it has one, and otherwise the one with the least capacity

@@ -125,6 +125,7 @@ position to replace is in the pack, and that `grading.grade` is given the module
 
 ## What's only tested
 - Reading the files, and refusing a missing or unknown field or a number with too many places.
+- Which spellings of an id count as the same one. The proofs take that from `spelling.key`.
 - The text of the reports and the errors, and that a name can't put control characters in them.
 - That the command uses the limits that it read, takes out the module that was named or else the
   worst, and exits with 0, 1 or 2 when it should.

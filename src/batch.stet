@@ -4,6 +4,7 @@ must not panic
 
 import ./bench { Module }
 import ./grading { Graded }
+import ./spelling
 import ./standards { ModuleType }
 
 // Each of these would mean guessing which limits, or which readings, the technician meant.
@@ -26,12 +27,12 @@ Problem is Shown {
 pub type Batch { pub readonly modules: List<Graded> }
   // A module has only one record, so one that passes can't hide one that fails.
   claim every i, a in @modules {
-    every j, b in @modules { i == j or a.module.id != b.module.id }
+    every j, b in @modules { i == j or a.key != b.key }
   }
 
 // Whether this batch has a record of a module from another one, which failed on safety.
 pub fn Batch.shows_unsafe(self, other: Graded) -> Bool {
-  @modules.any(record => record.module.id == other.module.id and record.is_unsafe())
+  @modules.any(record => record.key == other.key and record.is_unsafe())
 }
 
 // Returns the modules' grades in the same order.
@@ -67,14 +68,16 @@ pub fn grade_all(modules: [Module], types: [ModuleType]) -> Batch fails Problem 
 fn first_repeat(names: [Text]) -> Text? {
   claim (result is none) == are_distinct(names)
   claim if result is some(name) {
-    any at in 0..names.size { names[at] == name and names[..at].has(name) }
+    any at in 0..names.size {
+      names[at] == name and has_key(names[..at], spelling.key(name))
+    }
   }
 
   var seen = Set<Text>()
   for at, name in names {
-    invariant every each: Text { seen.has(each) == names[..at].has(each) }
+    invariant every each: Text { seen.has(each) == has_key(names[..at], each) }
 
-    if not seen.add(name) { return name }
+    if not seen.add(spelling.key(name)) { return name }
   }
 
   none
@@ -82,6 +85,8 @@ fn first_repeat(names: [Text]) -> Text? {
 
 spec fn are_distinct(names: [Text]) -> Bool {
   every j in 0..names.size {
-    every i in 0..j { names[i] != names[j] }
+    every i in 0..j { spelling.key(names[i]) != spelling.key(names[j]) }
   }
 }
+
+spec fn has_key(names: [Text], key: Text) -> Bool { names.any(name => spelling.key(name) == key) }

@@ -4,6 +4,7 @@ must not panic
 
 import ./bench { Module }
 import ./correction
+import ./spelling
 import ./standards { Acceptance, Limits, ModuleType, Safety }
 import ./units { CorrectedCapacity, CorrectedResistance, Resistance }
 import ./weak_cells
@@ -27,12 +28,15 @@ pub type Reason =
 // Only this module can make one, so other code can rely on its grade.
 pub type Graded {
   pub readonly module: Module,
+  pub readonly key: Text,  // Two records are of the same module if they have the same key.
   pub readonly limits: Limits,
   pub readonly corrected: Corrected?,  // This is none outside the correction table.
   pub readonly weak_cells: List<Int>,
   pub readonly grade: Grade,
   pub readonly reasons: List<Reason>,
 }
+  claim @key == spelling.key(@module.id)
+
   // Nothing is reused unless every one of its cells was measured and found safe.
   claim if @grade is :vehicle | :stationary { @is_known_safe() }
 
@@ -69,7 +73,8 @@ pub fn grade(module: Module, module_type: ModuleType) -> Graded {
   corrected = correct(module, module_type.correction)
   weak = weak_cells.find(module.cells, limits.weak_cell)
   (verdict, reasons) = decide(module, corrected, weak.size, limits)
-  Graded { module, limits, corrected, weak_cells: weak, grade: verdict, reasons }
+  key = spelling.key(module.id)
+  Graded { module, key, limits, corrected, weak_cells: weak, grade: verdict, reasons }
 }
 
 pub fn Graded.is_unsafe(self) -> Bool {

@@ -9,6 +9,7 @@ import ./batch { Batch }
 import ./bench { Module }
 import ./matching
 import ./report
+import ./spelling
 import ./standards { ModuleType }
 
 // Grades used battery modules from their bench results, and finds replacements for a pack.
@@ -88,7 +89,7 @@ fn run_replace(file: cli.File, options: Replacing) -> Outcome {
   pack = read_and_grade(file, types, options.limits)
   stock = read_and_grade(options.stock, types, options.limits)
   slot = if options.module is some(id) {
-    pack.modules.find_where(each => each.module.id == id)
+    pack.modules.find_where(each => each.key == spelling.key(id))
       else fail BadInput { message: "{file.text()}: the pack has no module {id}" }
   } else {
     matching.find_worst(pack.modules)

@@ -5,6 +5,7 @@ must not panic
 import ./batch { Batch }
 import ./bench { Name }
 import ./grading { Grade, Graded }
+import ./spelling
 import ./spread { Spread }
 import ./units { CorrectedCapacity }
 
@@ -153,7 +154,7 @@ fn check_kept_modules(pack: [Graded], slot: Size, stock: [Graded]) fails Blocked
 
   // A module may be listed in both, and then a pass in the pack mustn't hide a failure in stock.
   for record in stock {
-    if kept.any(each => each.module.id == record.module.id) and record.is_unsafe() {
+    if kept.any(each => each.key == record.key) and record.is_unsafe() {
       fail :keeps_unsafe_in_stock(record.module.id)
     }
   }
@@ -180,8 +181,7 @@ fn consider(pack: [Graded], slot: Size, candidate: Graded) -> Decision {
   claim if result is :rejected(objection) { applies(objection, pack, slot, candidate) }
 
   removed = pack[slot]
-  id = candidate.module.id
-  if pack.any(each => each.module.id == id) { return :rejected(:already_in_pack) }
+  if pack.any(each => each.key == candidate.key) { return :rejected(:already_in_pack) }
   if candidate.module.type_name != removed.module.type_name { return :rejected(:other_type) }
   if candidate.module.cell_count != removed.module.cell_count {
     return :rejected(:other_cell_count)
@@ -194,6 +194,7 @@ fn consider(pack: [Graded], slot: Size, candidate: Graded) -> Decision {
   measured = spread.measure(repaired)
   if not measured.is_within(removed.limits.pack_spread) { return :rejected(:too_uneven(measured)) }
 
+  id = candidate.module.id
   limiting = repaired.min_by(each => each.readings().capacity_ah) else never
   capacity_ah = limiting.readings().capacity_ah
   :offered(Offer { id, limiting_id: limiting.module.id, capacity_ah, spread: measured })
@@ -206,7 +207,7 @@ spec fn is_compatible(pack: [Graded], slot: Size, candidate: Graded) -> Bool {
     and candidate.grade == :vehicle
     and candidate.module.type_name == removed.module.type_name
     and candidate.module.cell_count == removed.module.cell_count
-    and not pack.any(each => each.module.id == candidate.module.id)
+    and not pack.any(each => each.key == candidate.key)
     and is_sound(swapped(pack, slot, candidate), removed)
 }
 
@@ -219,7 +220,7 @@ spec fn keeps_condemned(pack: [Graded], slot: Size, stock: [Graded]) -> Bool {
 }
 
 spec fn is_condemned(id: Name, records: [Graded]) -> Bool {
-  records.any(record => record.module.id == id and record.is_unsafe())
+  records.any(record => record.key == spelling.key(id) and record.is_unsafe())
 }
 
 // The offer is for this candidate, gives the repaired pack's spread, and names the first of the
@@ -237,7 +238,7 @@ spec fn describes(offer: Offer, pack: [Graded], slot: Size, candidate: Graded) -
 spec fn applies(objection: Objection, pack: [Graded], slot: Size, candidate: Graded) -> Bool {
   removed = pack.get(slot) else return false
   match objection {
-    :already_in_pack => pack.any(each => each.module.id == candidate.module.id)
+    :already_in_pack => pack.any(each => each.key == candidate.key)
     :other_type => candidate.module.type_name != removed.module.type_name
     :other_cell_count => candidate.module.cell_count != removed.module.cell_count
     :not_for_vehicles(grade) => grade == candidate.grade and grade != :vehicle
@@ -250,7 +251,8 @@ spec fn blocks(why: Blocked, kept: [Graded], removed: Graded, stock: [Graded]) -
     :keeps_unsafe(id) => kept.any(each => each.module.id == id and each.is_unsafe())
     :keeps_untested(id) => kept.any(each => each.module.id == id and each.grade == :retest)
     :keeps_uneven(measured) => is_too_wide(measured, kept, removed)
-    :keeps_unsafe_in_stock(id) => kept.any(each => each.module.id == id) and is_condemned(id, stock)
+    :keeps_unsafe_in_stock(id) =>
+      kept.any(each => each.key == spelling.key(id)) and is_condemned(id, stock)
   }
 }
 

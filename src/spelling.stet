@@ -1,0 +1,18 @@
+// Tells whether two ids, or two type names, are the same to someone who reads them.
+
+import unicode
+
+// Names have the same key if they differ only in spacing at their ends, in the kind or amount of
+// space between words, in invisible characters, or in whether a letter such as å was typed as one
+// character or two. Case counts, since it can be seen.
+pub fn key(name: Str) -> Text {
+  var visible = ""
+  for c in name.chars {
+    if c.is_space() or not is_invisible(c) { visible.push_char(c) }
+  }
+
+  composed = unicode.nfc(visible)
+  unicode.words(composed).join(" ")
+}
+
+fn is_invisible(c: Char) -> Bool { unicode.is_default_ignorable(c) or c.is_unsafe_to_print() }
