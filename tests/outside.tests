@@ -1,0 +1,24 @@
+// Uses the library as another project would, so it can only reach what battery.stet offers.
+
+import battery { Module, ModuleType }
+import json
+
+const limits_json: Str = embed "../demo/limits.json"
+const stock_json: Str = embed "../demo/stock.json"
+const pack_json: Str = embed "../demo/pack.json"
+
+fn graded(modules_json: Str) -> battery.Batch {
+  types = json.decode_strict<List<ModuleType>>(limits_json)
+  battery.grade_all(json.decode_strict<List<Module>>(modules_json), types)
+}
+
+test "another project can grade modules and find replacements" {
+  pack = graded(pack_json)
+  stock = graded(stock_json)
+  expect stock.modules.map(each => each.grade)
+    == [:vehicle, :vehicle, :vehicle, :stationary, :recycle, :retest]
+
+  expect battery.find_worst(pack) == 2
+  offers = battery.find_replacements(pack, 2, stock).offers
+  expect offers.map(offer => "{offer.id} {offer.limiting_id}") == ["S1 P2", "S2 S2"]
+}
