@@ -64,18 +64,16 @@ a limit passes.
 NOTES.md has the finer rules, and the questions that the specification left open.
 
 ## The library
-Only src/main.stet reads files or prints. The rest works on plain values, as in this file beside it:
+battery.stet is the library. It works on plain values, and doesn't read files or print. Another Stet
+project adds it with `stet add FOLDER shop/battery`, and then writes:
 
 ```stet
-import ./batch
-import ./bench { Module }
-import ./matching { Offer }
-import ./standards { ModuleType }
+import shop/battery { Module, ModuleType, Offer }
 
 pub fn best_offer(pack: [Module], stock: [Module], types: [ModuleType]) -> Offer? {
-  graded_pack = batch.grade_all(pack, types)
-  slot = try matching.find_worst(graded_pack.modules)
-  matching.find_replacements(graded_pack, slot, batch.grade_all(stock, types)).offers.first()
+  graded_pack = battery.grade_all(pack, types)
+  slot = try battery.find_worst(graded_pack)
+  battery.find_replacements(graded_pack, slot, battery.grade_all(stock, types)).offers.first()
 }
 ```
 
