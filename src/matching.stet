@@ -72,8 +72,13 @@ pub fn find_replacements(pack: Batch, slot: Size, stock: Batch) -> Matches fails
     }
   }
 
+  // Each module in stock is listed, and just once.
   claim if succeeds {
     result.offers.size + result.rejections.size == stock.modules.size
+      and every candidate in stock.modules {
+        result.offers.any(offer => offer.id == candidate.module.id)
+          or result.rejections.any(rejection => rejection.id == candidate.module.id)
+      }
   }
 
   claim if succeeds {
