@@ -14,7 +14,9 @@ SPEC.md leaves these open. Each has the answer that the program gives today.
    resistance and resting voltage between all of its cells, each as the highest minus the lowest.
    So a module in stock has to be charged to the pack's level and measured before it's offered.
 5. **Must the modules that stay in the pack be vehicle grade?** No, since a customer's pack may be
-   evenly worn. But nothing is offered while one of them is unsafe or needs a retest.
+   evenly worn. But nothing is offered while one of them is unsafe or needs a retest. So one
+   that's worn enough to be graded `recycle` can stay, and `replace` doesn't point it out. It could
+   warn of it, or offer nothing.
 6. **Can several modules be replaced at once?** No. For two, list a likely replacement for one of
    them in the pack, and ask for the other.
 7. **What if the pack and the stock both list a module, with different readings?** The pack's are
@@ -25,6 +27,11 @@ SPEC.md leaves these open. Each has the answer that the program gives today.
 8. **Are `s1` and `S1` the same module?** No, since they look different. So a failed record under
    `s1` doesn't stop `S1` from being offered, and nor does any other typo in an id. Ignoring case
    would catch that one, but would refuse a stock that uses both for different modules.
+9. **Whose spread limits apply to a pack of mixed types?** Those of the module that's taken out, even
+   if one that stays has stricter ones. The alternative is the strictest in the pack.
+10. **Should a reading that's too good to be true be refused?** It isn't, since the limits have no
+    highest capacity. So 475 Ah, typed for 47.5, is graded `vehicle`. A rated capacity for each type
+    would catch that.
 
 ## Rules that must always hold
 1. A module that fails a safety measurement is never reused, whatever its capacity.
@@ -39,10 +46,10 @@ SPEC.md leaves these open. Each has the answer that the program gives today.
 
 ## Other rules
 - Safety and acceptance limits on capacity and resistance apply to corrected readings, as does the
-  spread. Those are rounded once: capacity down to 0.001 Ah, and resistance up to 0.0001 mΩ.
+  spread. Those are rounded once: capacity down to 0.001 Ah, and resistance up to 0.0001 mΩ. So
+  a spread can differ from the unrounded one by less than that, either way.
 - A module with more readings than cells needs a retest, like one with fewer.
-- A pack may mix types and cell counts. The replacement has to match the module that's taken out,
-  whose type also sets the allowed spread.
+- A pack may mix types and cell counts. The replacement has to match the module that's taken out.
 - A module in stock isn't offered if its id is in the pack, even as the one that's taken out.
 - Two ids are the same if they differ only in spaces at either end, in the kind or amount of space
   between words, in invisible characters, or in whether a letter such as å is one character or two.

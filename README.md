@@ -90,7 +90,8 @@ For all readings and limits, in grading:
 - A grade's reasons are all of its safety failures if it has any, or else all that calls for a retest,
   or else all that keeps it from the next grade up. Each names the right cell.
 - A list of modules is graded if and only if no id or type is repeated, and each module's type has
-  limits. Matching only takes a list that was graded whole, so a record that passes can't hide one that fails.
+  limits. Matching only takes a list that was graded whole, so a record that passes can't hide one
+  that fails under the same id.
 
 In matching:
 - A module in stock is offered if and only if it's vehicle grade, matches in type and cell count, isn't
@@ -100,14 +101,16 @@ In matching:
 - An offer gives the repaired pack's exact spread and lowest capacity, and names the first module in
   the pack that has that capacity.
 - The offers that leave the most capacity come first, and among those the least spread in capacity.
+- Unless the rest of the pack rules out any repair, each module in stock is either offered or given a
+  reason, just once.
 - A reason for not offering a module, or for offering nothing, is true, and so are its figures.
-- The worst module is an unsafe one if there is one, and otherwise the first with the least corrected
-  capacity in the lowest grade. One that needs a retest comes last.
+- By the pack's own readings, the worst module is an unsafe one if there is one, and otherwise the
+  first with the least corrected capacity in the lowest grade. One that needs a retest comes last.
 
 In the command:
 - Every module that's read from a file is graded. The whole pack is matched with the whole stock, and
-  all of the grades or matches are handed to the report.
-- If writing the report fails, the exit code is 3. A closed pipe ends the command with 141 instead.
+  a report of grades or offers is given all of them.
+- If writing the report fails, the exit code is 3.
 
 Correcting, grading and matching don't crash, given a position that's in the pack. Nor can the report
 fail to find a cell or a reading that it names.
@@ -125,9 +128,12 @@ position to replace is in the pack, and that `grading.grade` is given the module
 - Reading the files, and refusing a missing or unknown field or a number with too many places.
 - Which spellings of an id count as the same one. The proofs take that from `spelling.key`.
 - The text of the reports and the errors, and that a name can't put control characters in them.
+- That a module that's taken out is called unsafe if either file shows that it is.
 - That the command uses the limits that it read, takes out the module that was named or else the
-  worst, and exits with 0, 1 or 2 when it should.
+  worst, makes a report and prints it, and exits with 0, 1 or 2 when it should. A closed pipe ends it
+  with 141.
+- That battery.stet passes its calls on to the proved code.
 - A stock of 20,000 modules, through the built program.
 
 Grades and offers are also compared with a separate, plain model, both in the library and as the
-command prints them for packs and stocks of mixed types.
+command prints them for packs and stocks of mixed types, and for modules that are listed in both.
