@@ -378,6 +378,33 @@ test "a space after an id doesn't hide that the module failed on safety" with sc
   })
 }
 
+test "a capital letter doesn't hide that the module failed on safety" with scenarios {
+  in_pack = [leaf_module("P1", 47), leaf_module("P2", 36)]
+  with_demo(() => {
+    write_workshop([leaf], in_pack, [leaf_module("s1", 48, voltage_v: 2.1), leaf_module("S1", 48)])
+    expect_refusal(replace_in_pack, "stock: module S1 is listed more than once")
+  })
+}
+
+test "an id is found in either case, and is printed as its own file spells it" with scenarios {
+  in_pack = [leaf_module("Å1", 47), leaf_module("Å2", 46), leaf_module("Å3", 48)]
+  expected = """
+    Replacing Å1 (leaf, 2 cells, vehicle)
+
+    Replacement  Limited by  Pack Ah  Spread Ah  Spread mΩ  Spread V
+    A1           Å2           46.000      2.000     0.0000   0.00000
+
+    Not offered:
+      å2: it's listed in this pack too
+
+    """
+
+  with_demo(() => {
+    write_workshop([leaf], in_pack, [leaf_module("å2", 47), leaf_module("A1", 47.5)])
+    expect run_command("{replace_in_pack} --module å1") == CommandResult { stdout: expected }
+  })
+}
+
 test "--module finds an id however the pack spells it" with scenarios {
   with_demo(() => {
     var rng = random.new(4)
