@@ -24,9 +24,6 @@ SPEC.md leaves these open. Each has the answer that the program gives today.
    in the pack, and it's called unsafe when it's taken out. That may need `--module`, since the
    pack's worst is chosen by the pack's readings alone. So a customer's modules need ids that the
    stock doesn't use for other modules.
-8. **Are `s1` and `S1` the same module?** No, since they look different. So a failed record under
-   `s1` doesn't stop `S1` from being offered, and nor does any other typo in an id. Ignoring case
-   would catch that one, but would refuse a stock that uses both for different modules.
 9. **Whose spread limits apply to a pack of mixed types?** Those of the module that's taken out, even
    if one that stays has stricter ones. The alternative is the strictest in the pack.
 10. **Should a reading that's too good to be true be refused?** It isn't, since the limits have no
@@ -43,6 +40,8 @@ SPEC.md leaves these open. Each has the answer that the program gives today.
    stays within the allowed spread. Every such module in stock is offered, unless one that would
    stay in the pack is unsafe or needs a retest.
 6. The module that's said to limit the pack has the lowest capacity in it after the swap.
+7. No module is offered, or stays in a pack that gets an offer, if any record of it failed on safety,
+   in whatever case its id was typed.
 
 ## Other rules
 - Safety and acceptance limits on capacity and resistance apply to corrected readings, as does the
@@ -51,9 +50,12 @@ SPEC.md leaves these open. Each has the answer that the program gives today.
 - A module with more readings than cells needs a retest, like one with fewer.
 - A pack may mix types and cell counts. The replacement has to match the module that's taken out.
 - A module in stock isn't offered if its id is in the pack, even as the one that's taken out.
-- Two ids are the same if they differ only in spaces at either end, in the kind or amount of space
-  between words, in invisible characters, or in whether a letter such as å is one character or two.
-  So are two types in the limits. A module's type has to be spelled exactly as it is there.
+- Two ids are the same if they differ only in case, in spaces at either end, in the kind or amount of
+  space between words, in invisible characters, or in whether a letter such as å is one character or
+  two. So are two types in the limits. A module's type has to be spelled exactly as it is there.
+- Case follows Unicode's default rules. So ß is the same as SS and ss, and the Turkish ı and İ are
+  other letters than i and I.
+- A report keeps each file's own spelling of an id.
 - If several modules tie for the lowest capacity, the first in the pack is named. The replacement
   takes the place of the one that's taken out.
 - A pack's worst module is an unsafe one if it has one, and otherwise the one with the least capacity

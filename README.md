@@ -50,6 +50,11 @@ wrong, and with 3 if the report couldn't be written.
 A stock or a pack is a JSON list of modules, as in demo/stock.json. Each has its measured capacity,
 its temperature on the bench, and a resistance and a resting voltage for each cell.
 
+Ids that differ only in upper and lower case, such as `Å1` and `å1`, are one module: in a file,
+between the pack and the stock, and for `--module`. So are those that differ only in the ways that
+NOTES.md lists, such as a space at the end. No other typo is caught. `Å1` and `A1` are two modules, so
+a failed record of one doesn't stop the other from being offered.
+
 The limits, as in demo/limits.json, have an entry for each type of module. A reading that's right on
 a limit passes.
 

@@ -32,8 +32,8 @@ test "a repeat is found wherever it is in a long list" {
   expect grade_all(modules, types + [ModuleType { ..leaf, name }]) fails :repeated_type(name)
 }
 
-test "case counts in an id, and a module's type has to be spelled exactly" {
-  expect grade_all([leaf_module("s1"), leaf_module("S1")], [leaf]).modules.size == 2
+test "case doesn't count in an id, but a module's type has to be spelled exactly" {
+  expect grade_all([leaf_module("s1"), leaf_module("S1")], [leaf]) fails :repeated_id("S1")
   type_name = each("Leaf", "leaf ", "lea", "leaf-24")
   expect grade_all([Module { ..leaf_module(), type_name }], [leaf]) fails :unknown_type(
     "A",

@@ -72,6 +72,7 @@ test "the demo's pack is offered two replacements for its worst module" with sce
   with_demo(() => {
     expect run_command(replace_in_pack) == CommandResult { stdout: expected }
     expect run_command("{replace_in_pack} --module P3") == CommandResult { stdout: expected }
+    expect run_command("{replace_in_pack} --module p3") == CommandResult { stdout: expected }
   })
 }
 
@@ -98,7 +99,7 @@ test "there has to be a module to take out" with scenarios {
   with_demo(() => {
     expect_refusal("{replace_in_pack} --module S1", "pack: the pack has no module S1")
     expect_refusal("{replace_in_pack} --module P", "pack: the pack has no module P")
-    expect_refusal("{replace_in_pack} --module p3", "pack: the pack has no module p3")
+    expect_refusal("{replace_in_pack} --module p03", "pack: the pack has no module p03")
     write_file("pack", "[]")
     expect_refusal(replace_in_pack, "pack: the pack is empty")
   })

@@ -2,17 +2,17 @@
 
 import unicode
 
-// Names have the same key if they differ only in spacing at their ends, in the kind or amount of
-// space between words, in invisible characters, or in whether a letter such as å was typed as one
-// character or two. Case counts, since it can be seen.
+// Names have the same key if they differ only in case, in spacing at their ends, in the kind or
+// amount of space between words, in invisible characters, or in whether a letter such as å was
+// typed as one character or two.
 pub fn key(name: Str) -> Text {
   var visible = ""
   for c in name.chars {
     if c.is_space() or not is_invisible(c) { visible.push_char(c) }
   }
 
-  composed = unicode.nfc(visible)
-  unicode.words(composed).join(" ")
+  folded = unicode.name_key(visible)
+  unicode.words(folded).join(" ")
 }
 
 fn is_invisible(c: Char) -> Bool { unicode.is_default_ignorable(c) or c.is_unsafe_to_print() }

@@ -1,6 +1,7 @@
-// Names that look the same in a report have to be treated as the same, wherever they're compared.
+// Names that read the same have to be treated as the same, wherever they're compared.
 
 import random
+import unicode
 import ./batch
 import ./matching
 import ./samples { leaf, leaf_module }
@@ -18,7 +19,8 @@ pub fn draw_spelling(edit rng: random.Rng) -> Text {
   ring = if rng.below(2) == 0 { "å" } else { "a{sometimes(edit rng, unseen)}\u{30a}" }
   var name = sometimes(edit rng, blanks)
   for part in ["B", "l", ring, blanks[rng.below(blanks.size)], "7", sometimes(edit rng, blanks)] {
-    name.add(sometimes(edit rng, unseen) + part)
+    cased = if rng.below(2) == 0 { unicode.upper(part) } else { unicode.lower(part) }
+    name.add(sometimes(edit rng, unseen) + cased)
   }
 
   name
@@ -51,7 +53,18 @@ test "a module in the pack is recognized in stock, however it's spelled" (seed: 
   expect failed.shows_unsafe(pack.modules[1])
 }
 
+test "a letter of any alphabet is the same in upper and lower case" {
+  for code in 0..0x20000 {
+    letter = Char.of(u32(code)) else continue
+    if not unicode.is_letter(letter) { continue }
+    expect key("{letter}") == key(unicode.lower("{letter}"))
+
+    // I is the capital of i, so it can't stand for the Turkish ı too.
+    expect (key("{letter}") == key(unicode.upper("{letter}"))) == (letter != 'ı')
+  }
+}
+
 test "ids that can be told apart are different modules" {
-  ids: List<Text> = ["Blå 7", "Bla 7", "Blä 7", "blå 7", "Blå7", "Blå-7", "Blå 07", "Blå 70"]
+  ids: List<Text> = ["Blå 7", "Bla 7", "Blä 7", "BLØ 7", "Blå7", "Blå-7", "Blå 07", "Blå 70"]
   expect batch.grade_all(ids.map(id => leaf_module(id)), [leaf]).modules.size == ids.size
 }
