@@ -162,6 +162,47 @@ test "in a mixed pack, the module that's taken out sets the type, cells and spre
   })
 }
 
+fn type_allowing(name: Text, pack_spread: AllowedSpread) -> ModuleType {
+  ModuleType { ..leaf, name, limits: Limits { ..leaf.limits, pack_spread } }
+}
+
+test "a mixed pack is held to the lowest of each limit that its types have" with scenarios {
+  types = [
+    type_allowing("leaf", AllowedSpread { capacity_ah: 4, resistance_mohm: 0.3, voltage_v: 0.05 }),
+    type_allowing("zoe", AllowedSpread { capacity_ah: 2, resistance_mohm: 0.5, voltage_v: 0.05 }),
+    type_allowing("egolf", AllowedSpread { capacity_ah: 1, resistance_mohm: 0.1, voltage_v: 0.01 }),
+  ]
+
+  in_pack = [leaf_module("P1", 36), zoe_module("P2", 47), leaf_module("P3", 48)]
+  in_stock = [leaf_module("S1", 49), leaf_module("S2", 49.001), leaf_module("S3", 48, 1.35)]
+  offered = """
+    Replacing P1 (leaf, 2 cells, stationary)
+
+    Replacement  Limited by  Pack Ah  Spread Ah  Spread mΩ  Spread V
+    S1           P2           47.000      2.000     0.0000   0.00000
+
+    Not offered:
+      S2: the pack would spread by 2.001 Ah (2 allowed)
+      S3: the pack would spread by 0.35 mΩ (0.3 allowed)
+
+    """
+
+  blocked = """
+    Replacing P1 (leaf, 2 cells, stationary)
+
+    Nothing can be offered: the rest of the pack already spreads by 2.001 Ah (2 allowed).
+
+    """
+
+  with_demo(() => {
+    write_workshop(types, in_pack, in_stock)
+    expect run_command(replace_in_pack) == CommandResult { stdout: offered }
+
+    write_workshop(types, in_pack + [leaf_module("P4", 49.001)], in_stock)
+    expect run_command(replace_in_pack) == CommandResult { exit_code: 1, stdout: blocked }
+  })
+}
+
 test "a module in the pack that the stock shows to be unsafe stops the repair" with scenarios {
   expected = "Replacing P3 (leaf-24, 2 cells, stationary)\n\n"
     + "Nothing can be offered: P1 would stay in the pack, and its readings in the stock are unsafe.\n"
