@@ -2,8 +2,8 @@
 
 import random
 import server/scenarios { CommandResult, run_command, start_command, write_file }
-import ./model { ModelOffer, draw_module, model_grade, model_offers, model_state }
-import ./samples { cell, leaf, leaf_module }
+import ./model { ModelOffer, draw_module, model_grade, model_offers, model_state, model_types }
+import ./samples { cell, leaf, leaf_module, type_allowing }
 import ./spelling { draw_spelling }
 import ./standards { AllowedSpread, Limits }
 import ./units { AmpHours, Capacity }
@@ -162,10 +162,6 @@ test "in a mixed pack, the module that's taken out sets the type, cells and spre
   })
 }
 
-fn type_allowing(name: Text, pack_spread: AllowedSpread) -> ModuleType {
-  ModuleType { ..leaf, name, limits: Limits { ..leaf.limits, pack_spread } }
-}
-
 test "a mixed pack is held to the lowest of each limit that its types have" with scenarios {
   types = [
     type_allowing("leaf", AllowedSpread { capacity_ah: 4, resistance_mohm: 0.3, voltage_v: 0.05 }),
@@ -244,7 +240,7 @@ test "what the command prints agrees with the model, in mixed workshops" with sc
       for n in 0..24 { in_stock.push(draw_module(edit rng, "S{n}")) }
       for edit module in in_pack { module.type_name = ["leaf", "zoe"][rng.below(2)] }
       for edit module in in_stock { module.type_name = ["leaf", "zoe"][rng.below(2)] }
-      write_workshop([leaf, ModuleType { ..leaf, name: "zoe" }], in_pack, in_stock)
+      write_workshop(model_types, in_pack, in_stock)
 
       graded = run_command("grade stock --limits limits")
       expect graded.exit_code == 0
@@ -271,7 +267,7 @@ test "it agrees with the model when the stock lists the pack's modules too" with
       for n in 0..=rng.below(3) { in_pack.push(draw_module(edit rng, "P{n}")) }
       for each in in_pack { in_stock.push(draw_module(edit rng, each.id)) }
       for n in 0..8 { in_stock.push(draw_module(edit rng, "S{n}")) }
-      write_workshop([leaf, ModuleType { ..leaf, name: "zoe" }], in_pack, in_stock)
+      write_workshop(model_types, in_pack, in_stock)
 
       slot = rng.below(in_pack.size)
       offers = model_offers(in_pack, slot, in_stock)

@@ -72,6 +72,13 @@ pub fn find_replacements(pack: Batch, slot: Size, stock: Batch) -> Matches fails
     }
   }
 
+  // A repaired pack is within the spread that each of the pack's modules allows.
+  claim if succeeds {
+    every offer in result.offers {
+      every each in pack.modules { offer.spread.is_within(each.limits.pack_spread) }
+    }
+  }
+
   // Each module in stock is listed, and just once.
   claim if succeeds {
     result.offers.size + result.rejections.size == stock.modules.size

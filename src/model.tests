@@ -1,14 +1,20 @@
 // Compares the library with a slow, plain model, from the bench results to the ordered offers. The
-// model calls none of the library, and has the limits of `samples.leaf` written into it.
+// model calls none of the library, and has the limits of `model_types` written into it.
 
 import random
 import ./batch
 import ./bench { Cell, Module }
 import ./grading { Grade }
 import ./matching
-import ./samples { leaf }
-import ./standards { ModuleType }
+import ./samples { leaf, type_allowing }
+import ./standards { AllowedSpread, ModuleType }
 import ./units { Capacity, Resistance, Temperature, Voltage }
+
+// The two differ only in their spread, where each is the stricter about something.
+pub const model_types: List<ModuleType> = [
+  leaf,
+  type_allowing("zoe", AllowedSpread { capacity_ah: 2.5, resistance_mohm: 0.6, voltage_v: 0.03 }),
+]
 
 // From 0 °C to 25 °C, the capacity factor falls by 0.01 a degree, from 1.25.
 fn capacity(module: Module) -> Int {
@@ -44,6 +50,13 @@ pub fn model_grade(module: Module) -> Grade {
 
 fn are_within(values: [Int], gap: Int) -> Bool { values.all(a => values.all(b => a - b <= gap)) }
 
+fn is_even_for(type_name: Str, pack: [Module]) -> Bool {
+  (ah, mohm, volts) = if type_name == "zoe" { (2500, 6000, 3000) } else { (4000, 5000, 5000) }
+  are_within(pack.map(capacity), ah)
+    and are_within(pack.flat_map(resistances), mohm)
+    and are_within(pack.flat_map(each => each.cells.map(cell => cell.voltage_v.units)), volts)
+}
+
 fn has_unsafe_record(id: Str, records: [Module]) -> Bool {
   records.any(record => record.id == id and is_unsafe(record))
 }
@@ -69,9 +82,7 @@ pub fn model_offers(pack: [Module], slot: Int, stock: [Module]) -> List<ModelOff
       and not pack.any(each => each.id == candidate.id)
       and repaired.all(each => not is_unsafe(each) and model_grade(each) != :retest)
       and not repaired.any(each => has_unsafe_record(each.id, stock))
-      and are_within(repaired.map(capacity), 4000)
-      and are_within(repaired.flat_map(resistances), 5000)
-      and are_within(repaired.flat_map(each => each.cells.map(cell => cell.voltage_v.units)), 5000)
+      and repaired.all(each => is_even_for(each.type_name, repaired))
     if not fits { continue }
 
     sorted = repaired.sorted_by(capacity)
@@ -90,9 +101,8 @@ pub fn model_offers(pack: [Module], slot: Int, stock: [Module]) -> List<ModelOff
 
 // Returns how many offers there were.
 fn compare_with_model(pack: [Module], slot: Int, stock: [Module]) -> Int {
-  types = [leaf, ModuleType { ..leaf, name: "zoe" }]
-  graded_pack = batch.grade_all(pack, types)
-  graded_stock = batch.grade_all(stock, types)
+  graded_pack = batch.grade_all(pack, model_types)
+  graded_stock = batch.grade_all(stock, model_types)
   expect graded_pack.modules.map(each => each.grade) == pack.map(model_grade)
   expect graded_stock.modules.map(each => each.grade) == stock.map(model_grade)
 

@@ -21,6 +21,10 @@ pub const leaf = ModuleType {
   },
 }
 
+pub fn type_allowing(name: Text, pack_spread: AllowedSpread) -> ModuleType {
+  ModuleType { ..leaf, name, limits: Limits { ..leaf.limits, pack_spread } }
+}
+
 pub fn cell(resistance_mohm: Resistance = 1, voltage_v: Voltage = 3.8) -> Cell {
   Cell { resistance_mohm, voltage_v }
 }
