@@ -24,8 +24,6 @@ SPEC.md leaves these open. Each has the answer that the program gives today.
    in the pack, and it's called unsafe when it's taken out. That may need `--module`, since the
    pack's worst is chosen by the pack's readings alone. So a customer's modules need ids that the
    stock doesn't use for other modules.
-9. **Whose spread limits apply to a pack of mixed types?** Those of the module that's taken out, even
-   if one that stays has stricter ones. The alternative is the strictest in the pack.
 10. **Should a reading that's too good to be true be refused?** It isn't, since the limits have no
     highest capacity. So 475 Ah, typed for 47.5, is graded `vehicle`. A rated capacity for each type
     would catch that.
@@ -42,6 +40,7 @@ SPEC.md leaves these open. Each has the answer that the program gives today.
 6. The module that's said to limit the pack has the lowest capacity in it after the swap.
 7. No module is offered, or stays in a pack that gets an offer, if any record of it failed on safety,
    in whatever case its id was typed.
+8. A repaired pack is within the allowed spread of every type in it.
 
 ## Other rules
 - Safety and acceptance limits on capacity and resistance apply to corrected readings, as does the
@@ -49,6 +48,8 @@ SPEC.md leaves these open. Each has the answer that the program gives today.
   a spread can differ from the unrounded one by less than that, either way.
 - A module with more readings than cells needs a retest, like one with fewer.
 - A pack may mix types and cell counts. The replacement has to match the module that's taken out.
+- The check on the rest of a mixed pack uses the same allowed spread as the offers do, so the type
+  of the module that's taken out counts there too.
 - A module in stock isn't offered if its id is in the pack, even as the one that's taken out.
 - Two ids are the same if they differ only in case, in spaces at either end, in the kind or amount of
   space between words, in invisible characters, or in whether a letter such as å is one character or

@@ -64,7 +64,7 @@ a limit passes.
 | `safety` | The voltage and resistance that every cell must be within, for any reuse. |
 | `weak_cell` | How far a cell may be behind the best in its module before it's weak. |
 | `vehicle`, `stationary` | The capacity, cell resistance and number of weak cells that each use accepts. |
-| `pack_spread` | How far the highest reading in a repaired pack may be above the lowest. |
+| `pack_spread` | How far the highest reading in a repaired pack may be above the lowest. A pack of mixed types gets the lowest of each of the three limits that its types have. |
 
 NOTES.md has the finer rules, and the questions that the specification left open.
 
@@ -100,8 +100,9 @@ For all readings and limits, in grading:
 
 In matching:
 - A module in stock is offered if and only if it's vehicle grade, matches in type and cell count, isn't
-  in the pack already, and leaves a pack whose modules are all known to be safe and within the spread.
-  A module that stays in the pack doesn't count as safe if the stock has an unsafe record of it.
+  in the pack already, and leaves a pack whose modules are all known to be safe, and within the spread
+  that every type in the pack allows. A module that stays in the pack doesn't count as safe if the
+  stock has an unsafe record of it.
 - No module is offered if the pack or the stock has an unsafe record of it.
 - An offer gives the repaired pack's exact spread and lowest capacity, and names the first module in
   the pack that has that capacity.

@@ -83,7 +83,7 @@ fn run_replace(file: cli.File, options: Replacing) -> Outcome {
       and read_and_grade(options.stock, _, _) returned whole_stock
   }
 
-  claim before report.replacements(_, _, found) { matching.find_replacements returned found }
+  claim before report.replacements(_, _, _, found) { matching.find_replacements returned found }
 
   types = read_json<List<ModuleType>>(options.limits)
   pack = read_and_grade(file, types, options.limits)
@@ -97,11 +97,11 @@ fn run_replace(file: cli.File, options: Replacing) -> Outcome {
   }
 
   matches = matching.find_replacements(pack, slot, stock) catch why {
-    return Outcome { report: report.blocked(pack.modules[slot], stock, why), exit_code: 1 }
+    return Outcome { report: report.blocked(pack, slot, stock, why), exit_code: 1 }
   }
 
   exit_code: u8 = if matches.offers.is_empty() { 1 } else { 0 }
-  Outcome { report: report.replacements(pack.modules[slot], stock, matches), exit_code }
+  Outcome { report: report.replacements(pack, slot, stock, matches), exit_code }
 }
 
 fn run(command: Command) -> Outcome {

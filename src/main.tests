@@ -5,7 +5,7 @@ import server/scenarios { CommandResult, run_command, start_command, write_file 
 import ./model { ModelOffer, draw_module, model_grade, model_offers, model_state, model_types }
 import ./samples { cell, leaf, leaf_module, type_allowing }
 import ./spelling { draw_spelling }
-import ./standards { AllowedSpread, Limits }
+import ./standards { AllowedSpread }
 import ./units { AmpHours, Capacity }
 
 const limits: Str = embed "../demo/limits.json"
@@ -115,15 +115,14 @@ fn zoe_module(id: Text, capacity_ah: Capacity) -> Module {
   Module { ..leaf_module(id, capacity_ah), type_name: "zoe", cell_count: 1, cells: [cell()] }
 }
 
-test "in a mixed pack, the module that's taken out sets the type, cells and spread" with scenarios {
-  pack_spread = AllowedSpread { ..leaf.limits.pack_spread, capacity_ah: 6 }
-  zoe = ModuleType { ..leaf, name: "zoe", limits: Limits { ..leaf.limits, pack_spread } }
+test "in a mixed pack, the module that's taken out sets the type and the cells" with scenarios {
+  zoe = type_allowing("zoe", AllowedSpread { ..leaf.limits.pack_spread, capacity_ah: 6 })
   in_pack = [leaf_module("P1", 50), zoe_module("P2", 46), leaf_module("P3", 49)]
   in_stock = [
     leaf_module("L1", 50),
-    zoe_module("Z1", 55),
+    zoe_module("Z1", 53),
     leaf_module("L2", 51),
-    zoe_module("Z2", 55.001),
+    zoe_module("Z2", 53.001),
     Module { ..leaf_module("Z3", 50), type_name: "zoe" },
   ]
 
@@ -131,12 +130,12 @@ test "in a mixed pack, the module that's taken out sets the type, cells and spre
     Replacing P2 (zoe, 1 cell, vehicle)
 
     Replacement  Limited by  Pack Ah  Spread Ah  Spread mΩ  Spread V
-    Z1           P3           49.000      6.000     0.0000   0.00000
+    Z1           P3           49.000      4.000     0.0000   0.00000
 
     Not offered:
       L1: it's of another type
       L2: it's of another type
-      Z2: the pack would spread by 6.001 Ah (6 allowed)
+      Z2: the pack would spread by 4.001 Ah (4 allowed)
       Z3: it has another number of cells
 
     """

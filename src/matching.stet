@@ -36,9 +36,10 @@ pub type Blocked =
   | keeps_uneven(Spread)
   | keeps_unsafe_in_stock(id: Name)
 
-// `slot` is the position in `pack` of the module that's taken out, and that module's type sets the
-// allowed spread. The offers that leave the pack with the most capacity come first. Among those,
-// the closest match is first, which saves the better modules for packs that can use them.
+// `slot` is the position in `pack` of the module that's taken out. Its type's spread limits count
+// along with the others', since the replacement is of that type too. The offers that leave the pack
+// with the most capacity come first. Among those, the closest match is first, which saves the
+// better modules for packs that can use them.
 pub fn find_replacements(pack: Batch, slot: Size, stock: Batch) -> Matches fails Blocked {
   require slot < pack.modules.size
 
@@ -96,7 +97,7 @@ pub fn find_replacements(pack: Batch, slot: Size, stock: Batch) -> Matches fails
 
   // The reasons that are given for not offering a module are true.
   claim if fails Blocked(why) {
-    blocks(why, pack.modules[..slot] + pack.modules[slot + 1..], pack.modules[slot], stock.modules)
+    blocks(why, pack.modules[..slot] + pack.modules[slot + 1..], pack.modules, stock.modules)
   }
 
   claim if succeeds {
@@ -153,11 +154,8 @@ fn check_kept_modules(pack: [Graded], slot: Size, stock: [Graded]) fails Blocked
   require slot < pack.size
 
   claim succeeds
-    == (is_sound(pack[..slot] + pack[slot + 1..], pack[slot])
-      and not keeps_condemned(pack, slot, stock))
-  claim if fails Blocked(why) {
-    blocks(why, pack[..slot] + pack[slot + 1..], pack[slot], stock)
-  }
+    == (is_sound(pack[..slot] + pack[slot + 1..], pack) and not keeps_condemned(pack, slot, stock))
+  claim if fails Blocked(why) { blocks(why, pack[..slot] + pack[slot + 1..], pack, stock) }
 
   kept = pack[..slot] + pack[slot + 1..]
   if kept.first_where(each => each.is_unsafe()) is some(found) {
@@ -176,7 +174,7 @@ fn check_kept_modules(pack: [Graded], slot: Size, stock: [Graded]) fails Blocked
   }
 
   measured = spread.measure(kept)
-  if not measured.is_within(pack[slot].limits.pack_spread) { fail :keeps_uneven(measured) }
+  if not measured.is_within(spread.allowed_in(pack)) { fail :keeps_uneven(measured) }
 }
 
 type Decision = offered(Offer) | rejected(Objection)
@@ -204,7 +202,7 @@ fn consider(pack: [Graded], slot: Size, candidate: Graded) -> Decision {
   var repaired = copy pack
   repaired[slot] = candidate
   measured = spread.measure(repaired)
-  if not measured.is_within(removed.limits.pack_spread) { return :rejected(:too_uneven(measured)) }
+  if not measured.is_within(spread.allowed_in(pack)) { return :rejected(:too_uneven(measured)) }
 
   id = candidate.module.id
   limiting = repaired.min_by(each => each.readings().capacity_ah) else never
@@ -220,11 +218,15 @@ spec fn is_compatible(pack: [Graded], slot: Size, candidate: Graded) -> Bool {
     and candidate.module.type_name == removed.module.type_name
     and candidate.module.cell_count == removed.module.cell_count
     and not pack.any(each => each.key == candidate.key)
-    and is_sound(swapped(pack, slot, candidate), removed)
+    and is_sound(swapped(pack, slot, candidate), pack)
 }
 
-spec fn is_sound(modules: [Graded], removed: Graded) -> Bool {
-  modules.all(each => each.is_known_safe()) and spread.is_even(modules, removed.limits.pack_spread)
+spec fn is_sound(modules: [Graded], pack: [Graded]) -> Bool {
+  modules.all(each => each.is_known_safe()) and is_even_for_every_type(modules, pack)
+}
+
+spec fn is_even_for_every_type(modules: [Graded], pack: [Graded]) -> Bool {
+  pack.all(each => spread.is_even(modules, each.limits.pack_spread))
 }
 
 spec fn keeps_condemned(pack: [Graded], slot: Size, stock: [Graded]) -> Bool {
@@ -254,22 +256,22 @@ spec fn applies(objection: Objection, pack: [Graded], slot: Size, candidate: Gra
     :other_type => candidate.module.type_name != removed.module.type_name
     :other_cell_count => candidate.module.cell_count != removed.module.cell_count
     :not_for_vehicles(grade) => grade == candidate.grade and grade != :vehicle
-    :too_uneven(measured) => is_too_wide(measured, swapped(pack, slot, candidate), removed)
+    :too_uneven(measured) => is_too_wide(measured, swapped(pack, slot, candidate), pack)
   }
 }
 
-spec fn blocks(why: Blocked, kept: [Graded], removed: Graded, stock: [Graded]) -> Bool {
+spec fn blocks(why: Blocked, kept: [Graded], pack: [Graded], stock: [Graded]) -> Bool {
   match why {
     :keeps_unsafe(id) => kept.any(each => each.module.id == id and each.is_unsafe())
     :keeps_untested(id) => kept.any(each => each.module.id == id and each.grade == :retest)
-    :keeps_uneven(measured) => is_too_wide(measured, kept, removed)
+    :keeps_uneven(measured) => is_too_wide(measured, kept, pack)
     :keeps_unsafe_in_stock(id) =>
       kept.any(each => each.key == spelling.key(id)) and is_condemned(id, stock)
   }
 }
 
-spec fn is_too_wide(measured: Spread, modules: [Graded], removed: Graded) -> Bool {
-  measured.is_spread_of(modules) and not spread.is_even(modules, removed.limits.pack_spread)
+spec fn is_too_wide(measured: Spread, modules: [Graded], pack: [Graded]) -> Bool {
+  measured.is_spread_of(modules) and not is_even_for_every_type(modules, pack)
 }
 
 spec fn is_better(a: Offer, b: Offer) -> Bool {

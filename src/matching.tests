@@ -1,7 +1,7 @@
 import ./batch
 import ./bench { Module }
-import ./samples { cell, leaf, leaf_module }
-import ./standards { ModuleType }
+import ./samples { cell, leaf, leaf_module, type_allowing }
+import ./standards { AllowedSpread, ModuleType }
 
 fn graded(modules: [Module]) -> Batch {
   batch.grade_all(modules, [leaf, ModuleType { ..leaf, name: "zoe" }])
@@ -93,6 +93,13 @@ test "nothing is offered while the rest of the pack is unsafe, untested or uneve
     [dead, leaf_module("P1", 47), leaf_module("P2", 52)],
     stock,
   ) fails :keeps_uneven(_)
+}
+
+test "the limits of the module that's taken out count, even if no other is of its type" {
+  types = [leaf, type_allowing("zoe", AllowedSpread { ..leaf.limits.pack_spread, voltage_v: 0.01 })]
+  zoe = Module { ..dead, type_name: "zoe" }
+  pack = batch.grade_all([zoe, leaf_module("P1"), leaf_module("P2", voltage_v: 3.81001)], types)
+  expect find_replacements(pack, 0, graded([])) fails :keeps_uneven(_)
 }
 
 test "a pass in the pack doesn't hide a safety failure of the same module in stock" {

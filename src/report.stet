@@ -94,8 +94,10 @@ fn resistance_of(graded: Graded, cell: Int) -> Text {
 }
 
 // A table of the offers, and then why each other module in stock isn't offered.
-pub fn replacements(removed: Graded, stock: Batch, matches: Matches) -> Text {
-  var text = "{heading(removed, stock)}\n"
+pub fn replacements(pack: Batch, slot: Size, stock: Batch, matches: Matches) -> Text {
+  proved require slot < pack.modules.size
+
+  var text = "{heading(pack.modules[slot], stock)}\n"
   if matches.offers.is_empty() {
     text.add("Nothing in stock is compatible.\n")
   } else {
@@ -106,26 +108,30 @@ pub fn replacements(removed: Graded, stock: Batch, matches: Matches) -> Text {
     text.add(unicode.format_table(rows, [:left, :left, :right, :right, :right, :right]))
   }
 
+  allowed = spread.allowed_in(pack.modules)
   if not matches.rejections.is_empty() { text.add("\nNot offered:\n") }
   for rejection in matches.rejections {
-    why = explain_objection(rejection.objection, removed.limits.pack_spread)
+    why = explain_objection(rejection.objection, allowed)
     text.add("  {printable(rejection.id)}: {why}\n")
   }
 
   text
 }
 
-pub fn blocked(removed: Graded, stock: Batch, why: Blocked) -> Text {
+pub fn blocked(pack: Batch, slot: Size, stock: Batch, why: Blocked) -> Text {
+  proved require slot < pack.modules.size
+
+  allowed = spread.allowed_in(pack.modules)
   cause = match why {
     :keeps_unsafe(id) => "{printable(id)} would stay in the pack, and it's unsafe"
     :keeps_unsafe_in_stock(id) =>
       "{printable(id)} would stay in the pack, and its readings in the stock are unsafe"
     :keeps_untested(id) => "{printable(id)} would stay in the pack, and it needs a retest"
     :keeps_uneven(measured) =>
-      "the rest of the pack already spreads by {excesses(measured, removed.limits.pack_spread)}"
+      "the rest of the pack already spreads by {excesses(measured, allowed)}"
   }
 
-  "{heading(removed, stock)}\nNothing can be offered: {cause}.\n"
+  "{heading(pack.modules[slot], stock)}\nNothing can be offered: {cause}.\n"
 }
 
 fn heading(removed: Graded, stock: Batch) -> Text {

@@ -39,7 +39,7 @@ test "an id can't forge a line of the report" {
 // Every report that can be printed, with this name in each place that has an id or a type.
 fn reports_naming(name: Text) -> List<Text> {
   module = Module { ..leaf_module(name, capacity_ah: 1), type_name: name }
-  graded = grading.grade(module, ModuleType { ..leaf, name })
+  pack = batch.grade_all([module], [ModuleType { ..leaf, name }])
   even = Spread { capacity_ah: 0, resistance_mohm: 0, voltage_v: 0 }
   matches = Matches {
     offers: [Offer { id: name, limiting_id: name, capacity_ah: 50, spread: even }],
@@ -47,11 +47,11 @@ fn reports_naming(name: Text) -> List<Text> {
   }
 
   [
-    grades([graded]),
-    replacements(graded, no_stock, matches),
-    blocked(graded, no_stock, :keeps_unsafe(name)),
-    blocked(graded, no_stock, :keeps_unsafe_in_stock(name)),
-    blocked(graded, no_stock, :keeps_untested(name)),
+    grades(pack.modules),
+    replacements(pack, 0, no_stock, matches),
+    blocked(pack, 0, no_stock, :keeps_unsafe(name)),
+    blocked(pack, 0, no_stock, :keeps_unsafe_in_stock(name)),
+    blocked(pack, 0, no_stock, :keeps_untested(name)),
   ]
 }
 
@@ -113,11 +113,11 @@ test "a part of the spread is named when it's over its limit, and not when it's 
 test "an empty file says so" { expect grades([]) == "There are no modules to grade.\n" }
 
 test "a module that blocks the repair is named" {
-  removed = grading.grade(leaf_module("A", voltage_v: 1), leaf)
+  pack = batch.grade_all([leaf_module("A", voltage_v: 1)], [leaf])
   start = "Replacing A (leaf, 2 cells, unsafe)\n\nNothing can be offered: B would stay in the pack"
-  expect blocked(removed, no_stock, :keeps_unsafe("B")) == "{start}, and it's unsafe.\n"
-  expect blocked(removed, no_stock, :keeps_untested("B")) == "{start}, and it needs a retest.\n"
-  expect blocked(removed, no_stock, :keeps_unsafe_in_stock("B"))
+  expect blocked(pack, 0, no_stock, :keeps_unsafe("B")) == "{start}, and it's unsafe.\n"
+  expect blocked(pack, 0, no_stock, :keeps_untested("B")) == "{start}, and it needs a retest.\n"
+  expect blocked(pack, 0, no_stock, :keeps_unsafe_in_stock("B"))
     == "{start}, and its readings in the stock are unsafe.\n"
 }
 

@@ -22,6 +22,22 @@ pub fn measure(pack: [Graded]) -> Spread {
   }
 }
 
+// For each of the three readings, the lowest limit that any type in the pack has.
+pub fn allowed_in(pack: [Graded]) -> AllowedSpread {
+  proved require not pack.is_empty()
+
+  claim every measured: Spread {
+    measured.is_within(result) == pack.all(each => measured.is_within(each.limits.pack_spread))
+  }
+
+  limits = pack.map(each => each.limits.pack_spread)
+  AllowedSpread {
+    capacity_ah: limits.map(each => each.capacity_ah).min() else never,
+    resistance_mohm: limits.map(each => each.resistance_mohm).min() else never,
+    voltage_v: limits.map(each => each.voltage_v).min() else never,
+  }
+}
+
 pub fn Spread.is_within(self, allowed: AllowedSpread) -> Bool {
   @capacity_ah <= allowed.capacity_ah
     and @resistance_mohm <= allowed.resistance_mohm
