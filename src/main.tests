@@ -220,6 +220,47 @@ test "a module that's taken out isn't called fit for a car if the stock shows it
   })
 }
 
+const healthy_pack: List<Module> = [
+  leaf_module("P1", 47),
+  leaf_module("P2", 46),
+  leaf_module("P3", 48),
+]
+
+test "a module with an unsafe record in stock is taken out before a healthy one" with scenarios {
+  (removed, record, spread_ah) = each(("P3", "P3", "1.500"), ("P1", "p1", "2.000"))
+  in_stock = [leaf_module(record, voltage_v: 2.1), leaf_module("S1", 47.5)]
+  expected = """
+    Replacing {removed} (leaf, 2 cells, unsafe by the stock's readings)
+
+    Replacement  Limited by  Pack Ah  Spread Ah  Spread mΩ  Spread V
+    S1           P2           46.000      {spread_ah}     0.0000   0.00000
+
+    Not offered:
+      {record}: it's listed in this pack too
+
+    """
+
+  with_demo(() => {
+    write_workshop([leaf], healthy_pack, in_stock)
+    expect run_command(replace_in_pack) == CommandResult { stdout: expected }
+  })
+}
+
+test "of two with unsafe records in stock, the first in the pack is taken out" with scenarios {
+  in_stock = [
+    leaf_module("P3", voltage_v: 2.1),
+    leaf_module("P1", voltage_v: 2.1),
+    leaf_module("S1", 47.5),
+  ]
+  expected = "Replacing P1 (leaf, 2 cells, unsafe by the stock's readings)\n\n"
+    + "Nothing can be offered: P3 would stay in the pack, and its readings in the stock are unsafe.\n"
+
+  with_demo(() => {
+    write_workshop([leaf], healthy_pack, in_stock)
+    expect run_command(replace_in_pack) == CommandResult { exit_code: 1, stdout: expected }
+  })
+}
+
 // The first three columns of each row of the report's table that's about a module in stock.
 fn stock_rows(printed: Str) -> List<Text> {
   rows = printed.lines().filter(line => line.starts_with("S") and not line.contains(":"))
