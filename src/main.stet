@@ -83,6 +83,15 @@ fn run_replace(file: cli.File, options: Replacing) -> Outcome {
       and read_and_grade(options.stock, _, _) returned whole_stock
   }
 
+  // Unless one is named, a safe module isn't taken out while either file shows another is unsafe.
+  claim before matching.find_replacements(given, at, records) {
+    if options.module is none
+        and given.modules.any(each => each.is_unsafe() or records.shows_unsafe(each)) {
+      given.modules.get(at) is some(removed)
+        and (removed.is_unsafe() or records.shows_unsafe(removed))
+    }
+  }
+
   claim before report.replacements(_, _, _, found) { matching.find_replacements returned found }
 
   types = read_json<List<ModuleType>>(options.limits)

@@ -2,7 +2,9 @@
 
 import random
 import server/scenarios { CommandResult, run_command, start_command, write_file }
-import ./model { ModelOffer, draw_module, model_grade, model_offers, model_state, model_types }
+import ./model {
+  ModelOffer, draw_module, model_choices, model_grade, model_offers, model_state, model_types,
+}
 import ./samples { cell, leaf, leaf_module, type_allowing }
 import ./spelling { draw_spelling }
 import ./standards { AllowedSpread }
@@ -318,6 +320,10 @@ test "it agrees with the model when the stock lists the pack's modules too" with
       expect stock_rows(replaced.stdout) == offers.map(offer_columns)
       offer_count += offers.size
       if state == "unsafe" { unsafe_count += 1 }
+
+      unnamed = run_command(replace_in_pack).stdout
+      expect model_choices(in_pack, in_stock)
+        .any(each => unnamed.starts_with("Replacing {each.id} "))
     }
 
     expect offer_count > 50 and unsafe_count > 10

@@ -70,6 +70,13 @@ pub fn model_state(removed: Module, stock: [Module]) -> Text {
   }
 }
 
+// The modules that may be taken out when none is named.
+pub fn model_choices(pack: [Module], stock: [Module]) -> List<Module> {
+  if pack.any(is_unsafe) { return pack.filter(is_unsafe) }
+  if pack.first_where(each => has_unsafe_record(each.id, stock)) is some(first) { return [first] }
+  copy pack
+}
+
 pub data ModelOffer { id: Text, limiting_id: Text, capacity: Int, spread: Int }
 
 pub fn model_offers(pack: [Module], slot: Int, stock: [Module]) -> List<ModelOffer> {
