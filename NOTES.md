@@ -21,9 +21,8 @@ SPEC.md leaves these open. Each has the answer that the program gives today.
    them in the pack, and ask for the other.
 7. **What if the pack and the stock both list a module, with different readings?** The pack's are
    used, unless those in stock fail on safety. Then nothing is offered while that module would stay
-   in the pack, and it's called unsafe when it's taken out. That may need `--module`, since the
-   pack's worst is chosen by the pack's readings alone. So a customer's modules need ids that the
-   stock doesn't use for other modules.
+   in the pack, and it's called unsafe when it's taken out. So a customer's modules need ids that
+   the stock doesn't use for other modules.
 10. **Should a reading that's too good to be true be refused?** It isn't, since the limits have no
     highest capacity. So 475 Ah, typed for 47.5, is graded `vehicle`. A rated capacity for each type
     would catch that.
@@ -41,6 +40,8 @@ SPEC.md leaves these open. Each has the answer that the program gives today.
 7. No module is offered, or stays in a pack that gets an offer, if any record of it failed on safety,
    in whatever case its id was typed.
 8. A repaired pack is within the allowed spread of every type in it.
+9. If either file shows a module of the pack to be unsafe, and none is named, the one that's taken
+   out is an unsafe one.
 
 ## Other rules
 - Safety and acceptance limits on capacity and resistance apply to corrected readings, as does the
@@ -59,9 +60,10 @@ SPEC.md leaves these open. Each has the answer that the program gives today.
 - A report keeps each file's own spelling of an id.
 - If several modules tie for the lowest capacity, the first in the pack is named. The replacement
   takes the place of the one that's taken out.
-- A pack's worst module is an unsafe one if it has one, and otherwise the one with the least capacity
-  in the lowest grade, after correction. Of a tie, it's the first. One that needs a retest is only
-  chosen if they all do.
+- A pack's worst module is one that's unsafe by the pack's readings, if it has one. If not, it's the
+  first in the pack that has an unsafe record in stock. Otherwise, and among several that the pack
+  shows to be unsafe, it's the one with the least capacity in the lowest grade, after correction. Of
+  a tie, it's the first. A module that needs a retest ranks after all the other grades.
 - An option that's given twice is refused.
 - A whole file is refused for a missing or unknown field, a repeated id or type, a type with no
   limits, a resistance of zero, a table that isn't in rising order, or a vehicle limit that's looser

@@ -40,8 +40,9 @@ up, so use the manufacturer's for real modules.
       S5: it's graded recycle
       S6: it's graded retest
 
-`replace` takes out the pack's worst module, unless you name one with `--module ID`. The offers that
-leave the most capacity come first, and among those the closest in capacity.
+`replace` takes out the pack's worst module, unless you name one with `--module ID`. That's an unsafe
+one if the pack's file or the stock shows any. The offers that leave the most capacity come first,
+and among those the closest in capacity.
 
 The command exits with 1 if there's no replacement to offer, with 2 if an argument or a file is
 wrong, and with 3 if the report couldn't be written.
@@ -77,8 +78,9 @@ import shop/battery { Module, ModuleType, Offer }
 
 pub fn best_offer(pack: [Module], stock: [Module], types: [ModuleType]) -> Offer? {
   graded_pack = battery.grade_all(pack, types)
-  slot = try battery.find_worst(graded_pack)
-  battery.find_replacements(graded_pack, slot, battery.grade_all(stock, types)).offers.first()
+  graded_stock = battery.grade_all(stock, types)
+  slot = try battery.find_worst(graded_pack, graded_stock)
+  battery.find_replacements(graded_pack, slot, graded_stock).offers.first()
 }
 ```
 
@@ -110,12 +112,15 @@ In matching:
 - Unless the rest of the pack rules out any repair, each module in stock is either offered or given a
   reason, just once.
 - A reason for not offering a module, or for offering nothing, is true, and so are its figures.
-- By the pack's own readings, the worst module is an unsafe one if there is one, and otherwise the
-  first with the least corrected capacity in the lowest grade. One that needs a retest comes last.
+- The worst module is one that's unsafe by the pack's readings, if there is one. If not, it's the
+  first that has an unsafe record in stock, and otherwise the first with the least corrected capacity
+  in the lowest grade, where a retest comes last.
 
 In the command:
 - Every module that's read from a file is graded. The whole pack is matched with the whole stock, and
   a report of grades or offers is given all of them.
+- If no module is named, and either file shows one in the pack to be unsafe, the stock is matched
+  against an unsafe one.
 - If writing the report fails, the exit code is 3.
 
 Correcting, grading and matching don't crash, given a position that's in the pack. Nor can the report

@@ -19,7 +19,8 @@ pub fn grade_all(modules: [Module], types: [ModuleType]) -> Batch fails Problem 
 }
 
 // Returns the position of the module that most needs replacing, or none if the pack is empty.
-pub fn find_worst(pack: Batch) -> Size? { matching.find_worst(pack.modules) }
+// The stock is needed since it may have a record that shows a module of the pack to be unsafe.
+pub fn find_worst(pack: Batch, stock: Batch) -> Size? { matching.find_worst(pack.modules, stock) }
 
 // Lists what could replace the module at `slot`, best first, and why the rest of the stock can't.
 // Grade the pack and the stock by the same limits.

@@ -101,7 +101,7 @@ fn run_replace(file: cli.File, options: Replacing) -> Outcome {
     pack.modules.find_where(each => each.key == spelling.key(id))
       else fail BadInput { message: "{file.text()}: the pack has no module {id}" }
   } else {
-    matching.find_worst(pack.modules)
+    matching.find_worst(pack.modules, stock)
       else fail BadInput { message: "{file.text()}: the pack is empty" }
   }
 

@@ -206,7 +206,8 @@ test "a module in the pack that the stock shows to be unsafe stops the repair" w
 
   with_demo(() => {
     write_file("stock", stock.replace("S5", "P1"))
-    expect run_command(replace_in_pack) == CommandResult { exit_code: 1, stdout: expected }
+    expect run_command("{replace_in_pack} --module P3")
+      == CommandResult { exit_code: 1, stdout: expected }
   })
 }
 
@@ -458,7 +459,8 @@ test "a space after an id doesn't hide that the module failed on safety" with sc
     expect_refusal(replace_in_pack, "stock: module S1  is listed more than once")
 
     write_file("stock", stock.replace("S5", "P1 "))
-    expect run_command(replace_in_pack).stdout.contains("its readings in the stock are unsafe")
+    replaced = run_command("{replace_in_pack} --module P3")
+    expect replaced.stdout.contains("its readings in the stock are unsafe")
   })
 }
 

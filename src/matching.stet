@@ -124,18 +124,27 @@ pub fn find_replacements(pack: Batch, slot: Size, stock: Batch) -> Matches fails
 }
 
 // Returns the position of the module that most needs replacing, or none if the pack is empty.
-// That's an unsafe one if there is one, and otherwise the one with the least capacity in the lowest
-// grade. Of several that tie, it's the first.
-pub fn find_worst(pack: [Graded]) -> Size? {
+// That's an unsafe one if there is one, then one that has an unsafe record in stock, and otherwise
+// the one with the least capacity in the lowest grade. Of several that tie, it's the first.
+pub fn find_worst(pack: [Graded], stock: Batch) -> Size? {
   claim (result is none) == pack.is_empty()
+  claim if result is some(worst) { worst < pack.size }
   claim if result is some(worst) {
-    worst < pack.size
-      and not pack.any(each => is_worse(each, pack[worst]))
-      and pack[..worst].all(each => is_worse(pack[worst], each))
+    if is_only_unsafe_in_stock(pack, stock.modules) {
+      is_condemned(pack[worst].module.id, stock.modules)
+        and not pack[..worst].any(each => is_condemned(each.module.id, stock.modules))
+    } else {
+      not pack.any(each => is_worse(each, pack[worst]))
+        and pack[..worst].all(each => is_worse(pack[worst], each))
+    }
   }
 
   // A module is never left in the pack, unsafe, while a safe one is taken out.
   claim if result is some(worst) and pack.any(each => each.is_unsafe()) { pack[worst].is_unsafe() }
+
+  if not pack.any(each => each.is_unsafe()) {
+    if pack.find_where(each => stock.shows_unsafe(each)) is some(first) { return first }
+  }
 
   pack.find_min_by(each => {
     (not each.is_unsafe(), rank(each.grade), each.corrected?.capacity_ah else 0)
@@ -231,6 +240,10 @@ spec fn is_even_for_every_type(modules: [Graded], pack: [Graded]) -> Bool {
 
 spec fn keeps_condemned(pack: [Graded], slot: Size, stock: [Graded]) -> Bool {
   any at, each in pack { at != slot and is_condemned(each.module.id, stock) }
+}
+
+spec fn is_only_unsafe_in_stock(pack: [Graded], stock: [Graded]) -> Bool {
+  not pack.any(each => each.is_unsafe()) and pack.any(each => is_condemned(each.module.id, stock))
 }
 
 spec fn is_condemned(id: Name, records: [Graded]) -> Bool {

@@ -112,7 +112,9 @@ test "a record in stock blocks nothing if it's safe, or is of the module that's 
   expect replace_first(customer, [record, leaf_module("new")]).offers.size == 1
 }
 
-fn worst_of(pack: [Module]) -> Size? { find_worst(graded(pack).modules) }
+fn worst_of(pack: [Module], stock: [Module] = []) -> Size? {
+  find_worst(graded(pack).modules, graded(stock))
+}
 
 test "the worst module is an unsafe one, or else the emptiest of the lowest grade" {
   cold = Module { ..leaf_module("cold"), temperature_c: -9 }
@@ -139,4 +141,16 @@ test "the worst module is chosen by its corrected capacity" {
 test "of equally bad modules the first is the worst, even if they all need a retest" {
   module = Module { ..leaf_module(), temperature_c: each(25, -9) }
   expect worst_of([module, Module { ..module, id: "B" }]) == 0
+}
+
+test "an unsafe record in stock comes after an unsafe reading in the pack, and before any wear" {
+  stock = [leaf_module("P2", voltage_v: 1), leaf_module("P3", voltage_v: 1)]
+  pack = [leaf_module("P1", 10), leaf_module("P2", 50), leaf_module("P3", 20)]
+  expect worst_of(pack, stock) == 1
+  expect worst_of(pack + [leaf_module("P4", 60, voltage_v: 1), dead], stock) == 4
+}
+
+test "a record in stock doesn't change the choice if it's safe, or is of another module" {
+  record = each(dead, leaf_module("P2", 1), Module { ..leaf_module("P2"), temperature_c: -9 })
+  expect worst_of([leaf_module("P1", 49), leaf_module("P2")], [record]) == 0
 }

@@ -51,6 +51,7 @@ test "a module in the pack is recognized in stock, however it's spelled" (seed: 
     == [:already_in_pack]
   expect matching.find_replacements(pack, 0, failed) fails :keeps_unsafe_in_stock(_)
   expect failed.shows_unsafe(pack.modules[1])
+  expect matching.find_worst(pack.modules, failed) == 1
 }
 
 test "a letter of any alphabet is the same in upper and lower case" {

@@ -18,7 +18,11 @@ test "another project can grade modules and find replacements" {
   expect stock.modules.map(each => each.grade)
     == [:vehicle, :vehicle, :vehicle, :stationary, :recycle, :retest]
 
-  expect battery.find_worst(pack) == 2
+  expect battery.find_worst(pack, stock) == 2
   offers = battery.find_replacements(pack, 2, stock).offers
   expect offers.map(offer => "{offer.id} {offer.limiting_id}") == ["S1 P2", "S2 S2"]
+}
+
+test "it's told to take out a module that the stock shows to be unsafe" {
+  expect battery.find_worst(graded(pack_json), graded(stock_json.replace("S5", "p1"))) == 0
 }
