@@ -264,6 +264,57 @@ test "of two with unsafe records in stock, the first in the pack is taken out" w
   })
 }
 
+// A safe module of four cells, of which this many are weak.
+fn with_weak_cells(id: Text, capacity_ah: Capacity, weak_count: Int) -> Module {
+  cells = List.filled_by(4, n => cell(if n < weak_count { 1.55 } else { 1.2 }))
+  Module { ..leaf_module(id, capacity_ah), cell_count: 4, cells }
+}
+
+test "each module graded recycle that would stay in the pack gets a warning" with scenarios {
+  in_pack = [
+    with_weak_cells("P1", 47, 2),
+    with_weak_cells("P2", 28, 0),
+    with_weak_cells("P3", 46, 1),
+    with_weak_cells("P4", 48, 2),
+  ]
+
+  expected = """
+    Replacing P2 (leaf, 4 cells, recycle)
+
+    Warning: P1 would stay in the pack, and it's graded recycle.
+    Warning: P4 would stay in the pack, and it's graded recycle.
+
+    Replacement  Limited by  Pack Ah  Spread Ah  Spread mΩ  Spread V
+    S1           P3           46.000      2.000     0.3500   0.00000
+
+    """
+
+  with_demo(() => {
+    write_workshop([leaf], in_pack, [with_weak_cells("S1", 47.5, 0)])
+    expect run_command(replace_in_pack) == CommandResult { stdout: expected }
+  })
+}
+
+test "the warning is given even if nothing in stock is compatible" with scenarios {
+  in_pack = [with_weak_cells("P1", 47, 2), with_weak_cells("P2", 46, 2)]
+  expected = """
+    Replacing P2 (leaf, 4 cells, recycle)
+
+    Warning: P1 would stay in the pack, and it's graded recycle.
+
+    Nothing in stock is compatible.
+
+    Not offered:
+      S1: the pack would spread by 11 Ah (4 allowed)
+
+    """
+
+  with_demo(() => {
+    write_workshop([leaf], in_pack, [with_weak_cells("S1", 58, 0)])
+    expect run_command(replace_in_pack) == CommandResult { exit_code: 1, stdout: expected }
+  })
+}
+
 // The first three columns of each row of the report's table that's about a module in stock.
 fn stock_rows(printed: Str) -> List<Text> {
   rows = printed.lines().filter(line => line.starts_with("S") and not line.contains(":"))
