@@ -382,6 +382,40 @@ test "it agrees with the model when the stock lists the pack's modules too" with
   })
 }
 
+test "in any worn pack, the warnings are of just the recycle modules that stay" with scenarios {
+  capacities: List<Capacity> = [29.999, 30]  // One is just too low for stationary use.
+  with_demo(() => {
+    var rng = random.new(5), warning_count = 0, blocked_count = 0
+    for _ in 0..100 {
+      var in_pack = List<Module>(), in_stock = List<Module>()
+      for n in 0..=rng.below(4) { in_pack.push(draw_module(edit rng, "P{n}")) }
+      for edit module in in_pack { module.capacity_ah = capacities[rng.below(2)] }
+      for each in in_pack {
+        in_stock.push(Module { ..each, capacity_ah: capacities[rng.below(2)] })
+      }
+
+      write_workshop(model_types, in_pack, in_stock)
+
+      slot = rng.below(in_pack.size)
+      kept = in_pack[..slot] + in_pack[slot + 1..]
+      warnings = kept
+        .filter(each => model_grade(each) == :recycle)
+        .map(each => "Warning: {each.id} would stay in the pack, and it's graded recycle.")
+      printed = run_command("{replace_in_pack} --module P{slot}").stdout
+      warned = printed.lines().filter(line => line.starts_with("Warning"))
+      if printed.contains("Nothing can be offered") {
+        expect warned.is_empty()
+        blocked_count += warnings.size
+      } else {
+        expect warned.join("\n") == warnings.join("\n")
+        warning_count += warnings.size
+      }
+    }
+
+    expect warning_count > 20 and blocked_count > 20
+  })
+}
+
 // Makes one edit to a file of the demo, and expects it to be refused with this message.
 fn expect_bad_edit(file: Str, from: Str, to: Str, message: Str) {
   with_demo(() => {
