@@ -15,8 +15,7 @@ SPEC.md leaves these open. Each has the answer that the program gives today.
    So a module in stock has to be charged to the pack's level and measured before it's offered.
 5. **Must the modules that stay in the pack be vehicle grade?** No, since a customer's pack may be
    evenly worn. But nothing is offered while one of them is unsafe or needs a retest. So one
-   that's worn enough to be graded `recycle` can stay, and `replace` doesn't point it out. It could
-   warn of it, or offer nothing.
+   that's worn enough to be graded `recycle` can stay, with a warning.
 6. **Can several modules be replaced at once?** No. For two, list a likely replacement for one of
    them in the pack, and ask for the other.
 7. **What if the pack and the stock both list a module, with different readings?** The pack's are
@@ -58,6 +57,8 @@ SPEC.md leaves these open. Each has the answer that the program gives today.
 - Case follows Unicode's default rules. So ß is the same as SS and ss, and the Turkish ı and İ are
   other letters than i and I.
 - A report keeps each file's own spelling of an id.
+- The warnings of `recycle` modules go by the pack's readings, and are in pack order. A report that
+  says "Nothing can be offered" has none.
 - If several modules tie for the lowest capacity, the first in the pack is named. The replacement
   takes the place of the one that's taken out.
 - A pack's worst module is one that's unsafe by the pack's readings, if it has one. If not, it's the

@@ -44,6 +44,11 @@ up, so use the manufacturer's for real modules.
 one if the pack's file or the stock shows any. The offers that leave the most capacity come first,
 and among those the closest in capacity.
 
+A module that's safe but graded `recycle` may stay in the pack. The report warns of each one, below
+its first line, and the offers and the exit code are the same as without it:
+
+    Warning: P1 would stay in the pack, and it's graded recycle.
+
 The command exits with 1 if there's no replacement to offer, with 2 if an argument or a file is
 wrong, and with 3 if the report couldn't be written.
 
@@ -111,6 +116,7 @@ In matching:
 - The offers that leave the most capacity come first, and among those the least spread in capacity.
 - Unless the rest of the pack rules out any repair, each module in stock is either offered or given a
   reason, just once.
+- The modules that are found for a warning are exactly those graded `recycle` that would stay.
 - A reason for not offering a module, or for offering nothing, is true, and so are its figures.
 - The worst module is one that's unsafe by the pack's readings, if there is one. If not, it's the
   first that has an unsafe record in stock, and otherwise the first with the least corrected capacity
@@ -139,6 +145,7 @@ position to replace is in the pack, and that `grading.grade` is given the module
 - Reading the files, and refusing a missing or unknown field or a number with too many places.
 - Which spellings of an id count as the same one. The proofs take that from `spelling.key`.
 - The text of the reports and the errors, and that a name can't put control characters in them.
+- That a report has the warnings that were found, in pack order, and gives the right "allowed" figures.
 - That a module that's taken out is called unsafe if either file shows that it is.
 - That the command uses the limits that it read, takes out the module that was named or else the
   worst, makes a report and prints it, and exits with 0, 1 or 2 when it should. A closed pipe ends it

@@ -123,6 +123,22 @@ pub fn find_replacements(pack: Batch, slot: Size, stock: Batch) -> Matches fails
   Matches { offers, rejections }
 }
 
+// Returns the ids of the modules that are graded recycle and would stay in the pack, in its order.
+pub fn find_kept_recycle(pack: [Graded], slot: Size) -> List<Name> {
+  claim every id: Name {
+    result.has(id) == any at, each in pack {
+      at != slot and each.grade == :recycle and each.module.id == id
+    }
+  }
+
+  var ids = List<Name>()
+  for at, each in pack {
+    if at != slot and each.grade == :recycle { ids.push(each.module.id) }
+  }
+
+  ids
+}
+
 // Returns the position of the module that most needs replacing, or none if the pack is empty.
 // That's an unsafe one if there is one, then one that has an unsafe record in stock, and otherwise
 // the one with the least capacity in the lowest grade. Of several that tie, it's the first.

@@ -93,11 +93,11 @@ fn resistance_of(graded: Graded, cell: Int) -> Text {
   "cell {cell + 1} has {short(graded.readings().resistances_mohm[cell].text())} mΩ"
 }
 
-// A table of the offers, and then why each other module in stock isn't offered.
+// Any warnings, a table of the offers, and then why each other module in stock isn't offered.
 pub fn replacements(pack: Batch, slot: Size, stock: Batch, matches: Matches) -> Text {
   proved require slot < pack.modules.size
 
-  var text = "{heading(pack.modules[slot], stock)}\n"
+  var text = "{heading(pack.modules[slot], stock)}\n{warnings(pack, slot)}"
   if matches.offers.is_empty() {
     text.add("Nothing in stock is compatible.\n")
   } else {
@@ -146,6 +146,17 @@ fn heading(removed: Graded, stock: Batch) -> Text {
   }
 
   "Replacing {printable(module.id)} ({printable(module.type_name)}, {cells}, {state})\n"
+}
+
+// A line for each module, and then an empty one, or nothing if there's no module to warn of.
+fn warnings(pack: Batch, slot: Size) -> Text {
+  var text = ""
+  for id in matching.find_kept_recycle(pack.modules, slot) {
+    text.add("Warning: {printable(id)} would stay in the pack, and it's graded recycle.\n")
+  }
+
+  if not text.is_empty() { text.add("\n") }
+  text
 }
 
 fn offer_row(offer: Offer) -> List<Text> {

@@ -39,7 +39,9 @@ test "an id can't forge a line of the report" {
 // Every report that can be printed, with this name in each place that has an id or a type.
 fn reports_naming(name: Text) -> List<Text> {
   module = Module { ..leaf_module(name, capacity_ah: 1), type_name: name }
-  pack = batch.grade_all([module], [ModuleType { ..leaf, name }])
+  types = [ModuleType { ..leaf, name }]
+  pack = batch.grade_all([module], types)
+  worn_pack = batch.grade_all([Module { ..module, id: "other" }, module], types)
   even = Spread { capacity_ah: 0, resistance_mohm: 0, voltage_v: 0 }
   matches = Matches {
     offers: [Offer { id: name, limiting_id: name, capacity_ah: 50, spread: even }],
@@ -49,6 +51,7 @@ fn reports_naming(name: Text) -> List<Text> {
   [
     grades(pack.modules),
     replacements(pack, 0, no_stock, matches),
+    replacements(worn_pack, 0, no_stock, matches),
     blocked(pack, 0, no_stock, :keeps_unsafe(name)),
     blocked(pack, 0, no_stock, :keeps_unsafe_in_stock(name)),
     blocked(pack, 0, no_stock, :keeps_untested(name)),
@@ -61,7 +64,7 @@ test "no id or type can break a line, move the cursor or reverse the text of any
 }
 
 test "whatever a name holds, the reports have the same number of lines" (name: Text) {
-  expect reports_naming("A{name}").map(text => text.count("\n")) == [5, 7, 3, 3, 3]
+  expect reports_naming("A{name}").map(text => text.count("\n")) == [5, 7, 9, 3, 3, 3]
 }
 
 test "a Norwegian name is printed as it is" {
