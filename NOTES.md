@@ -1,30 +1,7 @@
 # Notes
 
 ## Open questions
-SPEC.md leaves these open. Each has the answer that the program gives today.
-
-1. **Which measurements are the safety ones?** Each cell's resting voltage, which has a lowest and a
-   highest limit, and its corrected resistance. SPEC.md names no insulation test or inspection for
-   swelling, so a grade says nothing about those.
-2. **What if a module fails on safety and also needs a retest?** It's recycled. Voltage isn't
-   corrected, so it can fail at any temperature. Resistance is only judged inside the table.
-3. **What makes a cell weak?** Being further behind the best cell of its module, in resistance or in
-   voltage, than the technician allows. An average would hide a module whose cells are mostly weak.
-4. **The spread of what?** Of corrected capacity between the pack's modules, and of corrected
-   resistance and resting voltage between all of its cells, each as the highest minus the lowest.
-   So a module in stock has to be charged to the pack's level and measured before it's offered.
-5. **Must the modules that stay in the pack be vehicle grade?** No, since a customer's pack may be
-   evenly worn. But nothing is offered while one of them is unsafe or needs a retest. So one
-   that's worn enough to be graded `recycle` can stay, with a warning.
-6. **Can several modules be replaced at once?** No. For two, list a likely replacement for one of
-   them in the pack, and ask for the other.
-7. **What if the pack and the stock both list a module, with different readings?** The pack's are
-   used, unless those in stock fail on safety. Then nothing is offered while that module would stay
-   in the pack, and it's called unsafe when it's taken out. So a customer's modules need ids that
-   the stock doesn't use for other modules.
-10. **Should a reading that's too good to be true be refused?** It isn't, since the limits have no
-    highest capacity. So 475 Ah, typed for 47.5, is graded `vehicle`. A rated capacity for each type
-    would catch that.
+None.
 
 ## Rules that must always hold
 1. A module that fails a safety measurement is never reused, whatever its capacity.
@@ -43,6 +20,24 @@ SPEC.md leaves these open. Each has the answer that the program gives today.
    out is an unsafe one.
 
 ## Other rules
+- The safety measurements are each cell's resting voltage, which has a lowest and a highest limit,
+  and its corrected resistance. A grade says nothing about insulation or swelling.
+- A module that fails on safety and also needs a retest is recycled. Voltage isn't corrected, so it
+  can fail at any temperature. Resistance is only judged inside the table.
+- A cell is weak if it's further behind the best cell of its module, in resistance or in voltage,
+  than the technician allows. An average would hide a module whose cells are mostly weak.
+- The spread is of corrected capacity between the pack's modules, and of corrected resistance and
+  resting voltage between all of its cells, each as the highest minus the lowest. So a module in
+  stock has to be charged to the pack's level and measured before it's offered.
+- The modules that stay in the pack needn't be vehicle grade, since a customer's pack may be evenly
+  worn. But nothing is offered while one of them is unsafe or needs a retest.
+- For now, one module is replaced at a time. For two, list a likely replacement for one of them in
+  the pack, and ask for the other.
+- If the pack and the stock both list a module, the pack's readings are used, unless those in stock
+  fail on safety. Then nothing is offered while that module would stay in the pack, and it's called
+  unsafe when it's taken out. So a customer's modules need ids that the stock doesn't use for other
+  modules.
+- A reading isn't refused for being too good to be true, since the limits have no highest capacity.
 - Safety and acceptance limits on capacity and resistance apply to corrected readings, as does the
   spread. Those are rounded once: capacity down to 0.001 Ah, and resistance up to 0.0001 mΩ. So
   a spread can differ from the unrounded one by less than that, either way.

@@ -54,7 +54,8 @@ wrong, and with 3 if the report couldn't be written.
 
 ## The files
 A stock or a pack is a JSON list of modules, as in demo/stock.json. Each has its measured capacity,
-its temperature on the bench, and a resistance and a resting voltage for each cell.
+its temperature on the bench, and a resistance and a resting voltage for each cell. A reading is
+taken as typed, however good it looks. So 475 Ah, typed for 47.5, is graded `vehicle`.
 
 Ids that differ only in upper and lower case, such as `Å1` and `å1`, are one module: in a file,
 between the pack and the stock, and for `--module`. So are those that differ only in the ways that
@@ -72,7 +73,7 @@ a limit passes.
 | `vehicle`, `stationary` | The capacity, cell resistance and number of weak cells that each use accepts. |
 | `pack_spread` | How far the highest reading in a repaired pack may be above the lowest. A pack of mixed types gets the lowest of each of the three limits that its types have. |
 
-NOTES.md has the finer rules, and the questions that the specification left open.
+NOTES.md has the finer rules.
 
 ## The library
 battery.stet is the library. It works on plain values, and doesn't read files or print. Another Stet
@@ -117,7 +118,8 @@ In matching:
 - Unless the rest of the pack rules out any repair, each module in stock is either offered or given a
   reason, just once.
 - The modules that are found for a warning are exactly those graded `recycle` that would stay.
-- A reason for not offering a module, or for offering nothing, is true, and so are its figures.
+- A reason for not offering a module, or for offering nothing, is true, and so is the spread that
+  it measured.
 - The worst module is one that's unsafe by the pack's readings, if there is one. If not, it's the
   first that has an unsafe record in stock, and otherwise the first with the least corrected capacity
   in the lowest grade, where a retest comes last.
@@ -145,7 +147,7 @@ position to replace is in the pack, and that `grading.grade` is given the module
 - Reading the files, and refusing a missing or unknown field or a number with too many places.
 - Which spellings of an id count as the same one. The proofs take that from `spelling.key`.
 - The text of the reports and the errors, and that a name can't put control characters in them.
-- That a report has the warnings that were found, in pack order, and gives the right "allowed" figures.
+- That a report has the warnings that were found, in pack order, and the right "allowed" figures.
 - That a module that's taken out is called unsafe if either file shows that it is.
 - That the command uses the limits that it read, takes out the module that was named or else the
   worst, makes a report and prints it, and exits with 0, 1 or 2 when it should. A closed pipe ends it
