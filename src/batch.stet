@@ -35,6 +35,20 @@ pub fn Batch.shows_unsafe(self, other: Graded) -> Bool {
   @modules.any(record => record.key == other.key and record.is_unsafe())
 }
 
+// The keys of the records that failed on safety, for looking up many modules in a large batch.
+pub fn Batch.unsafe_keys(self) -> Set<Text> {
+  claim every key: Text {
+    result.has(key) == @modules.any(record => record.key == key and record.failed_safety())
+  }
+
+  var keys = Set<Text>()
+  for record in @modules {
+    if record.is_unsafe() { _ = keys.add(record.key) }
+  }
+
+  keys
+}
+
 // Returns the modules' grades in the same order.
 pub fn grade_all(modules: [Module], types: [ModuleType]) -> Batch fails Problem {
   claim if succeeds { result.modules.size == modules.size }

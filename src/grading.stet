@@ -178,6 +178,8 @@ pub spec fn Graded.is_known_safe(self) -> Bool {
     and readings.resistances_mohm.all(each => each <= @limits.safety.max_cell_resistance_mohm)
 }
 
+pub spec fn Graded.failed_safety(self) -> Bool { fails_safety(@module, @corrected, @limits.safety) }
+
 spec fn deserved_grade(graded: Graded) -> Grade {
   if fails_safety(graded.module, graded.corrected, graded.limits.safety) { return :recycle }
   readings = graded.corrected else return :retest

@@ -7,6 +7,7 @@ import ./bench { Name }
 import ./grading { Grade, Graded }
 import ./spelling
 import ./spread { Spread }
+import ./standards { AllowedSpread }
 import ./units { CorrectedCapacity }
 
 // Every module in stock is in one of the two lists.
@@ -111,9 +112,10 @@ pub fn find_replacements(pack: Batch, slot: Size, stock: Batch) -> Matches fails
 
   check_kept_modules(pack.modules, slot, stock.modules)
 
+  allowed = spread.allowed_in(pack.modules)
   var offers = List<Offer>(), rejections = List<Rejection>()
   for candidate in stock.modules {
-    match consider(pack.modules, slot, candidate) {
+    match consider(pack.modules, slot, allowed, candidate) {
       :offered(offer) => offers.push(offer)
       :rejected(objection) => rejections.push(Rejection { id: candidate.module.id, objection })
     }
@@ -157,9 +159,13 @@ pub fn find_worst(pack: [Graded], stock: Batch) -> Size? {
 
   // A module is never left in the pack, unsafe, while a safe one is taken out.
   claim if result is some(worst) and pack.any(each => each.is_unsafe()) { pack[worst].is_unsafe() }
+  claim if result is some(worst) and pack.any(each => is_unsafe_anywhere(each, stock.modules)) {
+    is_unsafe_anywhere(pack[worst], stock.modules)
+  }
 
   if not pack.any(each => each.is_unsafe()) {
-    if pack.find_where(each => stock.shows_unsafe(each)) is some(first) { return first }
+    condemned = stock.unsafe_keys()
+    if pack.find_where(each => condemned.has(each.key)) is some(first) { return first }
   }
 
   pack.find_min_by(each => {
@@ -204,8 +210,9 @@ fn check_kept_modules(pack: [Graded], slot: Size, stock: [Graded]) fails Blocked
 
 type Decision = offered(Offer) | rejected(Objection)
 
-fn consider(pack: [Graded], slot: Size, candidate: Graded) -> Decision {
+fn consider(pack: [Graded], slot: Size, allowed: AllowedSpread, candidate: Graded) -> Decision {
   require slot < pack.size
+  proved require allowed == spread.allowed_in(pack)
   proved require every at, each in pack { at == slot or each.corrected is not none }
 
   claim if every at, each in pack { at == slot or each.is_known_safe() } {
@@ -227,7 +234,7 @@ fn consider(pack: [Graded], slot: Size, candidate: Graded) -> Decision {
   var repaired = copy pack
   repaired[slot] = candidate
   measured = spread.measure(repaired)
-  if not measured.is_within(spread.allowed_in(pack)) { return :rejected(:too_uneven(measured)) }
+  if not measured.is_within(allowed) { return :rejected(:too_uneven(measured)) }
 
   id = candidate.module.id
   limiting = repaired.min_by(each => each.readings().capacity_ah) else never
@@ -258,12 +265,16 @@ spec fn keeps_condemned(pack: [Graded], slot: Size, stock: [Graded]) -> Bool {
   any at, each in pack { at != slot and is_condemned(each.module.id, stock) }
 }
 
+pub spec fn is_unsafe_anywhere(graded: Graded, stock: [Graded]) -> Bool {
+  graded.failed_safety() or stock.any(record => record.key == graded.key and record.failed_safety())
+}
+
 spec fn is_only_unsafe_in_stock(pack: [Graded], stock: [Graded]) -> Bool {
   not pack.any(each => each.is_unsafe()) and pack.any(each => is_condemned(each.module.id, stock))
 }
 
 spec fn is_condemned(id: Name, records: [Graded]) -> Bool {
-  records.any(record => record.key == spelling.key(id) and record.is_unsafe())
+  records.any(record => record.key == spelling.key(id) and record.failed_safety())
 }
 
 // The offer is for this candidate, gives the repaired pack's spread, and names the first of the
