@@ -10,14 +10,20 @@ None.
 3. A correction follows the technician's table, and rounding never makes a module look better.
 4. A module gets the best grade whose limits it meets, and no better.
 5. A replacement is offered only if it's vehicle grade, its type and cell count match, and the pack
-   stays within the allowed spread. Every such module in stock is offered, unless one that would
-   stay in the pack is unsafe or needs a retest.
+   stays within the allowed spread. `replace` offers every such module in stock, unless one that
+   would stay in the pack is unsafe or needs a retest.
 6. The module that's said to limit the pack has the lowest capacity in it after the swap.
 7. No module is offered, or stays in a pack that gets an offer, if any record of it failed on safety,
    in whatever case its id was typed.
 8. A repaired pack is within the allowed spread of every type in it.
-9. If either file shows a module of the pack to be unsafe, and none is named, the one that's taken
-   out is an unsafe one.
+9. If either file shows a module of the pack to be unsafe, and none is named, the one that `replace`
+   takes out is an unsafe one.
+10. No plan leaves in or puts in a module that has an unsafe record in either file, or that needs a
+    retest. Nor does it leave in one that was named.
+11. Each replacement in a plan is vehicle grade, has the type and cell count of the module that it
+    replaces, isn't listed in the pack, and is used once.
+12. Unless a retest is called for, `repair` gives a plan whenever a repair within the allowed number
+    of swaps exists, and no repair has fewer swaps.
 
 ## Other rules
 - The safety measurements are each cell's resting voltage, which has a lowest and a highest limit,
@@ -31,12 +37,19 @@ None.
   stock has to be charged to the pack's level and measured before it's offered.
 - The modules that stay in the pack needn't be vehicle grade, since a customer's pack may be evenly
   worn. But nothing is offered while one of them is unsafe or needs a retest.
-- For now, one module is replaced at a time. For two, list a likely replacement for one of them in
-  the pack, and ask for the other.
+- `repair` calls for a retest of each module that needs one and is neither unsafe nor named, and then
+  prints nothing else.
+- Of the repairs with the fewest swaps, `repair` chooses the one that leaves in the fewest `recycle`
+  modules, and then the fewest `stationary`. Then it goes by the most capacity, the least spread in
+  capacity, the modules taken out being earliest in the pack, and the replacements, read down the
+  table, being earliest in the stock.
+- If there's no plan, `repair` lists the unsafe and named modules, and as few others as leave the
+  rest within the allowed spread, whatever the stock and `--max-swaps` are. It chooses among them as
+  it does among repairs, judging only the rest.
 - If the pack and the stock both list a module, the pack's readings are used, unless those in stock
-  fail on safety. Then nothing is offered while that module would stay in the pack, and it's called
-  unsafe when it's taken out. So a customer's modules need ids that the stock doesn't use for other
-  modules.
+  fail on safety. Then nothing is offered while that module would stay in the pack, `repair` takes
+  it out, and it's called unsafe when it's taken out. So a customer's modules need ids that the
+  stock doesn't use for other modules.
 - A reading isn't refused for being too good to be true, since the limits have no highest capacity.
 - Safety and acceptance limits on capacity and resistance apply to corrected readings, as does the
   spread. Those are rounded once: capacity down to 0.001 Ah, and resistance up to 0.0001 mΩ. So
@@ -44,7 +57,8 @@ None.
 - A module with more readings than cells needs a retest, like one with fewer.
 - A pack may mix types and cell counts. The replacement has to match the module that's taken out.
 - The check on the rest of a mixed pack uses the same allowed spread as the offers do, so the type
-  of the module that's taken out counts there too.
+  of the module that's taken out counts there too. So it does for the rest that `repair` describes
+  when there's no plan.
 - A module in stock isn't offered if its id is in the pack, even as the one that's taken out.
 - Two ids are the same if they differ only in case, in spaces at either end, in the kind or amount of
   space between words, in invisible characters, or in whether a letter such as å is one character or
@@ -60,7 +74,9 @@ None.
   first in the pack that has an unsafe record in stock. Otherwise, and among several that the pack
   shows to be unsafe, it's the one with the least capacity in the lowest grade, after correction. Of
   a tie, it's the first. A module that needs a retest ranks after all the other grades.
-- An option that's given twice is refused.
+- An option that's given twice is refused, except for `--module` in `repair`. There, a module that's
+  named twice counts once.
+- `--max-swaps` is a whole number from 0, and 6 if it isn't given. It has to fit in 64 bits.
 - A whole file is refused for a missing or unknown field, a repeated id or type, a type with no
   limits, a resistance of zero, a table that isn't in rising order, or a vehicle limit that's looser
   than the stationary one.
