@@ -4,10 +4,19 @@ must not panic
 
 import ./grading { Graded }
 import ./standards { AllowedSpread }
-import ./units { AmpHours, Milliohms, Volts }
+import ./units { AmpHours, CorrectedCapacity, CorrectedResistance, Milliohms, Voltage, Volts }
 
 // The highest reading in a pack minus the lowest.
 pub data Spread { capacity_ah: AmpHours, resistance_mohm: Milliohms, voltage_v: Volts }
+
+// The lowest and the highest of the readings that a spread is measured on.
+pub data Extremes { lowest: Readings, highest: Readings }
+
+pub data Readings {
+  capacity_ah: CorrectedCapacity,
+  resistance_mohm: CorrectedResistance,
+  voltage_v: Voltage,
+}
 
 pub fn measure(pack: [Graded]) -> Spread {
   proved require pack.all(each => each.corrected is not none)
@@ -19,6 +28,27 @@ pub fn measure(pack: [Graded]) -> Spread {
     capacity_ah: capacity_spread(pack),
     resistance_mohm: resistance_spread(pack),
     voltage_v: voltage_spread(pack),
+  }
+}
+
+// Returns none if there are no modules.
+pub fn extremes(modules: [Graded]) -> Extremes? {
+  proved require modules.all(each => each.is_known_safe())
+
+  capacities = modules.map(each => each.readings().capacity_ah)
+  resistances = modules.flat_map(each => each.readings().resistances_mohm)
+  voltages = modules.flat_map(each => each.module.cells.map(cell => cell.voltage_v))
+  Extremes {
+    lowest: Readings {
+      capacity_ah: try capacities.min(),
+      resistance_mohm: try resistances.min(),
+      voltage_v: try voltages.min(),
+    },
+    highest: Readings {
+      capacity_ah: try capacities.max(),
+      resistance_mohm: try resistances.max(),
+      voltage_v: try voltages.max(),
+    },
   }
 }
 
