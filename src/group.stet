@@ -60,6 +60,33 @@ pub fn Group.vacancies(self) -> List<Size> {
   found
 }
 
+// Whether there are as many spares of each kind as there are vacant seats.
+pub fn Group.has_enough_spares(self) -> Bool {
+  var lacking = List.filled(@seats.size, 0)
+  for seat in @seats {
+    if seat.holder is none { lacking[seat.kind] += 1 }
+  }
+
+  for spare in @spares { lacking[spare.kind] -= 1 }
+  lacking.all(count => count <= 0)
+}
+
+// Returns a module for each seat. A vacant one gets the first spare of its kind that's left.
+pub fn Group.line_up(self) -> List<Piece> {
+  var lineup = List<Piece>(), left = copy @spares
+  for seat in @seats {
+    if seat.holder is some(holder) {
+      lineup.push(holder)
+    } else {
+      first =
+        left.find_where(spare => spare.kind == seat.kind) else panic("there are enough spares")
+      lineup.push(left.remove(first))
+    }
+  }
+
+  lineup
+}
+
 // Where it's worth putting a window on this axis, from low to high.
 pub fn Group.floors(self, axis: Axis, allowed: AllowedSpread) -> List<Units> {
   windows.floors((@holders() + @spares).map(piece => piece.span(axis)), axis.width(allowed))

@@ -23,13 +23,16 @@ fn piece(
 }
 
 // A module that has to come out is none.
-fn group_of(pack: [Piece?]) -> Group {
+fn group_of(pack: [Piece?], stock: [Piece] = []) -> Group {
   var seats = List<Seat>()
   for at, holder in pack {
     seats.push(Seat { kind: holder?.kind else 0, holder: holder.map(held => Piece { ..held, at }) })
   }
 
-  Group { seats, spares: [] }
+  Group {
+    seats,
+    spares: List.filled_by(stock.size, at => Piece { ..stock[at], in_stock: true, at }),
+  }
 }
 
 fn culprits(pack: [Piece?]) -> List<Size> { find_culprits(group_of(pack), allowed) }
@@ -54,4 +57,47 @@ test "then the rest has the most capacity, then the least spread, and then they 
 
 test "a module whose own cells spread too far is a culprit, even if it's the last" {
   expect culprits([none, Piece { ..piece(50), voltage: Span { low: 0, high: 5 } }]) == [0, 1]
+}
+
+// The repaired pack, where P0 is the pack's first module and S0 is the stock's.
+fn repaired(pack: [Piece?], stock: [Piece], max_swaps: Int = 6) -> Text? {
+  lineup = try find_repair(group_of(pack, stock), allowed, max_swaps)
+  lineup.map(each => "{if each.in_stock { "S" } else { "P" }}{each.at}").join(" ")
+}
+
+test "a pack that's within its spread is left alone, however good the stock is" {
+  expect repaired([piece(50, grade: :recycle)], [piece(54)], max_swaps: each(0, 6)) == "P0"
+}
+
+test "the replacements have to suit each other, and each is used once" {
+  stock = [piece(50, 0, -4), piece(50, 0, 4), piece(50, 0, 1)]
+  expect repaired([none, piece(50), none], stock) == "S1 P1 S2"
+  expect repaired([none, piece(50), none], stock[..2]) is none
+}
+
+test "a sound module comes out if that lets a replacement fit, but only within the limit" {
+  pack: List<Piece?> = [piece(46), piece(48), none]
+  expect repaired(pack, [piece(51), piece(52)], max_swaps: 2) == "S0 P1 S1"
+  expect repaired(pack, [piece(51), piece(52)], max_swaps: 1) is none
+}
+
+test "a seat only takes a spare of its own kind" {
+  pack: List<Piece?> = [none, Piece { ..piece(10), kind: 1 }]
+  expect repaired(pack, [Piece { ..piece(50), kind: 1 }, piece(50)]) == "S1 S0"
+  expect repaired(pack, [piece(50), piece(50)]) is none
+}
+
+test "the worse grade comes out, even if that leaves less capacity" {
+  (worse, better) = each((Grade.recycle, Grade.stationary), (Grade.stationary, Grade.vehicle))
+  expect repaired([piece(40, grade: better), piece(50, grade: worse)], [piece(50), piece(40)])
+    == "P0 S1"
+}
+
+test "then it's the most capacity, the least spread, and the earliest in the pack and the stock" {
+  expect repaired([none, none], [piece(50), piece(50), piece(51), piece(55)]) == "S2 S3"
+  expect repaired([piece(50), none], [piece(49), piece(53), piece(52)]) == "P0 S2"
+  expect repaired([piece(50, each(-5, 5)), piece(50)], [piece(50, -5), piece(50, 5), piece(50)])
+    == "S2 P1"
+  expect repaired([piece(50), piece(54), none, none], [piece(53), piece(54), piece(50)])
+    == "P0 P1 S0 S1"
 }
