@@ -8,6 +8,7 @@ import ./src/bench
 import ./src/correction
 import ./src/grading
 import ./src/matching
+import ./src/repair
 import ./src/spread
 import ./src/standards
 import ./src/units
@@ -28,6 +29,19 @@ pub fn find_replacements(pack: Batch, slot: Size, stock: Batch) -> Matches fails
   require slot < pack.modules.size
 
   matching.find_replacements(pack, slot, stock)
+}
+
+// Plans the fewest swaps that take out the unsafe modules and the `named` ones, and leave the pack
+// within its allowed spread. Grade the pack and the stock by the same limits.
+pub fn plan_repair(
+  pack: Batch,
+  stock: Batch,
+  named: [Text] = [],
+  max_swaps: Int = repair.default_max_swaps,
+) -> Plan fails NoPlan {
+  require max_swaps >= 0
+
+  repair.plan(pack, stock, named, max_swaps)
 }
 
 // What the technician measured.
@@ -61,6 +75,13 @@ pub type Rejection = matching.Rejection
 pub type Objection = matching.Objection
 pub type Blocked = matching.Blocked
 pub type Spread = spread.Spread
+
+// Repairs.
+pub type Plan = repair.Plan
+pub type NoPlan = repair.NoPlan
+pub type Shortage = repair.Shortage
+pub type Extremes = spread.Extremes
+pub type Readings = spread.Readings
 
 // Quantities.
 pub type AmpHours = units.AmpHours

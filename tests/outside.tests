@@ -26,3 +26,25 @@ test "another project can grade modules and find replacements" {
 test "it's told to take out a module that the stock shows to be unsafe" {
   expect battery.find_worst(graded(pack_json), graded(stock_json.replace("S5", "p1"))) == 0
 }
+
+test "it can get a plan for several modules" {
+  plan = battery.plan_repair(graded(pack_json), graded(stock_json), ["p1"])
+  expect plan.taken_out == [0, 2]
+  expect plan.repaired.map(each => each.module.id) == ["S1", "P2", "S2", "P4"]
+  expect plan.limiting_id == "S2" and plan.capacity_ah == 47.515
+}
+
+test "or the reason that there's none" {
+  _ = battery.plan_repair(
+    graded(pack_json),
+    graded(stock_json),
+    max_swaps: 0,
+  ) catch battery.NoPlan(why) {
+    expect why is :no_repair(shortage)
+      and shortage.taken_out == [2]
+      and shortage.rest?.lowest.capacity_ah == 48.76
+    return
+  }
+
+  panic("P3 has to come out")
+}
