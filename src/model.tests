@@ -1,11 +1,12 @@
-// Compares the library with a slow, plain model, from the bench results to the ordered offers. The
-// model calls none of the library, and has the limits of `model_types` written into it.
+// Compares the library with a slow, plain model, from the bench results to the offers and the
+// plans. The model calls none of the library, and has the limits of `model_types` written into it.
 
 import random
 import ./batch
 import ./bench { Cell, Module }
 import ./grading { Grade }
 import ./matching
+import ./repair
 import ./samples { leaf, type_allowing }
 import ./standards { AllowedSpread, ModuleType }
 import ./units { Capacity, Resistance, Temperature, Voltage }
@@ -171,4 +172,153 @@ test "grades and offers agree with the model in a thousand workshops" {
 test "they agree on any readings at all" (first: Module, second: Module) {
   pack = [Module { ..first, id: "P", type_name: "leaf" }]
   _ = compare_with_model(pack, 0, [Module { ..second, id: "S", type_name: "leaf" }])
+}
+
+pub data Workshop { pack: List<Module>, stock: List<Module>, named: List<Text>, max_swaps: Int }
+
+// The modules are given by their ids.
+pub type ModelAnswer =
+  | retest(untested: List<Text>)
+  | plan(taken_out: List<Text>, repaired: List<Text>)
+  | no_repair(taken_out: List<Text>)
+
+// One way to deal with the first few modules of the pack.
+data Way { modules: List<Module> = [], taken_out: List<Int> = [], put_in: List<Int> = [] }
+
+fn Workshop.must_remove(self, module: Module) -> Bool {
+  has_unsafe_record(module.id, @pack + @stock) or @named.has(module.id)
+}
+
+fn Workshop.can_replace(self, module: Module, spare: Module) -> Bool {
+  model_grade(spare) == :vehicle
+    and (spare.type_name, spare.cell_count) == (module.type_name, module.cell_count)
+    and not @pack.any(each => each.id == spare.id)
+}
+
+// Tries every way to keep or take out each module, and to fill its place if `refills` is true.
+fn Workshop.best_way(self, refills: Bool) -> Way? {
+  var ways: List<Way> = [Way {}]
+  for slot, module in @pack {
+    var next = List<Way>()
+    for way in ways {
+      if not @must_remove(module) { next.push(Way { ..way, modules: way.modules + [module] }) }
+      taken_out = way.taken_out + [slot]
+      if not refills { next.push(Way { ..way, taken_out }) }
+      for at, spare in @stock {
+        if refills and not way.put_in.has(at) and @can_replace(module, spare) {
+          next.push(Way { modules: way.modules + [spare], taken_out, put_in: way.put_in + [at] })
+        }
+      }
+    }
+
+    ways = next.filter(way => @pack.all(each => is_even_for(each.type_name, way.modules)))
+  }
+
+  ways.min_by(way => {
+    grades = way.modules.map(model_grade)
+    capacities = way.modules.map(capacity)
+    lowest = capacities.min() else 0
+    figures: List<Int> = [
+      way.taken_out.size,
+      grades.count(each => each == :recycle),
+      grades.count(each => each == :stationary),
+      -lowest,
+      (capacities.max() else 0) - lowest,
+    ]
+
+    figures + way.taken_out + way.put_in
+  })
+}
+
+pub fn Workshop.model_answer(self) -> ModelAnswer {
+  untested = @pack.filter(each => model_grade(each) == :retest and not @must_remove(each))
+  if not untested.is_empty() { return :retest(untested.map(each => each.id)) }
+
+  if @best_way(true) is some(way) and way.taken_out.size <= @max_swaps {
+    return :plan(@ids_at(way.taken_out), way.modules.map(each => each.id))
+  }
+
+  rest = @best_way(false) else panic("every module can come out")
+  :no_repair(@ids_at(rest.taken_out))
+}
+
+fn Workshop.ids_at(self, slots: [Int]) -> List<Text> { slots.map(slot => @pack[slot].id) }
+
+fn Workshop.library_answer(self) -> ModelAnswer {
+  pack = batch.grade_all(@pack, model_types)
+  stock = batch.grade_all(@stock, model_types)
+  plan = repair.plan(pack, stock, @named, @max_swaps) catch why {
+    return match why {
+      :needs_retest(ids) => :retest(ids.map(id => "{id}"))
+      :no_repair(shortage) => :no_repair(shortage.taken_out.map(slot => @pack[slot].id))
+      :empty_pack | :not_in_pack(_) => panic("the request is a valid one")
+    }
+  }
+
+  repaired = plan.repaired.map(each => "{each.module.id}")
+  :plan(plan.taken_out.map(slot => @pack[slot].id), repaired)
+}
+
+// Its readings come from a few steps that span a little more than is allowed, so there are many
+// ties, and modules that suit some of the others. It may have one or two weak cells.
+fn draw_near_module(edit rng: random.Rng, id: Text, weak_odds: Int) -> Module {
+  if rng.below(20) == 0 { return draw_module(edit rng, id) }
+
+  resistance_mohm = draw<Resistance>(edit rng, [1, 1.2, 1.2, 1.3, 1.6], [0.9999, 1.7])
+  voltage_v = draw<Voltage>(edit rng, [3.8, 3.82, 3.83, 3.85, 3.86], [3.79999, 3.88])
+  var cells = List.filled(3, Cell { resistance_mohm, voltage_v })
+  for edit cell in cells[1..] {
+    if rng.below(weak_odds) == 0 { cell.resistance_mohm += 0.35 }
+    if rng.below(8) == 0 { cell.voltage_v += 0.01 }
+  }
+
+  Module {
+    id,
+    type_name: draw<Text>(edit rng, ["leaf"], ["zoe"]),
+    cell_count: 3,
+    temperature_c: 25,
+    capacity_ah: draw<Capacity>(edit rng, [45, 46, 47, 47, 48, 49, 50], [44, 36, 51.001]),
+    cells,
+  }
+}
+
+pub fn draw_workshop(edit rng: random.Rng) -> Workshop {
+  var pack = List<Module>(), stock = List<Module>(), named = List<Text>()
+  for n in 0..=rng.below(5) { pack.push(draw_near_module(edit rng, "P{n}", 4)) }
+  for n in 0..rng.below(9) { stock.push(draw_near_module(edit rng, "S{n}", 20)) }
+  for each in pack {
+    if rng.below(8) == 0 { named.push(each.id) }
+    if rng.below(8) == 0 { stock.push(draw_module(edit rng, each.id)) }
+  }
+
+  Workshop { pack, stock, named, max_swaps: draw<Int>(edit rng, [2, 6, 6], [0, 1]) }
+}
+
+test "plans agree with trying every repair, in five thousand workshops" {
+  var rng = random.new(6), retest_count = 0, several_count = 0, no_repair_count = 0
+  for _ in 0..5000 {
+    workshop = draw_workshop(edit rng)
+    expected = workshop.model_answer()
+    expect workshop.library_answer() == expected
+    match expected {
+      :retest(_) => retest_count += 1
+      :plan(taken_out, _) => if taken_out.size >= 2 { several_count += 1 }
+      :no_repair(_) => no_repair_count += 1
+    }
+  }
+
+  expect retest_count > 10 and several_count > 300 and no_repair_count > 300
+}
+
+test "they agree from any seed" (seed: u64) {
+  var rng = random.new(seed)
+  workshop = draw_workshop(edit rng)
+  expect workshop.library_answer() == workshop.model_answer()
+}
+
+test "plans agree on any readings at all" (first: Module, second: Module, third: Module) {
+  [a, b, c] = [first, second, third].map(each => Module { ..each, type_name: "leaf" }) else never
+  pack: List<Module> = [Module { ..a, id: "P1" }, Module { ..b, id: "P2" }]
+  workshop = Workshop { pack, stock: [Module { ..c, id: "S" }], named: [], max_swaps: 6 }
+  expect workshop.library_answer() == workshop.model_answer()
 }
