@@ -8,6 +8,7 @@ import system
 import ./batch { Batch }
 import ./bench { Module }
 import ./matching
+import ./repair
 import ./report
 import ./spelling
 import ./standards { ModuleType }
@@ -18,6 +19,7 @@ data Options { command: Command }
 type Command =
   | grade(modules: cli.File, Grading)   // grade each module in a file
   | replace(pack: cli.File, Replacing)  // list the replacements for one module of a pack
+  | repair(pack: cli.File, Repairing)   // plan the fewest swaps that repair a pack
 
 data Grading {
   limits: cli.File,  // the correction table and limits for each type of module
@@ -29,6 +31,15 @@ data Replacing {
   module: Text?,     // the module to take out, if not the pack's worst
 }
 
+data Repairing {
+  limits: cli.File,  // the correction table and limits for each type of module
+  stock: cli.File,  // the modules to choose from
+  modules: List<Text>,  // a module that has to come out, besides the unsafe ones
+  max_swaps: SwapCount = repair.default_max_swaps,  // the most swaps allowed
+}
+
+type SwapCount = Int where it >= 0, "must be at least 0"
+
 Options is cli.Cli { command as "COMMAND" }
 Grading is cli.Cli { limits as "--limits FILE" }
 
@@ -36,10 +47,25 @@ Replacing is cli.Cli {
   limits as "--limits FILE", stock as "--stock FILE", module as "--module ID"
 }
 
+Repairing is cli.Cli {
+  limits as "--limits FILE",
+  stock as "--stock FILE",
+  modules as "--module ID",
+  max_swaps as "--max-swaps N"
+}
+
 data Outcome { report: Text, exit_code: u8 }
 
 // A file couldn't be read, or what it holds can't be used.
 type BadInput { message: Text }
+
+fn not_in_pack(file: cli.File, id: Str) -> BadInput {
+  BadInput { message: "{file.text()}: the pack has no module {id}" }
+}
+
+fn empty_pack(file: cli.File) -> BadInput {
+  BadInput { message: "{file.text()}: the pack is empty" }
+}
 
 // An unknown field is refused, since it may be a measurement or a limit that someone relies on.
 fn read_json<T: Json + Owned>(file: cli.File) -> T {
@@ -98,11 +124,9 @@ fn run_replace(file: cli.File, options: Replacing) -> Outcome {
   pack = read_and_grade(file, types, options.limits)
   stock = read_and_grade(options.stock, types, options.limits)
   slot = if options.module is some(id) {
-    pack.modules.find_where(each => each.key == spelling.key(id))
-      else fail BadInput { message: "{file.text()}: the pack has no module {id}" }
+    pack.modules.find_where(each => each.key == spelling.key(id)) else fail not_in_pack(file, id)
   } else {
-    matching.find_worst(pack.modules, stock)
-      else fail BadInput { message: "{file.text()}: the pack is empty" }
+    matching.find_worst(pack.modules, stock) else fail empty_pack(file)
   }
 
   matches = matching.find_replacements(pack, slot, stock) catch why {
@@ -113,10 +137,29 @@ fn run_replace(file: cli.File, options: Replacing) -> Outcome {
   Outcome { report: report.replacements(pack, slot, stock, matches), exit_code }
 }
 
+fn run_repair(file: cli.File, options: Repairing) -> Outcome {
+  types = read_json<List<ModuleType>>(options.limits)
+  pack = read_and_grade(file, types, options.limits)
+  stock = read_and_grade(options.stock, types, options.limits)
+  plan = repair.plan(pack, stock, options.modules, options.max_swaps) catch why {
+    text = match why {
+      :not_in_pack(id) => fail not_in_pack(file, id)
+      :empty_pack => fail empty_pack(file)
+      :needs_retest(ids) => report.retests(ids)
+      :no_repair(shortage) => report.no_repair(pack, stock, options.max_swaps, shortage)
+    }
+
+    return Outcome { report: text, exit_code: 1 }
+  }
+
+  Outcome { report: report.plan(pack, stock, plan), exit_code: 0 }
+}
+
 fn run(command: Command) -> Outcome {
   match command {
     :grade(file, options) => run_grade(file, options)
     :replace(file, options) => run_replace(file, options)
+    :repair(file, options) => run_repair(file, options)
   }
 }
 

@@ -8,7 +8,7 @@ import ./model {
 import ./samples { cell, leaf, leaf_module, type_allowing }
 import ./spelling { draw_spelling }
 import ./standards { AllowedSpread }
-import ./units { AmpHours, Capacity }
+import ./units { AmpHours, Capacity, Resistance, Temperature, Voltage }
 
 const limits: Str = embed "../demo/limits.json"
 const stock: Str = embed "../demo/stock.json"
@@ -413,6 +413,230 @@ test "in any worn pack, the warnings are of just the recycle modules that stay" 
     }
 
     expect warning_count > 20 and blocked_count > 20
+  })
+}
+
+const repair_pack = "repair pack --stock stock --limits limits"
+
+// Both types have the demo's table and limits, except that a zoe may only spread by 2 Ah.
+fn run_repair_of(
+  in_pack: List<Module>,
+  in_stock: List<Module>,
+  options: Str = "",
+) -> CommandResult {
+  correction = json.decode_strict<List<ModuleType>>(limits)[0].correction
+  zoe = type_allowing("zoe", AllowedSpread { ..leaf.limits.pack_spread, capacity_ah: 2 })
+  write_workshop(
+    [leaf, zoe].map(each => ModuleType { ..each, correction }).list(),
+    in_pack,
+    in_stock,
+  )
+  run_command("{repair_pack} {options}")
+}
+
+// A module of the ticket's cases, whose cells are all alike.
+fn usual(
+  id: Text,
+  capacity_ah: Capacity,
+  resistance_mohm: Resistance = 1.5,
+  voltage_v: Voltage = 3.85,
+  temperature_c: Temperature = 25,
+  type_name: Text = "leaf",
+  cell_count: Int = 2,
+) -> Module {
+  cells = List.filled(cell_count, cell(resistance_mohm, voltage_v))
+  Module { id, type_name, cell_count, temperature_c, capacity_ah, cells }
+}
+
+test "a plan has replacements that suit each other" with scenarios {
+  in_pack = [usual("P1", 49), usual("P2", 36), usual("P3", 48.5), usual("P4", 38), usual("P5", 50)]
+  in_stock = [
+    usual("S1", 49, voltage_v: 3.81),
+    usual("S2", 49.5, voltage_v: 3.89),
+    usual("S3", 45, 2.1, 3.86, temperature_c: 10),
+    usual("S4", 58),
+    Module { ..usual("S5", 49), cells: [cell(1.5, 3.85), cell(1.9, 3.85)] },
+  ]
+
+  expected = """
+    Swaps: 2
+
+    Take out  State       Put in
+    P2        stationary  S1
+    P4        stationary  S3
+
+    Limited by  Pack Ah  Spread Ah  Spread mΩ  Spread V
+    S3           47.700      2.300     0.0300   0.05000
+
+    """
+
+  with_demo(() => {
+    expect run_repair_of(in_pack, in_stock) == CommandResult { stdout: expected }
+  })
+}
+
+test "a plan takes out the unsafe and the named, and warns of what stays" with scenarios {
+  in_pack = [
+    Module {
+      ..usual("P1", 47, cell_count: 3),
+      cells: [cell(1.5, 3.85), cell(1.9, 3.85), cell(1.9, 3.85)],
+    },
+    Module { ..usual("P2", 47), cells: [cell(1.5, 3.85), cell(1.5, 2.1)] },
+    usual("P3", 47),
+    usual("Å4", 47, temperature_c: -4),
+    usual("P5", 48),
+  ]
+
+  in_stock = [
+    usual("p3", 47, voltage_v: 2.5),
+    usual("P5", 48),
+    usual("S1", 47),
+    usual("S2", 48),
+    usual("S3", 47),
+    usual("S4", 47, temperature_c: 30),
+    usual("S5", 46),
+  ]
+
+  expected = """
+    Swaps: 3
+
+    Warning: P1 would stay in the pack, and it's graded recycle.
+
+    Take out  State                           Put in
+    P2        unsafe                          S1
+    P3        unsafe by the stock's readings  S2
+    Å4        retest                          S3
+
+    Limited by  Pack Ah  Spread Ah  Spread mΩ  Spread V
+    P1           47.000      1.000     0.4000   0.00000
+
+    """
+
+  with_demo(() => {
+    expect run_repair_of(in_pack, in_stock, "--module å4 --module Å4")
+      == CommandResult { stdout: expected }
+  })
+}
+
+test "a sound module comes out to suit the stock, if enough swaps are allowed" with scenarios {
+  in_pack = [
+    usual("P1", 46),
+    Module { ..usual("P2", 48), cells: [cell(1.4, 3.84), cell(1.54, 3.86)] },
+    usual("P3", 36),
+    usual("P4", 49),
+  ]
+
+  in_stock = [usual("S1", 51), usual("S2", 50.5), usual("S3", 47, voltage_v: 3.7)]
+  planned = """
+    Swaps: 2
+
+    Take out  State       Put in
+    P1        vehicle     S1
+    P3        stationary  S2
+
+    Limited by  Pack Ah  Spread Ah  Spread mΩ  Spread V
+    P2           48.000      3.000     0.1400   0.02000
+
+    """
+
+  refused = """
+    No repair is possible from this stock (swaps allowed: 1).
+
+    Take out  State
+    P3        stationary
+
+    The rest has 46 to 49 Ah, 1.4 to 1.54 mΩ and 3.84 to 3.86 V.
+
+    """
+
+  with_demo(() => {
+    expect run_repair_of(in_pack, in_stock) == CommandResult { stdout: planned }
+    expect run_repair_of(in_pack, in_stock, "--max-swaps 1")
+      == CommandResult { exit_code: 1, stdout: refused }
+  })
+}
+
+test "an evenly worn pack needs no swaps" with scenarios {
+  expected = """
+    Swaps: 0
+
+    Warning: P1 would stay in the pack, and it's graded recycle.
+
+    Limited by  Pack Ah  Spread Ah  Spread mΩ  Spread V
+    P1           29.000      4.000     0.0000   0.00000
+
+    """
+
+  with_demo(() => {
+    expect run_repair_of([usual("P1", 29), usual("P2", 31), usual("P3", 33)], [], "--max-swaps 0")
+      == CommandResult { stdout: expected }
+  })
+}
+
+test "only the retests are printed if any are called for" with scenarios {
+  in_pack = [
+    usual("P1", 47, temperature_c: -4),
+    usual("P2", 47, voltage_v: 2.1, temperature_c: -4),
+    usual("P3", 47),
+    usual("P4", 47, temperature_c: 26),
+  ]
+
+  with_demo(() => {
+    expect run_repair_of(in_pack, [usual("S1", 47), usual("S2", 47), usual("S3", 47)])
+      == CommandResult { exit_code: 1, stdout: "P1 needs a retest.\nP4 needs a retest.\n" }
+  })
+}
+
+test "in a mixed pack, each replacement matches its own module" with scenarios {
+  in_pack = [
+    usual("P1", 47),
+    usual("P2", 35, type_name: "zoe"),
+    usual("P3", 36, cell_count: 4),
+    usual("P4", 37),
+  ]
+
+  in_stock = [
+    usual("S1", 49.001, cell_count: 4),
+    usual("S2", 48),
+    usual("S3", 49, cell_count: 4),
+    usual("S4", 47, type_name: "zoe", cell_count: 4),
+    usual("S5", 47.5, type_name: "zoe"),
+  ]
+
+  expected = """
+    Swaps: 3
+
+    Take out  State       Put in
+    P2        stationary  S5
+    P3        stationary  S3
+    P4        stationary  S2
+
+    Limited by  Pack Ah  Spread Ah  Spread mΩ  Spread V
+    P1           47.000      2.000     0.0000   0.00000
+
+    """
+
+  with_demo(() => {
+    expect run_repair_of(in_pack, in_stock) == CommandResult { stdout: expected }
+  })
+}
+
+test "a stationary module comes out, though another swap would leave more capacity" with scenarios {
+  in_pack = [usual("P1", 46), usual("P2", 48, 1.8), usual("P3", 48, 2.1)]
+  in_stock = [usual("S1", 49, 1.8), usual("S2", 47.5, 1.9), usual("S3", 48, 1.8)]
+  expected = """
+    Swaps: 1
+
+    Take out  State       Put in
+    P3        stationary  S2
+
+    Limited by  Pack Ah  Spread Ah  Spread mΩ  Spread V
+    P1           46.000      2.000     0.4000   0.00000
+
+    """
+
+  with_demo(() => {
+    expect run_repair_of(in_pack, in_stock) == CommandResult { stdout: expected }
   })
 }
 

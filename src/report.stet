@@ -5,10 +5,13 @@ must only panic explicitly
 import printf
 import unicode
 import ./batch { Batch }
+import ./bench { Name }
 import ./grading { Graded, Reason }
 import ./matching { Blocked, Matches, Objection, Offer }
-import ./spread { Spread }
+import ./repair { Plan, Shortage }
+import ./spread { Extremes, Spread }
 import ./standards { AllowedSpread }
+import ./units { CorrectedCapacity }
 
 // A table of the grades, and then the reasons for each module that isn't vehicle grade.
 pub fn grades(modules: [Graded]) -> Text {
@@ -97,13 +100,12 @@ fn resistance_of(graded: Graded, cell: Int) -> Text {
 pub fn replacements(pack: Batch, slot: Size, stock: Batch, matches: Matches) -> Text {
   proved require slot < pack.modules.size
 
-  var text = "{heading(pack.modules[slot], stock)}\n{warnings(pack, slot)}"
+  kept_recycle = matching.find_kept_recycle(pack.modules, slot)
+  var text = "{heading(pack.modules[slot], stock)}\n{warnings(kept_recycle)}"
   if matches.offers.is_empty() {
     text.add("Nothing in stock is compatible.\n")
   } else {
-    var rows: List<List<Text>> = [
-      ["Replacement", "Limited by", "Pack Ah", "Spread Ah", "Spread mΩ", "Spread V"],
-    ]
+    var rows: List<List<Text>> = [["Replacement"] + figure_titles]
     for offer in matches.offers { rows.push(offer_row(offer)) }
     text.add(unicode.format_table(rows, [:left, :left, :right, :right, :right, :right]))
   }
@@ -134,24 +136,77 @@ pub fn blocked(pack: Batch, slot: Size, stock: Batch, why: Blocked) -> Text {
   "{heading(pack.modules[slot], stock)}\nNothing can be offered: {cause}.\n"
 }
 
+// The number of swaps, any warnings, a table of the swaps, and the repaired pack's figures.
+pub fn plan(pack: Batch, stock: Batch, found: Plan) -> Text {
+  proved require found.repaired.size == pack.modules.size
+  proved require found.taken_out.all(slot => slot < pack.modules.size)
+
+  // Every replacement is vehicle grade, so these are all modules that stay.
+  kept_recycle = found.repaired.filter(each => each.grade == :recycle).map(each => each.module.id)
+  var text = "Swaps: {found.taken_out.size}\n\n{warnings(kept_recycle)}"
+  if not found.taken_out.is_empty() {
+    var rows: List<List<Text>> = [["Take out", "State", "Put in"]]
+    for slot in found.taken_out {
+      removed = pack.modules[slot]
+      rows.push([removed.module.id, state(removed, stock), found.repaired[slot].module.id])
+    }
+
+    text.add("{unicode.format_table(rows, [])}\n")
+  }
+
+  row = figures(found.limiting_id, found.capacity_ah, found.spread)
+  text + unicode.format_table([figure_titles, row], [:left, :right, :right, :right, :right])
+}
+
+pub fn retests(ids: [Name]) -> Text { ids.map(id => "{printable(id)} needs a retest.\n").join("") }
+
+// A table of what has to come out, and the readings of the rest, if any module is left.
+pub fn no_repair(pack: Batch, stock: Batch, max_swaps: Int, shortage: Shortage) -> Text {
+  proved require shortage.taken_out.all(slot => slot < pack.modules.size)
+
+  var rows: List<List<Text>> = [["Take out", "State"]]
+  for slot in shortage.taken_out {
+    removed = pack.modules[slot]
+    rows.push([removed.module.id, state(removed, stock)])
+  }
+
+  var text = "No repair is possible from this stock (swaps allowed: {max_swaps}).\n\n"
+  text.add(unicode.format_table(rows, []))
+  if shortage.rest is some(rest) { text.add("\nThe rest has {ranges(rest)}.\n") }
+  text
+}
+
+fn ranges(extremes: Extremes) -> Text {
+  Extremes { lowest, highest } = extremes
+  capacity = range(lowest.capacity_ah.text(), highest.capacity_ah.text())
+  resistance = range(lowest.resistance_mohm.text(), highest.resistance_mohm.text())
+  voltage = range(lowest.voltage_v.text(), highest.voltage_v.text())
+  "{capacity} Ah, {resistance} mΩ and {voltage} V"
+}
+
+fn range(lowest: Str, highest: Str) -> Text { "{short(lowest)} to {short(highest)}" }
+
 fn heading(removed: Graded, stock: Batch) -> Text {
   module = removed.module
   cells = module.cell_count.with_noun("cell", "cells")
-  state = if removed.is_unsafe() {
+  details = "{printable(module.type_name)}, {cells}, {state(removed, stock)}"
+  "Replacing {printable(module.id)} ({details})\n"
+}
+
+fn state(removed: Graded, stock: Batch) -> Text {
+  if removed.is_unsafe() {
     "unsafe"
   } else if stock.shows_unsafe(removed) {
     "unsafe by the stock's readings"
   } else {
     removed.grade.name
   }
-
-  "Replacing {printable(module.id)} ({printable(module.type_name)}, {cells}, {state})\n"
 }
 
 // A line for each module, and then an empty one, or nothing if there's no module to warn of.
-fn warnings(pack: Batch, slot: Size) -> Text {
+fn warnings(kept_recycle: [Name]) -> Text {
   var text = ""
-  for id in matching.find_kept_recycle(pack.modules, slot) {
+  for id in kept_recycle {
     text.add("Warning: {printable(id)} would stay in the pack, and it's graded recycle.\n")
   }
 
@@ -160,13 +215,18 @@ fn warnings(pack: Batch, slot: Size) -> Text {
 }
 
 fn offer_row(offer: Offer) -> List<Text> {
+  [offer.id] + figures(offer.limiting_id, offer.capacity_ah, offer.spread)
+}
+
+const figure_titles: List<Text> = ["Limited by", "Pack Ah", "Spread Ah", "Spread mΩ", "Spread V"]
+
+fn figures(limiting_id: Name, capacity_ah: CorrectedCapacity, measured: Spread) -> List<Text> {
   [
-    offer.id,
-    offer.limiting_id,
-    "{offer.capacity_ah}",
-    "{offer.spread.capacity_ah}",
-    "{offer.spread.resistance_mohm}",
-    "{offer.spread.voltage_v}",
+    limiting_id,
+    "{capacity_ah}",
+    "{measured.capacity_ah}",
+    "{measured.resistance_mohm}",
+    "{measured.voltage_v}",
   ]
 }
 
