@@ -3,7 +3,8 @@
 import random
 import server/scenarios { CommandResult, run_command, start_command, write_file }
 import ./model {
-  ModelOffer, draw_module, model_choices, model_grade, model_offers, model_state, model_types,
+  ModelOffer, draw_module, draw_workshop, model_choices, model_grade, model_offers, model_state,
+  model_types,
 }
 import ./samples { cell, leaf, leaf_module, type_allowing }
 import ./spelling { draw_spelling }
@@ -640,6 +641,67 @@ test "a stationary module comes out, though another swap would leave more capaci
   })
 }
 
+test "six swaps are allowed unless another number is given" with scenarios {
+  in_pack = List.filled_by(7, n => usual("P{n}", 50, voltage_v: 2))
+  in_stock = List.filled_by(7, n => usual("S{n}", 50))
+  with_demo(() => {
+    expect run_repair_of(in_pack[..6], in_stock).stdout.starts_with("Swaps: 6\n")
+    expect run_repair_of(in_pack, in_stock).stdout
+      .starts_with("No repair is possible from this stock (swaps allowed: 6).\n")
+    for count in [7, Int.max_value()] {
+      expect run_repair_of(in_pack, in_stock, "--max-swaps {count}").stdout
+        .starts_with("Swaps: 7\n")
+    }
+  })
+}
+
+test "the rest's readings are given even if they're equal, but not if there's no rest"
+    with scenarios {
+  start = "No repair is possible from this stock (swaps allowed: 6).\n\nTake out  State\n"
+    + "P1        unsafe\n"
+  rest = "\nThe rest has 50 to 50 Ah, 1 to 1 mΩ and 3.8 to 3.8 V.\n"
+  in_pack = [leaf_module("P1", voltage_v: 2), leaf_module("P2")]
+  with_demo(() => {
+    expect run_repair_of(in_pack, []) == CommandResult { exit_code: 1, stdout: start + rest }
+    expect run_repair_of(in_pack, [], "--module P2")
+      == CommandResult { exit_code: 1, stdout: "{start}P2        vehicle\n" }
+  })
+}
+
+test "repair refuses a bad number of swaps, and a module that isn't there" with scenarios {
+  with_demo(() => {
+    expect_refusal("{repair_pack} --max-swaps -1", "--max-swaps: must be at least 0 (see --help)")
+    for count in ["1.5", "two", "''"] {
+      expect_refusal(
+        "{repair_pack} --max-swaps {count}",
+        "--max-swaps has to be an integer (see --help)",
+      )
+    }
+
+    expect_refusal("{repair_pack} --module P1 --module S1", "pack: the pack has no module S1")
+    write_file("pack", "[]")
+    expect_refusal(repair_pack, "pack: the pack is empty")
+  })
+}
+
+test "what repair prints agrees with the model" with scenarios {
+  with_demo(() => {
+    var rng = random.new(7), codes = List<Int>()
+    for _ in 0..200 {
+      workshop = draw_workshop(edit rng)
+      write_workshop(model_types, workshop.pack, workshop.stock)
+      named = workshop.named.map(id => " --module {id}").join("")
+      ran = run_command("{repair_pack}{named} --max-swaps {workshop.max_swaps}")
+      printed = ran.stdout.lines().map(line => line.words().list().join(" "))
+      expect printed == workshop.model_report()
+      expect ran.exit_code == if workshop.model_answer() is :plan(_, _) { 0 } else { 1 }
+      codes.push(ran.exit_code)
+    }
+
+    expect codes.count(code => code == 0) > 50 and codes.count(code => code == 1) > 50
+  })
+}
+
 // Makes one edit to a file of the demo, and expects it to be refused with this message.
 fn expect_bad_edit(file: Str, from: Str, to: Str, message: Str) {
   with_demo(() => {
@@ -819,6 +881,9 @@ test "a refusal begins with the file that needs mending" with scenarios {
     ("{replace_in_pack}", "pack", pack),
     ("{replace_in_pack}", "stock", stock),
     ("{replace_in_pack}", "limits", limits),
+    (repair_pack, "pack", pack),
+    (repair_pack, "stock", stock),
+    (repair_pack, "limits", limits),
   )
 
   entries = contents.trim().trim_prefix("[").trim_suffix("]")
@@ -850,6 +915,9 @@ test "an option that's given twice is refused, and its first value isn't dropped
     ("{replace_in_pack} --module P1 --module P3", "--module"),
     ("{replace_in_pack} --stock pack", "--stock"),
     ("{replace_in_pack} --limits limits", "--limits"),
+    ("{repair_pack} --stock pack", "--stock"),
+    ("{repair_pack} --limits limits", "--limits"),
+    ("{repair_pack} --max-swaps 1 --max-swaps 2", "--max-swaps"),
     ("grade stock --limits lost --limits limits", "--limits"),
   )
 

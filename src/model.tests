@@ -9,7 +9,7 @@ import ./matching
 import ./repair
 import ./samples { leaf, type_allowing }
 import ./standards { AllowedSpread, ModuleType }
-import ./units { Capacity, Resistance, Temperature, Voltage }
+import ./units { AmpHours, Capacity, Milliohms, Resistance, Temperature, Voltage, Volts }
 
 // The two differ only in their spread, where each is the stricter about something.
 pub const model_types: List<ModuleType> = [
@@ -243,6 +243,74 @@ pub fn Workshop.model_answer(self) -> ModelAnswer {
 }
 
 fn Workshop.ids_at(self, slots: [Int]) -> List<Text> { slots.map(slot => @pack[slot].id) }
+
+// The lines that the command should print, with one space between the columns of a table.
+pub fn Workshop.model_report(self) -> List<Text> {
+  match @model_answer() {
+    :retest(untested) => untested.map(id => "{id} needs a retest.")
+    :plan(taken_out, repaired) => @plan_lines(taken_out, repaired.map(id => @module(id)))
+    :no_repair(taken_out) => @no_repair_lines(taken_out)
+  }
+}
+
+fn Workshop.plan_lines(self, taken_out: [Text], repaired: [Module]) -> List<Text> {
+  var warnings = List<Text>(), swaps: List<Text> = ["Take out State Put in"]
+  for slot, each in @pack {
+    if taken_out.has(each.id) {
+      swaps.push("{@id_and_state(each)} {repaired[slot].id}")
+    } else if model_grade(each) == :recycle {
+      warnings.push("Warning: {each.id} would stay in the pack, and it's graded recycle.")
+    }
+  }
+
+  var lines: List<Text> = ["Swaps: {taken_out.size}", ""]
+  if not warnings.is_empty() { lines += warnings + [""] }
+  if not taken_out.is_empty() { lines += swaps + [""] }
+
+  (ah, mohm, volts) = ends(repaired)
+  limiting = repaired.sorted_by(capacity)[0]
+  lines + [
+    "Limited by Pack Ah Spread Ah Spread mΩ Spread V",
+    "{limiting.id} {ah.0} {ah.1 - ah.0} {mohm.1 - mohm.0} {volts.1 - volts.0}",
+  ]
+}
+
+fn Workshop.no_repair_lines(self, taken_out: [Text]) -> List<Text> {
+  var lines: List<Text> = [
+    "No repair is possible from this stock (swaps allowed: {@max_swaps}).",
+    "",
+    "Take out State",
+  ]
+
+  for id in taken_out { lines.push(@id_and_state(@module(id))) }
+  rest = @pack.filter(each => not taken_out.has(each.id))
+  if rest.is_empty() { return lines }
+
+  (ah, mohm, volts) = ends(rest)
+  lines + ["", "The rest has {from_to(ah)} Ah, {from_to(mohm)} mΩ and {from_to(volts)} V."]
+}
+
+fn Workshop.module(self, id: Str) -> Module {
+  (@pack + @stock).first_where(each => each.id == id) else panic("it's in one of the files")
+}
+
+fn Workshop.id_and_state(self, module: Module) -> Text {
+  only_in_stock = not is_unsafe(module) and has_unsafe_record(module.id, @stock)
+  source = if only_in_stock { " by the stock's readings" } else { "" }
+  "{module.id} {model_state(module, @stock)}{source}"
+}
+
+// The lowest and the highest of each reading.
+fn ends(modules: [Module]) -> ((AmpHours, AmpHours), (Milliohms, Milliohms), (Volts, Volts)) {
+  ah = modules.map(each => AmpHours.units(capacity(each))).sorted()
+  mohm = modules.flat_map(resistances).map(each => Milliohms.units(each)).sorted()
+  volts = modules.flat_map(each => each.cells.map(cell => cell.voltage_v)).sorted()
+  ((ah[0], ah[ah.size - 1]), (mohm[0], mohm[mohm.size - 1]), (volts[0], volts[volts.size - 1]))
+}
+
+fn from_to<T: Decimal>(pair: (T, T)) -> Text {
+  "{pair.0.text().without_trailing_zeros()} to {pair.1.text().without_trailing_zeros()}"
+}
 
 fn Workshop.library_answer(self) -> ModelAnswer {
   pack = batch.grade_all(@pack, model_types)

@@ -48,6 +48,14 @@ fn reports_naming(name: Text) -> List<Text> {
     rejections: [Rejection { id: name, objection: :other_type }],
   }
 
+  planned = Plan {
+    taken_out: [0],
+    repaired: pack.modules,
+    limiting_id: name,
+    capacity_ah: 50,
+    spread: even,
+  }
+
   [
     grades(pack.modules),
     replacements(pack, 0, no_stock, matches),
@@ -55,6 +63,9 @@ fn reports_naming(name: Text) -> List<Text> {
     blocked(pack, 0, no_stock, :keeps_unsafe(name)),
     blocked(pack, 0, no_stock, :keeps_unsafe_in_stock(name)),
     blocked(pack, 0, no_stock, :keeps_untested(name)),
+    plan(pack, no_stock, planned),
+    retests([name]),
+    no_repair(pack, no_stock, 6, Shortage { taken_out: [0], rest: none }),
   ]
 }
 
@@ -64,7 +75,7 @@ test "no id or type can break a line, move the cursor or reverse the text of any
 }
 
 test "whatever a name holds, the reports have the same number of lines" (name: Text) {
-  expect reports_naming("A{name}").map(text => text.count("\n")) == [5, 7, 9, 3, 3, 3]
+  expect reports_naming("A{name}").map(text => text.count("\n")) == [5, 7, 9, 3, 3, 3, 9, 1, 4]
 }
 
 test "a Norwegian name is printed as it is" {

@@ -26,6 +26,9 @@ expect_text out 'UNSAFE: cell 2 rests at 2.1 V, under 3 V'
 expect_exit 0 "$PROGRAM" replace "$demo/pack.json" --stock "$demo/stock.json" --limits "$demo/limits.json"
 expect_text out 'Replacing P3'
 
+expect_exit 0 "$PROGRAM" repair "$demo/pack.json" --stock "$demo/stock.json" --limits "$demo/limits.json"
+expect_text out 'Swaps: 1'
+
 expect_exit 2 "$PROGRAM" grade missing --limits "$demo/limits.json"
 expect_text err 'no such file or folder'
 
@@ -37,6 +40,11 @@ expect_text err 'the report is incomplete'
 
 for module in P1 P3; do
   expect_exit 3 without_output "$PROGRAM" replace "$demo/pack.json" --module $module \
+    --stock "$demo/stock.json" --limits "$demo/limits.json"
+done
+
+for swaps in 0 6; do
+  expect_exit 3 without_output "$PROGRAM" repair "$demo/pack.json" --max-swaps $swaps \
     --stock "$demo/stock.json" --limits "$demo/limits.json"
 done
 
