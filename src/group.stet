@@ -2,6 +2,8 @@
 
 must only panic explicitly
 
+part proofs/group
+
 import ./grading { Grade }
 import ./standards { AllowedSpread }
 import ./windows { Span, Units }
@@ -27,7 +29,7 @@ pub data Piece {
 // A place in the pack. It has no holder if its module has to come out.
 pub data Seat { kind: Kind, holder: Piece? }
 
-// The seats are in the pack's order, and the spares in the stock's.
+// The seats are in the pack's order, and the spares start out in the stock's.
 pub data Group { seats: List<Seat>, spares: List<Piece> }
 
 pub fn Piece.span(self, axis: Axis) -> Span {
@@ -52,6 +54,10 @@ pub fn Group.vacancy_count(self) -> Int { @seats.count(seat => seat.holder is no
 
 // The positions of the modules that come out, in the pack's order.
 pub fn Group.vacancies(self) -> List<Size> {
+  claim every at: Size {
+    result.has(at) == (at < @seats.size and @seats[at].holder is none)
+  }
+
   var found = List<Size>()
   for at, seat in @seats {
     if seat.holder is none { found.push(at) }
@@ -62,24 +68,51 @@ pub fn Group.vacancies(self) -> List<Size> {
 
 // Whether there are as many spares of each kind as there are vacant seats.
 pub fn Group.has_enough_spares(self) -> Bool {
+  proved require @is_well_formed()
+
+  claim result == can_fill(@seats, @spares)
+
   var lacking = List.filled(@seats.size, 0)
-  for seat in @seats {
+  for at, seat in @seats {
+    invariant every kind in 0..@seats.size { lacking[kind] == vacant_of(kind, @seats[..at]) }
+
     if seat.holder is none { lacking[seat.kind] += 1 }
   }
 
-  for spare in @spares { lacking[spare.kind] -= 1 }
+  for at, spare in @spares {
+    invariant every kind in 0..@seats.size {
+      lacking[kind] == vacant_of(kind, @seats) - spares_of(kind, @spares[..at])
+    }
+
+    lacking[spare.kind] -= 1
+  }
+
   lacking.all(count => count <= 0)
 }
 
 // Returns a module for each seat. A vacant one gets the first spare of its kind that's left.
 pub fn Group.line_up(self) -> List<Piece> {
+  proved require @is_well_formed() and can_fill(@seats, @spares)
+
+  claim @admits(result) and swap_count(result) == @vacancy_count()
+
   var lineup = List<Piece>(), left = copy @spares
-  for seat in @seats {
+  for at, seat in @seats {
+    invariant lineup.size == at and can_fill(@seats[at..], left)
+    invariant left.all_distinct(spare => spare.at) and left.all(spare => @spares.has(spare))
+    invariant every i in 0..at { can_take(@seats[i], lineup[i], @spares) }
+    invariant uses_each_once(lineup)
+    invariant every used in lineup {
+      if used.in_stock { left.all(spare => spare.at != used.at) }
+    }
+
+    invariant swap_count(lineup) == @seats[..at].count(each => each.holder is none)
+
     if seat.holder is some(holder) {
       lineup.push(holder)
     } else {
-      first =
-        left.find_where(spare => spare.kind == seat.kind) else panic("there are enough spares")
+      prove vacant_of(seat.kind, @seats[at..]) > 0
+      first = left.find_where(spare => spare.kind == seat.kind) else never
       lineup.push(left.remove(first))
     }
   }
@@ -89,11 +122,37 @@ pub fn Group.line_up(self) -> List<Piece> {
 
 // Where it's worth putting a window on this axis, from low to high.
 pub fn Group.floors(self, axis: Axis, allowed: AllowedSpread) -> List<Units> {
-  windows.floors((@holders() + @spares).map(piece => piece.span(axis)), axis.width(allowed))
+  claim every lineup: List<Piece> {
+    if @admits(lineup) and not lineup.is_empty() and is_even_on(axis, lineup, allowed) {
+      any floor in result { all_fit(lineup, axis, floor, allowed) }
+    }
+  }
+
+  spans = (@holders() + @spares).map(piece => piece.span(axis))
+  found = windows.floors(spans, axis.width(allowed))
+  prove every piece in @holders() + @spares { spans.has(piece.span(axis)) }
+  prove every lineup: List<Piece> {
+    if @admits(lineup) and not lineup.is_empty() and is_even_on(axis, lineup, allowed) {
+      any floor in found { all_fit(lineup, axis, floor, allowed) }
+    }
+  } by {
+    prove lineup.all(piece => (@holders() + @spares).has(piece))
+    even_lineup_has_a_floor(lineup, axis, allowed, spans, found)
+  }
+
+  found
 }
 
 // Leaves out the modules that don't fit in a window.
 pub fn Group.within(self, axis: Axis, floor: Units, allowed: AllowedSpread) -> Group {
+  proved require @is_well_formed()
+
+  claim result.is_well_formed() and result.seats.size == @seats.size
+  claim result.narrows(self, axis, allowed)
+  claim every lineup: List<Piece> {
+    result.admits(lineup) == (@admits(lineup) and all_fit(lineup, axis, floor, allowed))
+  }
+
   width = axis.width(allowed)
   seats = @seats.map(seat => {
     stays = seat.holder is some(piece) and piece.span(axis).fits(floor, width)
@@ -103,4 +162,98 @@ pub fn Group.within(self, axis: Axis, floor: Units, allowed: AllowedSpread) -> G
   Group { seats, spares: @spares.filter(piece => piece.span(axis).fits(floor, width)) }
 }
 
+// Leaves out the spares that don't pass a test.
+pub fn Group.keeping(self, passes: pure fn(Piece) -> Bool) -> Group {
+  proved require @is_well_formed()
+
+  claim result.is_well_formed() and result.seats == @seats
+  claim every spare: Piece {
+    result.spares.has(spare) == (@spares.has(spare) and passes(spare))
+  }
+
+  Group { ..self, spares: @spares.filter(passes) }
+}
+
+// Sorts the spares, so that `line_up` takes those with the lowest key.
+pub fn Group.ordered_by(self, key: pure fn(Piece) -> Int) -> Group {
+  proved require @is_well_formed() and can_fill(@seats, @spares)
+
+  claim result.is_well_formed() and result.seats == @seats and can_fill(@seats, result.spares)
+  claim every spare: Piece { result.spares.has(spare) == @spares.has(spare) }
+
+  Group { ..self, spares: @spares.sorted_by(key) }
+}
+
 pub fn Seat.vacated(self) -> Seat { Seat { kind: @kind, holder: none } }
+
+// The rest of this file states the rules for the claims here and in the search.
+
+pub spec fn Group.is_well_formed(self) -> Bool {
+  @seats.all(seat => seat.kind < @seats.size)
+    and (every at, seat in @seats {
+      if seat.holder is some(held) { not held.in_stock and held.at == at }
+    })
+    and @spares.all(spare => spare.in_stock and spare.kind < @seats.size)
+    and @spares.all_distinct(spare => spare.at)
+}
+
+// Whether this pack can be made from the group, however far it spreads.
+pub spec fn Group.admits(self, lineup: [Piece]) -> Bool {
+  lineup.size == @seats.size
+    and (every at, seat in @seats { can_take(seat, lineup[at], @spares) })
+    and uses_each_once(lineup)
+}
+
+pub spec fn can_take(seat: Seat, piece: Piece, spares: [Piece]) -> Bool {
+  if piece.in_stock { spares.has(piece) and piece.kind == seat.kind } else { seat.holder == piece }
+}
+
+pub spec fn uses_each_once(lineup: [Piece]) -> Bool {
+  every j in 0..lineup.size {
+    every i in 0..j {
+      if lineup[i].in_stock and lineup[j].in_stock { lineup[i].at != lineup[j].at }
+    }
+  }
+}
+
+pub spec fn swap_count(lineup: [Piece]) -> Int { lineup.count(piece => piece.in_stock) }
+
+pub spec fn is_even(lineup: [Piece], allowed: AllowedSpread) -> Bool {
+  is_even_on(:capacity, lineup, allowed)
+    and is_even_on(:resistance, lineup, allowed)
+    and is_even_on(:voltage, lineup, allowed)
+}
+
+pub spec fn is_even_on(axis: Axis, lineup: [Piece], allowed: AllowedSpread) -> Bool {
+  every a in lineup {
+    every b in lineup { a.span(axis).high - b.span(axis).low <= axis.width(allowed) }
+  }
+}
+
+pub spec fn all_fit(lineup: [Piece], axis: Axis, floor: Units, allowed: AllowedSpread) -> Bool {
+  lineup.all(piece => piece.span(axis).fits(floor, axis.width(allowed)))
+}
+
+// Any pack that's made from this group can be made from the wider one, and is even on this axis.
+pub spec fn Group.narrows(self, wider: Group, axis: Axis, allowed: AllowedSpread) -> Bool {
+  every lineup: List<Piece> {
+    if @admits(lineup) { wider.admits(lineup) and is_even_on(axis, lineup, allowed) }
+  }
+}
+
+// No pack that's within the allowed spread can be made from the group with fewer swaps.
+pub spec fn Group.needs_at_least(self, swaps: Int, allowed: AllowedSpread) -> Bool {
+  every lineup: List<Piece> {
+    if @admits(lineup) and is_even(lineup, allowed) { swap_count(lineup) >= swaps }
+  }
+}
+
+pub spec fn can_fill(seats: [Seat], spares: [Piece]) -> Bool {
+  every kind: Kind { vacant_of(kind, seats) <= spares_of(kind, spares) }
+}
+
+spec fn vacant_of(kind: Int, seats: [Seat]) -> Int {
+  seats.count(seat => seat.holder is none and seat.kind == kind)
+}
+
+spec fn spares_of(kind: Int, spares: [Piece]) -> Int { spares.count(spare => spare.kind == kind) }

@@ -2,13 +2,17 @@
 
 must only panic explicitly
 
+part proofs/repair
+
 import ./batch { Batch }
 import ./bench { Name }
 import ./grading { Graded }
-import ./group { Group, Kind, Piece, Seat }
+import ./group { Group, Kind, Piece, Seat, is_even, swap_count }
+import ./matching
 import ./search
 import ./spelling
 import ./spread { Extremes, Spread }
+import ./standards { AllowedSpread }
 import ./units { CorrectedCapacity }
 import ./windows { Span }
 
@@ -39,6 +43,39 @@ pub data Shortage {
 pub fn plan(pack: Batch, stock: Batch, named: [Text], max_swaps: Int) -> Plan fails NoPlan {
   require max_swaps >= 0
 
+  claim if succeeds {
+    is_repair(result.repaired, pack.modules, stock.modules, named)
+  }
+
+  claim if succeeds {
+    describes(result, pack.modules) and result.taken_out.size <= max_swaps
+  }
+
+  // No module is in the repaired pack if it needs a retest, or any record of it failed on safety.
+  claim if succeeds {
+    every each in result.repaired {
+      each.is_known_safe()
+        and not pack.modules.any(record => record.key == each.key and record.failed_safety())
+        and not stock.modules.any(record => record.key == each.key and record.failed_safety())
+    }
+  }
+
+  // No repair has fewer swaps, and none is missed.
+  claim every other: List<Graded> {
+    if is_repair(other, pack.modules, stock.modules, named) {
+      (if succeeds { result.taken_out.size <= swaps_in(other, pack.modules) })
+        and (if fails NoPlan(why) and why is :no_repair(_) {
+          swaps_in(other, pack.modules) > max_swaps
+        })
+    }
+  }
+
+  claim if fails NoPlan(why) { applies(why, pack.modules, stock.modules, named) }
+  claim if succeeds {
+    not pack.modules.any(each => calls_for_retest(each, stock.modules, named))
+      and named.all(id => is_listed(spelling.key(id), pack.modules))
+  }
+
   if named.first_where(id => not pack.modules.any(each => each.key == spelling.key(id)))
       is some(id) {
     fail :not_in_pack(id)
@@ -50,21 +87,47 @@ pub fn plan(pack: Batch, stock: Batch, named: [Text], max_swaps: Int) -> Plan fa
   untested = find_untested(pack.modules, forced)
   if not untested.is_empty() { fail :needs_retest(untested) }
 
+  prove every at, each in pack.modules {
+    if each.grade == :retest and not forced[at] { untested.has(each.module.id) }
+  }
+
+  prove every at, each in pack.modules { forced[at] != may_stay(each, stock.modules, named) }
   whole = Group { seats: seats_of(pack.modules, forced), spares: spares_for(pack.modules, stock) }
+  prove stands_for_workshop(whole, pack.modules, stock.modules, named)
+  proof workshop_is_well_formed(whole, pack, stock, named)
   allowed = spread.allowed_in(pack.modules)
-  lineup = search.find_repair(whole, allowed, max_swaps)
-    else fail NoPlan.no_repair(shortage(pack.modules, search.find_culprits(whole, allowed)))
-  describe(lineup, pack.modules, stock.modules)
+  lineup = search.find_repair(whole, allowed, max_swaps) else {
+    proof bound_holds_for_repairs(whole, pack, stock, named, max_swaps + 1)
+    fail :no_repair(shortage(pack.modules, search.find_culprits(whole, allowed)))
+  }
+
+  proof bound_holds_for_repairs(whole, pack, stock, named, swap_count(lineup))
+  prove every at, piece in lineup { is_placed(piece, at, pack.modules, stock.modules) }
+  repaired = modules_of(lineup, pack.modules, stock.modules)
+  proof lineup_is_a_repair(lineup, repaired, whole, pack, stock, named)
+  proof repair_is_safe(repaired, pack, stock, named)
+  describe(repaired, pack.modules)
 }
 
 // For each module of the pack, whether it has to come out.
 fn find_forced(pack: Batch, stock: Batch, named: [Text]) -> List<Bool> {
+  claim result.size == pack.modules.size
+  claim every at, each in pack.modules { result[at] == must_come_out(each, stock.modules, named) }
+
   condemned = stock.unsafe_keys()
   keys = named.map(id => spelling.key(id))
   pack.modules.map(each => each.is_unsafe() or condemned.has(each.key) or keys.has(each.key))
 }
 
 fn find_untested(pack: [Graded], forced: [Bool]) -> List<Name> {
+  proved require forced.size == pack.size
+
+  claim every id: Name {
+    result.has(id) == any at, each in pack {
+      each.grade == :retest and not forced[at] and each.module.id == id
+    }
+  }
+
   var ids = List<Name>()
   for at, each in pack {
     if each.grade == :retest and not forced[at] { ids.push(each.module.id) }
@@ -74,8 +137,21 @@ fn find_untested(pack: [Graded], forced: [Bool]) -> List<Name> {
 }
 
 fn seats_of(pack: [Graded], forced: [Bool]) -> List<Seat> {
+  proved require forced.size == pack.size
+  proved require every at, each in pack { forced[at] or each.is_known_safe() }
+
+  claim result.size == pack.size
+  claim every at, seat in result {
+    is_seat(seat, at, pack) and (seat.holder is none) == forced[at]
+  }
+
   var seats = List<Seat>()
   for at, each in pack {
+    invariant seats.size == at
+    invariant every i, seat in seats {
+      is_seat(seat, i, pack) and (seat.holder is none) == forced[i]
+    }
+
     kind = kind_of(each, pack) else never
     holder: Piece? = if forced[at] { none } else { piece_of(each, kind, false, at) }
     seats.push(Seat { kind, holder })
@@ -85,8 +161,16 @@ fn seats_of(pack: [Graded], forced: [Bool]) -> List<Seat> {
 }
 
 fn spares_for(pack: [Graded], stock: Batch) -> List<Piece> {
+  claim are_spares(result, pack, stock.modules)
+
   var spares = List<Piece>()
   for at, each in stock.modules {
+    invariant spares.all(spare => spare.at < at and is_spare(spare, pack, stock.modules))
+    invariant spares.all_distinct(spare => spare.at)
+    invariant every i in 0..at {
+      if is_usable(stock.modules[i], pack) { spares.any(spare => spare.at == i) }
+    }
+
     if each.grade != :vehicle or pack.any(listed => listed.key == each.key) { continue }
     if kind_of(each, pack) is some(kind) { spares.push(piece_of(each, kind, true, at)) }
   }
@@ -96,6 +180,12 @@ fn spares_for(pack: [Graded], stock: Batch) -> List<Piece> {
 
 // Returns none if the pack has no module of this type and cell count.
 fn kind_of(graded: Graded, pack: [Graded]) -> Kind? {
+  claim if result is some(kind) {
+    is_kind(kind, graded, pack)
+  } else {
+    not pack.any(each => are_alike(each, graded))
+  }
+
   pack.find_where(each => {
     each.module.type_name == graded.module.type_name
       and each.module.cell_count == graded.module.cell_count
@@ -103,6 +193,11 @@ fn kind_of(graded: Graded, pack: [Graded]) -> Kind? {
 }
 
 fn piece_of(graded: Graded, kind: Kind, in_stock: Bool, at: Size) -> Piece {
+  proved require graded.is_known_safe()
+
+  claim stands_for(result, graded)
+  claim result.kind == kind and result.in_stock == in_stock and result.at == at
+
   Extremes { lowest, highest } = spread.extremes([graded]) else never
   Piece {
     in_stock,
@@ -115,13 +210,28 @@ fn piece_of(graded: Graded, kind: Kind, in_stock: Bool, at: Size) -> Piece {
   }
 }
 
-fn describe(lineup: [Piece], pack: [Graded], stock: [Graded]) -> Plan {
+fn modules_of(lineup: [Piece], pack: [Graded], stock: [Graded]) -> List<Graded> {
+  proved require lineup.size == pack.size
+  proved require every at, piece in lineup { is_placed(piece, at, pack, stock) }
+
+  claim are_modules_of(result, lineup, pack, stock)
+
+  lineup.map(piece => if piece.in_stock { stock[piece.at] } else { pack[piece.at] })
+}
+
+fn describe(take repaired: List<Graded>, pack: [Graded]) -> Plan {
+  proved require repaired.size == pack.size and not pack.is_empty()
+  proved require repaired.all(each => each.is_known_safe())
+
+  claim result.repaired == old repaired and describes(result, pack)
+
   var taken_out = List<Size>()
-  for at, piece in lineup {
-    if piece.in_stock { taken_out.push(at) }
+  for at, each in repaired {
+    invariant taken_out == range_list(0, at).filter(i => repaired.get(i)?.key != pack.get(i)?.key)
+
+    if each.key != pack[at].key { taken_out.push(at) }
   }
 
-  repaired = lineup.map(piece => if piece.in_stock { stock[piece.at] } else { pack[piece.at] })
   limiting = repaired.min_by(each => each.readings().capacity_ah) else never
   Plan {
     taken_out,
@@ -133,10 +243,86 @@ fn describe(lineup: [Piece], pack: [Graded], stock: [Graded]) -> Plan {
 }
 
 fn shortage(pack: [Graded], taken_out: [Size]) -> Shortage {
+  proved require every at, each in pack { taken_out.has(at) or each.is_known_safe() }
+
+  claim result.taken_out == taken_out
+
   var rest = List<Graded>()
   for at, each in pack {
+    invariant rest.all(kept => kept.is_known_safe())
+
     if not taken_out.has(at) { rest.push(each) }
   }
 
   Shortage { taken_out, rest: spread.extremes(rest) }
+}
+
+// The rest of this file states the rules for the claims on `plan`.
+
+// Each place has its own module, if that may stay, or a replacement for it. No module is in two
+// places, and the whole is within the spread that each of the pack's types allows.
+spec fn is_repair(repaired: [Graded], pack: [Graded], stock: [Graded], named: [Text]) -> Bool {
+  repaired.size == pack.size
+    and (every at, each in pack {
+      (repaired[at] == each and may_stay(each, stock, named))
+        or can_replace(repaired[at], each, pack, stock)
+    })
+    and repaired.all_distinct(each => each.key)
+    and pack.all(each => spread.is_even(repaired, each.limits.pack_spread))
+}
+
+spec fn may_stay(graded: Graded, stock: [Graded], named: [Text]) -> Bool {
+  graded.grade != :retest and not must_come_out(graded, stock, named)
+}
+
+spec fn calls_for_retest(graded: Graded, stock: [Graded], named: [Text]) -> Bool {
+  graded.grade == :retest and not must_come_out(graded, stock, named)
+}
+
+spec fn must_come_out(graded: Graded, stock: [Graded], named: [Text]) -> Bool {
+  matching.is_unsafe_anywhere(graded, stock) or named.any(id => spelling.key(id) == graded.key)
+}
+
+spec fn can_replace(new: Graded, removed: Graded, pack: [Graded], stock: [Graded]) -> Bool {
+  stock.has(new)
+    and new.grade == :vehicle
+    and are_alike(new, removed)
+    and not is_listed(new.key, pack)
+}
+
+spec fn are_alike(a: Graded, b: Graded) -> Bool {
+  a.module.type_name == b.module.type_name and a.module.cell_count == b.module.cell_count
+}
+
+spec fn is_listed(key: Text, pack: [Graded]) -> Bool { pack.any(each => each.key == key) }
+
+spec fn changed_places(repaired: [Graded], pack: [Graded]) -> [Int] {
+  range_list(0, pack.size).filter(at => repaired.get(at)?.key != pack.get(at)?.key)
+}
+
+spec fn swaps_in(repaired: [Graded], pack: [Graded]) -> Int { changed_places(repaired, pack).size }
+
+// The plan lists the places that changed, gives the repaired pack's spread, and names the first of
+// the modules that have the least capacity in that pack.
+spec fn describes(found: Plan, pack: [Graded]) -> Bool {
+  found.repaired.size == pack.size
+    and found.taken_out == changed_places(found.repaired, pack)
+    and found.spread.is_spread_of(found.repaired)
+    and found.repaired.all(each => each.corrected is some(x) and x.capacity_ah >= found.capacity_ah)
+    and found.repaired.first_where(each => each.corrected?.capacity_ah == found.capacity_ah)
+      is some(limiting)
+    and limiting.module.id == found.limiting_id
+}
+
+spec fn applies(why: NoPlan, pack: [Graded], stock: [Graded], named: [Text]) -> Bool {
+  match why {
+    :empty_pack => pack.is_empty()
+    :not_in_pack(id) => named.has(id) and not is_listed(spelling.key(id), pack)
+    :needs_retest(ids) => not ids.is_empty() and every id: Name {
+      ids.has(id) == pack.any(each => each.module.id == id and calls_for_retest(each, stock, named))
+    }
+    :no_repair(short) => short.taken_out.all(at => at < pack.size)
+      and every at, each in pack { may_stay(each, stock, named) or short.taken_out.has(at) }
+      and not pack.any(each => calls_for_retest(each, stock, named))
+  }
 }

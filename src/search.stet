@@ -6,7 +6,10 @@
 
 must only panic explicitly
 
-import ./group { Group, Piece }
+import ./group {
+  Group, Piece, can_fill, is_even, swap_count, vacancies_bound_swaps, vacancies_need_spares,
+  windows_cover,
+}
 import ./standards { AllowedSpread }
 
 // Choices are compared by these fields in turn, and lower is better.
@@ -26,42 +29,90 @@ Cost is Ordered
 
 // Returns the best repaired pack, or none if no repair takes at most `max_swaps`.
 pub fn find_repair(whole: Group, allowed: AllowedSpread, max_swaps: Int) -> List<Piece>? {
+  proved require whole.is_well_formed() and not whole.seats.is_empty()
+
+  claim if result is some(lineup) {
+    whole.admits(lineup) and is_even(lineup, allowed) and swap_count(lineup) <= max_swaps
+  }
+
+  claim if result is some(lineup) {
+    whole.needs_at_least(swap_count(lineup), allowed)
+  } else {
+    whole.needs_at_least(max_swaps + 1, allowed)
+  }
+
   var best: Choice? = none
-  for resistance in whole.floors(:resistance, allowed) {
+  resistances = whole.floors(:resistance, allowed)
+  for i, resistance in resistances {
+    invariant is_sound(best, whole, allowed, max_swaps)
+    invariant every done in resistances[..i] {
+      whole.within(:resistance, done, allowed).needs_at_least(to_beat(best, max_swaps), allowed)
+    }
+
     by_resistance = whole.within(:resistance, resistance, allowed)
+    proof vacancies_bound_swaps(by_resistance, allowed)
     if not can_repair(by_resistance, best?.rank.cost.swaps else max_swaps) { continue }
 
-    for voltage in by_resistance.floors(:voltage, allowed) {
+    spec bar = to_beat(best, max_swaps)
+    voltages = by_resistance.floors(:voltage, allowed)
+    for j, voltage in voltages {
+      invariant is_sound(best, whole, allowed, max_swaps) and to_beat(best, max_swaps) <= bar
+      invariant every done in voltages[..j] {
+        by_resistance.within(:voltage, done, allowed)
+          .needs_at_least(to_beat(best, max_swaps), allowed)
+      }
+
       by_voltage = by_resistance.within(:voltage, voltage, allowed)
       limit = best?.rank.cost.swaps else max_swaps
       chosen = find_capacity_window(by_voltage, allowed, limit) else continue
       lineup = line_up_best(chosen)
       found = Choice { lineup, rank: rank(chosen, lineup) }
+      prove is_sound(found, whole, allowed, max_swaps)
       if best is not some(other) or found.rank < other.rank { best = found }
     }
+
+    proof windows_cover(by_resistance, :voltage, allowed, to_beat(best, max_swaps))
   }
 
+  proof windows_cover(whole, :resistance, allowed, to_beat(best, max_swaps))
   best?.lineup
 }
 
 data Choice { lineup: List<Piece>, rank: Rank }
 
 fn can_repair(group: Group, max_swaps: Int) -> Bool {
+  proved require group.is_well_formed()
+
   group.vacancy_count() <= max_swaps and group.has_enough_spares()
 }
 
 // Returns the highest of the cheapest windows that a repair can be made from. A repair that's only
 // in a lower one has less capacity, so the others needn't be lined up.
 fn find_capacity_window(group: Group, allowed: AllowedSpread, max_swaps: Int) -> Group? {
+  proved require group.is_well_formed() and not group.seats.is_empty()
+
+  claim if result is some(found) { is_usable(found, group, allowed, max_swaps) }
+  claim group.needs_at_least(window_to_beat(result, max_swaps), allowed)
+
+  proof vacancies_bound_swaps(group, allowed)
   if not can_repair(group, max_swaps) { return none }
 
   var best: Group? = none
-  for floor in reverse group.floors(:capacity, allowed) {
+  capacities = group.floors(:capacity, allowed)
+  for i, floor in reverse capacities {
+    invariant if best is some(other) { is_usable(other, group, allowed, max_swaps) }
+    invariant every done in capacities[i..] {
+      group.within(:capacity, done, allowed)
+        .needs_at_least(window_to_beat(best, max_swaps), allowed)
+    }
+
     found = group.within(:capacity, floor, allowed)
+    proof vacancies_bound_swaps(found, allowed)
     if not can_repair(found, max_swaps) { continue }
     if best is not some(other) or cost(found) < cost(other) { best = found }
   }
 
+  proof windows_cover(group, :capacity, allowed, window_to_beat(best, max_swaps))
   best
 }
 
@@ -69,30 +120,50 @@ fn find_capacity_window(group: Group, allowed: AllowedSpread, max_swaps: Int) ->
 // earliest in stock. The largest spares show how high the lowest capacity can be, and the smallest
 // of those that reach it show how low the highest can be.
 fn line_up_best(group: Group) -> List<Piece> {
-  largest = Group { ..group, spares: group.spares.sorted_by(spare => -spare.capacity) }.line_up()
+  proved require group.is_well_formed() and can_fill(group.seats, group.spares)
+
+  claim group.admits(result) and swap_count(result) == group.vacancy_count()
+
+  largest = group.ordered_by(spare => -spare.capacity).line_up()
   lowest = largest.map(piece => piece.capacity).min() else return []
 
-  large_enough = group.spares.filter(spare => spare.capacity >= lowest)
-  closest = Group { ..group, spares: large_enough.sorted_by(spare => spare.capacity) }.line_up()
+  large_enough = group.keeping(spare => spare.capacity >= lowest)
+  proof vacancies_need_spares(large_enough, largest)
+  closest = large_enough.ordered_by(spare => spare.capacity).line_up()
   highest = closest.map(piece => piece.capacity).max() else never
 
-  Group { ..group, spares: large_enough.filter(spare => spare.capacity <= highest) }.line_up()
+  between = large_enough.keeping(spare => spare.capacity <= highest)
+  proof vacancies_need_spares(between, closest)
+  between.line_up()
 }
 
 // Returns the positions of the vacant seats, and of as few others as leave the rest within the
 // allowed spread, whatever could go in.
 pub fn find_culprits(whole: Group, allowed: AllowedSpread) -> List<Size> {
+  proved require whole.is_well_formed()
+
+  claim result.all(at => at < whole.seats.size)
+  claim every at, seat in whole.seats {
+    if seat.holder is none { result.has(at) }
+  }
+
   pack = Group { ..whole, spares: [] }
   var best = rank(Group { ..pack, seats: pack.seats.map(seat => seat.vacated()) }, [])
   for resistance in pack.floors(:resistance, allowed) {
+    invariant has_the_vacancies(best.taken_out, whole)
+
     by_resistance = pack.within(:resistance, resistance, allowed)
     if by_resistance.vacancy_count() > best.cost.swaps { continue }
 
     for voltage in by_resistance.floors(:voltage, allowed) {
+      invariant has_the_vacancies(best.taken_out, whole)
+
       by_voltage = by_resistance.within(:voltage, voltage, allowed)
       if by_voltage.vacancy_count() > best.cost.swaps { continue }
 
       for capacity in by_voltage.floors(:capacity, allowed) {
+        invariant has_the_vacancies(best.taken_out, whole)
+
         rest = by_voltage.within(:capacity, capacity, allowed)
         found = rank(rest, rest.holders())
         if found < best { best = found }
@@ -120,5 +191,37 @@ fn cost(chosen: Group) -> Cost {
     swaps: chosen.vacancy_count(),
     recycle: chosen.seats.count(seat => seat.holder?.grade == :recycle),
     stationary: chosen.seats.count(seat => seat.holder?.grade == :stationary),
+  }
+}
+
+// The rest of this file has terms for the proofs above.
+
+spec fn is_sound(best: Choice?, whole: Group, allowed: AllowedSpread, max_swaps: Int) -> Bool {
+  best is not some(choice)
+    or (whole.admits(choice.lineup)
+      and is_even(choice.lineup, allowed)
+      and swap_count(choice.lineup) == choice.rank.cost.swaps
+      and choice.rank.cost.swaps <= max_swaps)
+}
+
+spec fn is_usable(window: Group, group: Group, allowed: AllowedSpread, max_swaps: Int) -> Bool {
+  window.is_well_formed()
+    and window.narrows(group, :capacity, allowed)
+    and can_fill(window.seats, window.spares)
+    and window.vacancy_count() <= max_swaps
+}
+
+// A repair only shows the search to be wrong if it takes fewer swaps than this.
+spec fn to_beat(best: Choice?, max_swaps: Int) -> Int {
+  if best is some(choice) { choice.rank.cost.swaps } else { max_swaps + 1 }
+}
+
+spec fn window_to_beat(best: Group?, max_swaps: Int) -> Int {
+  if best is some(window) { window.vacancy_count() } else { max_swaps + 1 }
+}
+
+spec fn has_the_vacancies(taken_out: [Size], whole: Group) -> Bool {
+  taken_out.all(at => at < whole.seats.size) and every at, seat in whole.seats {
+    if seat.holder is none { taken_out.has(at) }
   }
 }

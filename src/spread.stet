@@ -35,6 +35,9 @@ pub fn measure(pack: [Graded]) -> Spread {
 pub fn extremes(modules: [Graded]) -> Extremes? {
   proved require modules.all(each => each.is_known_safe())
 
+  claim (result is none) == modules.is_empty()
+  claim if result is some(found) { found.are_extremes_of(modules) }
+
   capacities = modules.map(each => each.readings().capacity_ah)
   resistances = modules.flat_map(each => each.readings().resistances_mohm)
   voltages = modules.flat_map(each => each.module.cells.map(cell => cell.voltage_v))
@@ -117,6 +120,24 @@ pub spec fn Spread.is_spread_of(self, pack: [Graded]) -> Bool {
   is_capacity_spread(@capacity_ah, pack)
     and is_resistance_spread(@resistance_mohm, pack)
     and is_voltage_spread(@voltage_v, pack)
+}
+
+// No reading is outside them, and each of the six is a reading.
+pub spec fn Extremes.are_extremes_of(self, modules: [Graded]) -> Bool {
+  modules.all(each => @enclose(each)) and [@lowest, @highest].all(end => {
+    modules.any(each => each.corrected?.capacity_ah == end.capacity_ah)
+      and modules.any(
+        each => each.corrected is some(x) and x.resistances_mohm.has(end.resistance_mohm)
+      )
+      and modules.any(each => each.module.cells.any(cell => cell.voltage_v == end.voltage_v))
+  })
+}
+
+spec fn Extremes.enclose(self, graded: Graded) -> Bool {
+  graded.corrected is some(x)
+    and @lowest.capacity_ah <= x.capacity_ah <= @highest.capacity_ah
+    and x.resistances_mohm.all(each => @lowest.resistance_mohm <= each <= @highest.resistance_mohm)
+    and graded.module.cells.all(cell => @lowest.voltage_v <= cell.voltage_v <= @highest.voltage_v)
 }
 
 spec fn is_capacity_spread(gap: AmpHours, pack: [Graded]) -> Bool {

@@ -1,0 +1,275 @@
+// Shows that the search's pieces are a true picture of the modules, so that what's proved about
+// lineups holds for repairs.
+
+part of repair
+
+// The piece has the module's capacity, and the lowest and highest readings of its cells.
+spec fn stands_for(piece: Piece, graded: Graded) -> Bool {
+  x = graded.corrected else return false
+  cells = graded.module.cells
+  piece.capacity == x.capacity_ah.units
+    and x.resistances_mohm.all(each => piece.resistance.low <= each.units <= piece.resistance.high)
+    and x.resistances_mohm.any(each => each.units == piece.resistance.low)
+    and x.resistances_mohm.any(each => each.units == piece.resistance.high)
+    and cells.all(cell => piece.voltage.low <= cell.voltage_v.units <= piece.voltage.high)
+    and cells.any(cell => cell.voltage_v.units == piece.voltage.low)
+    and cells.any(cell => cell.voltage_v.units == piece.voltage.high)
+}
+
+spec fn is_kind(kind: Kind, graded: Graded, pack: [Graded]) -> Bool {
+  kind < pack.size
+    and are_alike(pack[kind], graded)
+    and every i in 0..kind { not are_alike(pack[i], graded) }
+}
+
+spec fn is_seat(seat: Seat, at: Int, pack: [Graded]) -> Bool {
+  0 <= at < pack.size
+    and is_kind(seat.kind, pack[at], pack)
+    and (seat.holder is not some(held)
+      or (not held.in_stock and held.at == at and stands_for(held, pack[at])))
+}
+
+spec fn is_usable(graded: Graded, pack: [Graded]) -> Bool {
+  graded.grade == :vehicle
+    and not is_listed(graded.key, pack)
+    and pack.any(each => are_alike(each, graded))
+}
+
+spec fn is_spare(spare: Piece, pack: [Graded], stock: [Graded]) -> Bool {
+  spare.in_stock
+    and spare.at < stock.size
+    and is_usable(stock[spare.at], pack)
+    and is_kind(spare.kind, stock[spare.at], pack)
+    and stands_for(spare, stock[spare.at])
+}
+
+spec fn are_spares(spares: [Piece], pack: [Graded], stock: [Graded]) -> Bool {
+  spares.all(spare => is_spare(spare, pack, stock))
+    and spares.all_distinct(spare => spare.at)
+    and every at, each in stock {
+      if is_usable(each, pack) { spares.any(spare => spare.at == at) }
+    }
+}
+
+spec fn stands_for_workshop(whole: Group, pack: [Graded], stock: [Graded], named: [Text]) -> Bool {
+  not pack.is_empty()
+    and whole.seats.size == pack.size
+    and are_spares(whole.spares, pack, stock)
+    and every at, seat in whole.seats {
+      is_seat(seat, at, pack) and (seat.holder is not none) == may_stay(pack[at], stock, named)
+    }
+}
+
+spec fn is_placed(piece: Piece, at: Int, pack: [Graded], stock: [Graded]) -> Bool {
+  if piece.in_stock { piece.at < stock.size } else { piece.at == at and at < pack.size }
+}
+
+spec fn are_modules_of(
+  modules: [Graded],
+  lineup: [Piece],
+  pack: [Graded],
+  stock: [Graded],
+) -> Bool {
+  modules.size == lineup.size and every at, piece in lineup {
+    (if piece.in_stock { stock.get(piece.at) } else { pack.get(at) }) == modules[at]
+  }
+}
+
+proof fn workshop_is_well_formed(whole: Group, pack: Batch, stock: Batch, named: [Text]) {
+  require stands_for_workshop(whole, pack.modules, stock.modules, named)
+
+  claim whole.is_well_formed()
+}
+
+proof fn same_evenness(lineup: [Piece], modules: [Graded], allowed: AllowedSpread) {
+  require modules.size == lineup.size
+    and every at, piece in lineup { stands_for(piece, modules[at]) }
+
+  claim is_even(lineup, allowed) == spread.is_even(modules, allowed)
+}
+
+proof fn lowest_limits_decide(modules: [Graded], pack: Batch) {
+  require not pack.modules.is_empty() and modules.size == pack.modules.size
+  require modules.all(each => each.corrected is not none)
+
+  claim spread.is_even(modules, spread.allowed_in(pack.modules))
+    == pack.modules.all(each => spread.is_even(modules, each.limits.pack_spread))
+
+  measured = spread.measure(modules)
+  prove measured.is_within(spread.allowed_in(pack.modules))
+    == pack.modules.all(each => measured.is_within(each.limits.pack_spread))
+}
+
+// What a lineup and the modules that it stands for have in common.
+proof fn lineup_matches_modules(
+  lineup: [Piece],
+  modules: [Graded],
+  whole: Group,
+  pack: Batch,
+  stock: Batch,
+  named: [Text],
+) {
+  require stands_for_workshop(whole, pack.modules, stock.modules, named)
+  require whole.admits(lineup) and are_modules_of(modules, lineup, pack.modules, stock.modules)
+
+  claim swap_count(lineup) == swaps_in(modules, pack.modules)
+  claim is_even(lineup, spread.allowed_in(pack.modules))
+    == pack.modules.all(each => spread.is_even(modules, each.limits.pack_spread))
+
+  prove every at, piece in lineup { stands_for(piece, modules[at]) }
+
+  same_evenness(lineup, modules, spread.allowed_in(pack.modules))
+  lowest_limits_decide(modules, pack)
+  prove every at, piece in lineup { piece.in_stock == (modules[at].key != pack.modules[at].key) }
+  places = range_list(0, pack.modules.size)
+  group.count_at_most(
+    lineup,
+    piece => piece.in_stock,
+    places,
+    at => modules.get(at)?.key != pack.modules.get(at)?.key,
+  )
+  group.count_at_most(
+    places,
+    at => modules.get(at)?.key != pack.modules.get(at)?.key,
+    lineup,
+    piece => piece.in_stock,
+  )
+}
+
+proof fn lineup_is_a_repair(
+  lineup: [Piece],
+  modules: [Graded],
+  whole: Group,
+  pack: Batch,
+  stock: Batch,
+  named: [Text],
+) {
+  require stands_for_workshop(whole, pack.modules, stock.modules, named)
+  require whole.admits(lineup) and are_modules_of(modules, lineup, pack.modules, stock.modules)
+  require is_even(lineup, spread.allowed_in(pack.modules))
+
+  claim is_repair(modules, pack.modules, stock.modules, named)
+  claim swap_count(lineup) == swaps_in(modules, pack.modules)
+
+  lineup_matches_modules(lineup, modules, whole, pack, stock, named)
+  prove every at, piece in lineup {
+    if piece.in_stock {
+      can_replace(modules[at], pack.modules[at], pack.modules, stock.modules)
+    } else {
+      modules[at] == pack.modules[at] and may_stay(modules[at], stock.modules, named)
+    }
+  }
+
+  prove every j in 0..modules.size {
+    every i in 0..j { modules[i].key != modules[j].key }
+  }
+}
+
+proof fn repair_is_safe(repaired: [Graded], pack: Batch, stock: Batch, named: [Text]) {
+  require is_repair(repaired, pack.modules, stock.modules, named)
+
+  claim every each in repaired {
+    each.is_known_safe()
+      and not pack.modules.any(record => record.key == each.key and record.failed_safety())
+      and not stock.modules.any(record => record.key == each.key and record.failed_safety())
+  }
+}
+
+// The piece for the module that a repair has in one place.
+spec fn piece_at(
+  at: Int,
+  repaired: [Graded],
+  whole: Group,
+  pack: [Graded],
+  stock: [Graded],
+) -> Piece? {
+  if repaired.get(at) == pack.get(at) { return whole.seats.get(at)?.holder }
+  whole.spares.first_where(spare => stock.get(spare.at) == repaired.get(at))
+}
+
+proof fn place_has_a_piece(
+  at: Int,
+  repaired: [Graded],
+  whole: Group,
+  pack: Batch,
+  stock: Batch,
+  named: [Text],
+) {
+  require stands_for_workshop(whole, pack.modules, stock.modules, named)
+  require is_repair(repaired, pack.modules, stock.modules, named) and 0 <= at < repaired.size
+
+  claim piece_at(at, repaired, whole, pack.modules, stock.modules) is some(piece)
+    and group.can_take(whole.seats[at], piece, whole.spares)
+    and (if piece.in_stock { stock.modules.get(piece.at) } else { pack.modules.get(at) })
+      == repaired[at]
+
+  if repaired[at] != pack.modules[at] {
+    prove can_replace(repaired[at], pack.modules[at], pack.modules, stock.modules)
+    prove is_usable(repaired[at], pack.modules)
+    prove whole.spares.any(spare => stock.modules.get(spare.at) == repaired[at])
+  } else {
+    prove may_stay(pack.modules[at], stock.modules, named)
+  }
+}
+
+proof fn bound_holds_for_repair(
+  repaired: [Graded],
+  whole: Group,
+  pack: Batch,
+  stock: Batch,
+  named: [Text],
+  swaps: Int,
+) {
+  require stands_for_workshop(whole, pack.modules, stock.modules, named)
+  require whole.needs_at_least(swaps, spread.allowed_in(pack.modules))
+  require is_repair(repaired, pack.modules, stock.modules, named)
+
+  claim swaps_in(repaired, pack.modules) >= swaps
+
+  nothing = Span { low: 0, high: 0 }
+  unused = Piece {
+    in_stock: false,
+    at: 0,
+    kind: 0,
+    grade: :retest,
+    capacity: 0,
+    resistance: nothing,
+    voltage: nothing,
+  }
+
+  lineup = range_list(0, repaired.size)
+    .map(at => piece_at(at, repaired, whole, pack.modules, stock.modules) else unused)
+  prove every at in 0..repaired.size {
+    group.can_take(whole.seats[at], lineup[at], whole.spares)
+      and (if lineup[at].in_stock {
+        stock.modules.get(lineup[at].at)
+      } else {
+        pack.modules.get(at)
+      }) == repaired[at]
+  } by {
+    place_has_a_piece(at, repaired, whole, pack, stock, named)
+  }
+
+  prove group.uses_each_once(lineup)
+  prove whole.admits(lineup)
+  lineup_matches_modules(lineup, repaired, whole, pack, stock, named)
+}
+
+proof fn bound_holds_for_repairs(
+  whole: Group,
+  pack: Batch,
+  stock: Batch,
+  named: [Text],
+  swaps: Int,
+) {
+  require stands_for_workshop(whole, pack.modules, stock.modules, named)
+  require whole.needs_at_least(swaps, spread.allowed_in(pack.modules))
+
+  claim every other: List<Graded> {
+    if is_repair(other, pack.modules, stock.modules, named) {
+      swaps_in(other, pack.modules) >= swaps
+    }
+  } by {
+    bound_holds_for_repair(other, whole, pack, stock, named, swaps)
+  }
+}
