@@ -1,6 +1,6 @@
 // The modules that a repaired pack could be made from, cut down to what the search needs of them.
 
-must only panic explicitly
+must not panic
 
 part proofs/group
 

@@ -138,6 +138,18 @@ fn run_replace(file: cli.File, options: Replacing) -> Outcome {
 }
 
 fn run_repair(file: cli.File, options: Repairing) -> Outcome {
+  // The plan is made from both whole files and the options as given, and goes into the report.
+  claim before repair.plan(whole_pack, whole_stock, named, max_swaps) {
+    read_and_grade(file, _, _) returned whole_pack
+      and read_and_grade(options.stock, _, _) returned whole_stock
+      and named == options.modules
+      and max_swaps == options.max_swaps
+  }
+
+  claim before report.plan(given, records, found) {
+    repair.plan(given, records, _, _) returned found
+  }
+
   types = read_json<List<ModuleType>>(options.limits)
   pack = read_and_grade(file, types, options.limits)
   stock = read_and_grade(options.stock, types, options.limits)

@@ -1,6 +1,6 @@
 // Plans the repair of a pack that may have several bad modules.
 
-must only panic explicitly
+must not panic
 
 part proofs/repair
 

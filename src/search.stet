@@ -4,7 +4,7 @@
 // So the search tries windows, and not sets of modules, of which there are far too many. Once the
 // windows are chosen, it never pays to take out a module that's inside them.
 
-must only panic explicitly
+must not panic
 
 import ./group {
   Group, Piece, can_fill, is_even, swap_count, vacancies_bound_swaps, vacancies_need_spares,
