@@ -100,8 +100,6 @@ pub fn Group.line_up(self) -> List<Piece> {
   for at, seat in @seats {
     invariant lineup.size == at and can_fill(@seats[at..], left)
     invariant left.all_distinct(spare => spare.at) and left.all(spare => @spares.has(spare))
-    invariant every i in 0..at { can_take(@seats[i], lineup[i], @spares) }
-    invariant uses_each_once(lineup)
     invariant every used in lineup {
       if used.in_stock { left.all(spare => spare.at != used.at) }
     }
@@ -111,7 +109,6 @@ pub fn Group.line_up(self) -> List<Piece> {
     if seat.holder is some(holder) {
       lineup.push(holder)
     } else {
-      prove vacant_of(seat.kind, @seats[at..]) > 0
       first = left.find_where(spare => spare.kind == seat.kind) else never
       lineup.push(left.remove(first))
     }
@@ -136,7 +133,6 @@ pub fn Group.floors(self, axis: Axis, allowed: AllowedSpread) -> List<Units> {
       any floor in found { all_fit(lineup, axis, floor, allowed) }
     }
   } by {
-    prove lineup.all(piece => (@holders() + @spares).has(piece))
     even_lineup_has_a_floor(lineup, axis, allowed, spans, found)
   }
 

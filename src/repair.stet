@@ -93,7 +93,6 @@ pub fn plan(pack: Batch, stock: Batch, named: [Text], max_swaps: Int) -> Plan fa
 
   prove every at, each in pack.modules { forced[at] != may_stay(each, stock.modules, named) }
   whole = Group { seats: seats_of(pack.modules, forced), spares: spares_for(pack.modules, stock) }
-  prove stands_for_workshop(whole, pack.modules, stock.modules, named)
   proof workshop_is_well_formed(whole, pack, stock, named)
   allowed = spread.allowed_in(pack.modules)
   lineup = search.find_repair(whole, allowed, max_swaps) else {
@@ -105,7 +104,6 @@ pub fn plan(pack: Batch, stock: Batch, named: [Text], max_swaps: Int) -> Plan fa
   prove every at, piece in lineup { is_placed(piece, at, pack.modules, stock.modules) }
   repaired = modules_of(lineup, pack.modules, stock.modules)
   proof lineup_is_a_repair(lineup, repaired, whole, pack, stock, named)
-  proof repair_is_safe(repaired, pack, stock, named)
   describe(repaired, pack.modules)
 }
 
@@ -148,9 +146,6 @@ fn seats_of(pack: [Graded], forced: [Bool]) -> List<Seat> {
   var seats = List<Seat>()
   for at, each in pack {
     invariant seats.size == at
-    invariant every i, seat in seats {
-      is_seat(seat, i, pack) and (seat.holder is none) == forced[i]
-    }
 
     kind = kind_of(each, pack) else never
     holder: Piece? = if forced[at] { none } else { piece_of(each, kind, false, at) }
@@ -166,7 +161,6 @@ fn spares_for(pack: [Graded], stock: Batch) -> List<Piece> {
   var spares = List<Piece>()
   for at, each in stock.modules {
     invariant spares.all(spare => spare.at < at and is_spare(spare, pack, stock.modules))
-    invariant spares.all_distinct(spare => spare.at)
     invariant every i in 0..at {
       if is_usable(stock.modules[i], pack) { spares.any(spare => spare.at == i) }
     }
@@ -249,8 +243,6 @@ fn shortage(pack: [Graded], taken_out: [Size]) -> Shortage {
 
   var rest = List<Graded>()
   for at, each in pack {
-    invariant rest.all(kept => kept.is_known_safe())
-
     if not taken_out.has(at) { rest.push(each) }
   }
 

@@ -74,6 +74,7 @@ pub fn find_repair(whole: Group, allowed: AllowedSpread, max_swaps: Int) -> List
     proof windows_cover(by_resistance, :voltage, allowed, to_beat(best, max_swaps))
   }
 
+  // No window has a repair with fewer swaps, and every repair is in some window.
   proof windows_cover(whole, :resistance, allowed, to_beat(best, max_swaps))
   best?.lineup
 }
@@ -211,7 +212,7 @@ spec fn is_usable(window: Group, group: Group, allowed: AllowedSpread, max_swaps
     and window.vacancy_count() <= max_swaps
 }
 
-// A repair only shows the search to be wrong if it takes fewer swaps than this.
+// The search would have to have found any repair that takes fewer swaps than this.
 spec fn to_beat(best: Choice?, max_swaps: Int) -> Int {
   if best is some(choice) { choice.rank.cost.swaps } else { max_swaps + 1 }
 }

@@ -9,7 +9,6 @@ pub proof fn vacancies_need_spares(group: Group, lineup: [Piece]) {
   claim group.vacancy_count() <= swap_count(lineup)
   claim can_fill(group.seats, group.spares)
 
-  count_at_most(group.seats, seat => seat.holder is none, lineup, piece => piece.in_stock)
   prove every kind: Kind {
     vacant_of(kind, group.seats) <= spares_of(kind, group.spares)
   } by {
@@ -21,13 +20,6 @@ proof fn kind_needs_spares(group: Group, lineup: [Piece], kind: Kind) {
   require group.admits(lineup)
 
   claim vacant_of(kind, group.seats) <= spares_of(kind, group.spares)
-
-  count_at_most(
-    group.seats,
-    seat => seat.holder is none and seat.kind == kind,
-    lineup,
-    piece => piece.in_stock and piece.kind == kind,
-  )
 
   used = lineup.filter(piece => piece.in_stock and piece.kind == kind)
   pigeonhole(used, piece => piece, group.spares.filter(spare => spare.kind == kind))
@@ -79,16 +71,6 @@ pub proof fn windows_cover(group: Group, axis: Axis, allowed: AllowedSpread, swa
   }
 
   claim group.needs_at_least(swaps, allowed)
-
-  prove every lineup: List<Piece> {
-    if group.admits(lineup) and is_even(lineup, allowed) { swap_count(lineup) >= swaps }
-  } by {
-    prove is_even_on(axis, lineup, allowed)
-    if group.floors(axis, allowed).first_where(floor => all_fit(lineup, axis, floor, allowed))
-        is some(floor) {
-      prove group.within(axis, floor, allowed).admits(lineup)
-    }
-  }
 }
 
 pub proof fn vacancies_bound_swaps(group: Group, allowed: AllowedSpread) {

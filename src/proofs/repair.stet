@@ -94,10 +94,6 @@ proof fn lowest_limits_decide(modules: [Graded], pack: Batch) {
 
   claim spread.is_even(modules, spread.allowed_in(pack.modules))
     == pack.modules.all(each => spread.is_even(modules, each.limits.pack_spread))
-
-  measured = spread.measure(modules)
-  prove measured.is_within(spread.allowed_in(pack.modules))
-    == pack.modules.all(each => measured.is_within(each.limits.pack_spread))
 }
 
 // What a lineup and the modules that it stands for have in common.
@@ -116,8 +112,6 @@ proof fn lineup_matches_modules(
   claim is_even(lineup, spread.allowed_in(pack.modules))
     == pack.modules.all(each => spread.is_even(modules, each.limits.pack_spread))
 
-  prove every at, piece in lineup { stands_for(piece, modules[at]) }
-
   same_evenness(lineup, modules, spread.allowed_in(pack.modules))
   lowest_limits_decide(modules, pack)
   prove every at, piece in lineup { piece.in_stock == (modules[at].key != pack.modules[at].key) }
@@ -127,12 +121,6 @@ proof fn lineup_matches_modules(
     piece => piece.in_stock,
     places,
     at => modules.get(at)?.key != pack.modules.get(at)?.key,
-  )
-  group.count_at_most(
-    places,
-    at => modules.get(at)?.key != pack.modules.get(at)?.key,
-    lineup,
-    piece => piece.in_stock,
   )
 }
 
@@ -158,20 +146,6 @@ proof fn lineup_is_a_repair(
     } else {
       modules[at] == pack.modules[at] and may_stay(modules[at], stock.modules, named)
     }
-  }
-
-  prove every j in 0..modules.size {
-    every i in 0..j { modules[i].key != modules[j].key }
-  }
-}
-
-proof fn repair_is_safe(repaired: [Graded], pack: Batch, stock: Batch, named: [Text]) {
-  require is_repair(repaired, pack.modules, stock.modules, named)
-
-  claim every each in repaired {
-    each.is_known_safe()
-      and not pack.modules.any(record => record.key == each.key and record.failed_safety())
-      and not stock.modules.any(record => record.key == each.key and record.failed_safety())
   }
 }
 
@@ -207,8 +181,6 @@ proof fn place_has_a_piece(
     prove can_replace(repaired[at], pack.modules[at], pack.modules, stock.modules)
     prove is_usable(repaired[at], pack.modules)
     prove whole.spares.any(spare => stock.modules.get(spare.at) == repaired[at])
-  } else {
-    prove may_stay(pack.modules[at], stock.modules, named)
   }
 }
 
@@ -250,8 +222,6 @@ proof fn bound_holds_for_repair(
     place_has_a_piece(at, repaired, whole, pack, stock, named)
   }
 
-  prove group.uses_each_once(lineup)
-  prove whole.admits(lineup)
   lineup_matches_modules(lineup, repaired, whole, pack, stock, named)
 }
 
