@@ -11,7 +11,6 @@ import ./matching { Blocked, Matches, Objection, Offer }
 import ./repair { Plan, Shortage }
 import ./spread { Extremes, Spread }
 import ./standards { AllowedSpread }
-import ./units { CorrectedCapacity }
 
 // A table of the grades, and then the reasons for each module that isn't vehicle grade.
 pub fn grades(modules: [Graded]) -> Text {
@@ -154,7 +153,7 @@ pub fn plan(pack: Batch, stock: Batch, found: Plan) -> Text {
     text.add("{unicode.format_table(rows, [])}\n")
   }
 
-  row = figures(found.limiting_id, found.capacity_ah, found.spread)
+  row = plan_row(found)
   text + unicode.format_table([figure_titles, row], [:left, :right, :right, :right, :right])
 }
 
@@ -214,19 +213,26 @@ fn warnings(kept_recycle: [Name]) -> Text {
   text
 }
 
-fn offer_row(offer: Offer) -> List<Text> {
-  [offer.id] + figures(offer.limiting_id, offer.capacity_ah, offer.spread)
-}
-
 const figure_titles: List<Text> = ["Limited by", "Pack Ah", "Spread Ah", "Spread mΩ", "Spread V"]
 
-fn figures(limiting_id: Name, capacity_ah: CorrectedCapacity, measured: Spread) -> List<Text> {
+fn offer_row(offer: Offer) -> List<Text> {
   [
-    limiting_id,
-    "{capacity_ah}",
-    "{measured.capacity_ah}",
-    "{measured.resistance_mohm}",
-    "{measured.voltage_v}",
+    offer.id,
+    offer.limiting_id,
+    "{offer.capacity_ah}",
+    "{offer.spread.capacity_ah}",
+    "{offer.spread.resistance_mohm}",
+    "{offer.spread.voltage_v}",
+  ]
+}
+
+fn plan_row(found: Plan) -> List<Text> {
+  [
+    found.limiting_id,
+    "{found.capacity_ah}",
+    "{found.spread.capacity_ah}",
+    "{found.spread.resistance_mohm}",
+    "{found.spread.voltage_v}",
   ]
 }
 
