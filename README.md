@@ -3,7 +3,8 @@
 A library, with a small command, that grades salvaged electric car battery modules from their bench
 results. It corrects cold readings, finds weak cells, and grades each module `vehicle`, `stationary`,
 `recycle` or `retest`. For a customer's pack, it lists the compatible replacements, and the module
-that would limit the pack's capacity with each.
+that would limit the pack's capacity with each. If the pack has several bad modules, it plans the
+repair with the fewest swaps.
 
 ## Running it
 Build it with `stet release -o out/battery`, and try it on the files in demo/. Their numbers are made
@@ -49,8 +50,38 @@ its first line, and the offers and the exit code are the same as without it:
 
     Warning: P1 would stay in the pack, and it's graded recycle.
 
-The command exits with 1 if there's no replacement to offer, with 2 if an argument or a file is
-wrong, and with 3 if the report couldn't be written.
+`repair` plans for several modules at once. It takes out every module that either file shows to be
+unsafe, every one that you name with `--module`, and as few others as it takes to bring the whole
+pack within its spread. `--max-swaps N` is the most swaps allowed, and is 6 if it isn't given.
+NOTES.md says which of several such plans is chosen.
+
+    $ out/battery repair demo/pack.json --stock demo/stock.json --limits demo/limits.json --module P1
+    Swaps: 2
+
+    Take out  State       Put in
+    P1        vehicle     S1
+    P3        stationary  S2
+
+    Limited by  Pack Ah  Spread Ah  Spread mΩ  Spread V
+    S2           47.515      2.835     0.2100   0.02000
+
+It gives the same warnings as `replace`. If a module that's neither unsafe nor named needs a retest,
+it says only that. If there's no plan, it lists what has to come out whatever goes in, and the
+readings that the modules you buy or charge have to suit:
+
+    $ out/battery repair demo/pack.json --stock demo/stock.json --limits demo/limits.json --max-swaps 0
+    No repair is possible from this stock (swaps allowed: 0).
+
+    Take out  State
+    P3        stationary
+
+    The rest has 48.76 to 49.82 Ah, 1.4 to 1.54 mΩ and 3.84 to 3.86 V.
+
+A pack of 96 and a stock of 500 take about a second or less, and under 4 s with readings that were
+made up to be slow. The time grows steeply with the stock: 2,000 usable modules can take 40 s.
+
+The command exits with 1 if there's no replacement to offer or no plan, with 2 if an argument or a
+file is wrong, and with 3 if the report couldn't be written.
 
 ## The files
 A stock or a pack is a JSON list of modules, as in demo/stock.json. Each has its measured capacity,
@@ -90,6 +121,9 @@ pub fn best_offer(pack: [Module], stock: [Module], types: [ModuleType]) -> Offer
 }
 ```
 
+`battery.plan_repair(graded_pack, graded_stock, named, max_swaps)` returns the `Plan` that `repair`
+prints, or fails with a `NoPlan` that says why there's none. The last two arguments are optional.
+
 ## What's proved
 For all readings and limits, in grading:
 - A module is only graded for reuse if all of its cells were measured, and are within the safety
@@ -124,36 +158,60 @@ In matching:
   first that has an unsafe record in stock, and otherwise the first with the least corrected capacity
   in the lowest grade, where a retest comes last.
 
+In planning a repair:
+- No plan leaves in or puts in a module that needs a retest, or that has an unsafe record in the pack
+  or the stock. Nor does it leave in one that was named.
+- Each replacement is from the stock, is vehicle grade, has the type and cell count of the module that
+  it replaces, isn't listed in the pack, and is used once.
+- The repaired pack is within the spread that every type in it allows.
+- A plan has no more swaps than are allowed, and no repair has fewer. There's a plan whenever such a
+  repair exists, unless a retest is called for or a named module isn't in the pack. An empty pack is
+  refused. Which of several repairs with the fewest swaps is chosen is only tested.
+- A plan lists exactly the places that change, in pack order. It gives the repaired pack's exact
+  spread and lowest capacity, and names the first module that has that capacity.
+- The retests that are called for are exactly those of the modules that need one and are neither
+  unsafe nor named.
+- If there's no repair, the modules that are said to come out include the unsafe and the named ones.
+  Which others do, and the readings of the rest, are only tested.
+
 In the command:
 - Every module that's read from a file is graded. The whole pack is matched with the whole stock, and
   a report of grades or offers is given all of them.
 - If no module is named, and either file shows one in the pack to be unsafe, the stock is matched
   against an unsafe one.
+- A repair is planned from the whole pack, the whole stock, and the names and number of swaps that
+  were given, and a report of a plan is given that plan.
 - If writing the report fails, the exit code is 3.
 
-Correcting, grading and matching don't crash, given a position that's in the pack. Nor can the report
-fail to find a cell or a reading that it names.
+Correcting, grading, matching and planning don't crash, given a position that's in the pack and a
+number of swaps that isn't negative. Nor can the report fail to find a module, a cell or a reading
+that it names.
 
 ## Where the proofs stop
 They're about the values that were read and the values that are handed to the report, and not about
-the text of either. Matching trusts the limits that each batch was graded by, so a caller of the
-library has to grade the pack and the stock by the same ones, as above.
+the text of either. Matching and planning trust the limits that each batch was graded by, so a caller
+of the library has to grade the pack and the stock by the same ones, as above.
 
 These are checked at run time, as a file is read or a value is built: the ranges of numbers, that a
 table is in rising order, and that no vehicle limit is looser than the stationary one. So is that the
-position to replace is in the pack, and that `grading.grade` is given the module's own type.
+position to replace is in the pack, that the number of swaps isn't negative, and that
+`grading.grade` is given the module's own type.
 
 ## What's only tested
 - Reading the files, and refusing a missing or unknown field or a number with too many places.
 - Which spellings of an id count as the same one. The proofs take that from `spelling.key`.
 - The text of the reports and the errors, and that a name can't put control characters in them.
 - That a report has the warnings that were found, in pack order, and the right "allowed" figures.
+- That a plan's report warns of the `recycle` modules that stay, and that retests are in pack order.
 - That a module that's taken out is called unsafe if either file shows that it is.
 - That the command uses the limits that it read, takes out the module that was named or else the
   worst, makes a report and prints it, and exits with 0, 1 or 2 when it should. A closed pipe ends it
   with 141.
 - That battery.stet passes its calls on to the proved code.
-- A stock of 20,000 modules, through the built program.
+- A stock of 20,000 modules for `grade` and `replace`, and a pack of 96 with a stock of 500 for
+  `repair`, through the built program.
 
 Grades and offers are also compared with a separate, plain model, both in the library and as the
 command prints them for packs and stocks of mixed types, and for modules that are listed in both.
+Plans, and what's said when there's none, are compared with a model that tries every repair, for
+packs of up to five modules.

@@ -1,4 +1,4 @@
-// Grades used battery modules, and finds the ones that could replace a module in a customer's pack.
+// Grades used battery modules, finds replacements for a customer's pack, and plans its repair.
 // This is all that another project sees. The rules and their claims are in src/.
 
 pub module
