@@ -77,7 +77,7 @@ readings that the modules you buy or charge have to suit:
 
     The rest has 48.76 to 49.82 Ah, 1.4 to 1.54 mΩ and 3.84 to 3.86 V.
 
-A pack of 96 and a stock of 500 take about a second or less, and under 4 s with readings that were
+A pack of 96 and a stock of 500 take up to a second or two, and about 4 s with readings that were
 made up to be slow. The time grows steeply with the stock: 2,000 usable modules can take 40 s.
 
 The command exits with 1 if there's no replacement to offer or no plan, with 2 if an argument or a
