@@ -1,7 +1,11 @@
 # Notes
 
 ## Open questions
-None.
+- Should new readings ever clear a safety failure? `--remeasured` was asked to use a new record
+  "whether its readings are better or worse". But a cell that was drained to 2.1 V reads well once
+  it's charged, and rules 1, 7, 9 and 10 forbid reusing it. So for now an unsafe record in stock is
+  kept, unless the new one is unsafe too. If the failure was a mistake of the bench, mend the stock
+  file by hand.
 
 ## Rules that must always hold
 1. A module that fails a safety measurement is never reused, whatever its capacity.
@@ -24,6 +28,9 @@ None.
     replaces, isn't listed in the pack, and is used once.
 12. Unless a retest is called for, `repair` gives a plan whenever a repair within the allowed number
     of swaps exists, and no repair has fewer swaps.
+13. New readings never add a module to the stock, drop one, or change its order.
+14. A module that wasn't measured again keeps its record.
+15. New readings never clear a safety failure, and one that they show counts as the stock's.
 
 ## Other rules
 - The safety measurements are each cell's resting voltage, which has a lowest and a highest limit,
@@ -50,6 +57,11 @@ None.
   fail on safety. Then nothing is offered while that module would stay in the pack, `repair` takes
   it out, and it's called unsafe when it's taken out. So a customer's modules need ids that the
   stock doesn't use for other modules.
+- A record given by `--remeasured` is used whole, with its spelling of the id, its type and its cell
+  count, in the place of the stock's record. The exception is a safe or untested record of a module
+  that the stock shows to be unsafe. It's ignored, and the report is the same as without it.
+- The pack and the stock are checked whole before the new readings. Those are checked as a stock is,
+  and then for the first id, in their own order, that the stock doesn't list.
 - A reading isn't refused for being too good to be true, since the limits have no highest capacity.
 - Safety and acceptance limits on capacity and resistance apply to corrected readings, as does the
   spread. Those are rounded once: capacity down to 0.001 Ah, and resistance up to 0.0001 mΩ. So
