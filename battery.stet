@@ -19,6 +19,12 @@ pub fn grade_all(modules: [Module], types: [ModuleType]) -> Batch fails Problem 
   batch.grade_all(modules, types)
 }
 
+// Returns the stock with each new record in the place of the old one. A record that failed on
+// safety is only replaced by one that fails too. Grade both by the same limits.
+pub fn apply_remeasured(stock: Batch, remeasured: Batch) -> Batch fails NotInStock {
+  batch.apply_remeasured(stock, remeasured)
+}
+
 // Returns the position of the module that most needs replacing, or none if the pack is empty.
 // The stock is needed since it may have a record that shows a module of the pack to be unsafe.
 pub fn find_worst(pack: Batch, stock: Batch) -> Size? { matching.find_worst(pack.modules, stock) }
@@ -63,6 +69,7 @@ pub type AllowedSpread = standards.AllowedSpread
 // Grades.
 pub type Batch = batch.Batch
 pub type Problem = batch.Problem
+pub type NotInStock = batch.NotInStock
 pub type Graded = grading.Graded
 pub type Grade = grading.Grade
 pub type Corrected = grading.Corrected

@@ -23,7 +23,14 @@ Problem is Shown {
   }
 }
 
-// A whole pack or a whole stock. Only `grade_all` makes one, so two can't be joined unchecked.
+// New readings were given for a module that the stock doesn't list.
+pub data NotInStock { id: Text }
+
+NotInStock is Shown {
+  fn text(self) -> Text { "the stock has no module {@id}" }
+}
+
+// A whole pack or a whole stock. Only this module makes one, so two can't be joined unchecked.
 pub type Batch { pub readonly modules: List<Graded> }
   // A module has only one record, so one that passes can't hide one that fails.
   claim every i, a in @modules {
@@ -77,6 +84,24 @@ pub fn grade_all(modules: [Module], types: [ModuleType]) -> Batch fails Problem 
   }
 
   Batch { modules: graded }
+}
+
+// Puts each new record in the place of the stock's record of that module. But a module that failed
+// on safety keeps that record unless the new one fails too, since a cell that was drained too far
+// reads well again once it's charged.
+pub fn apply_remeasured(stock: Batch, remeasured: Batch) -> Batch fails NotInStock {
+  listed = Set.of(stock.modules.map(each => each.key))
+  if remeasured.modules.first_where(each => not listed.has(each.key)) is some(stray) {
+    fail NotInStock { id: stray.module.id }
+  }
+
+  by_key = Map.of(remeasured.modules, each => (each.key, each))
+  modules = stock.modules.map(earlier => {
+    later = by_key.get(earlier.key) else return earlier
+    if earlier.is_unsafe() and not later.is_unsafe() { earlier } else { later }
+  })
+
+  Batch { modules }
 }
 
 fn first_repeat(names: [Text]) -> Text? {

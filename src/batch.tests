@@ -40,3 +40,55 @@ test "case doesn't count in an id, but a module's type has to be spelled exactly
     type_name,
   )
 }
+
+const types_in_stock: List<ModuleType> = [leaf, ModuleType { ..leaf, name: "zoe" }]
+
+fn graded(modules: [Module]) -> Batch { grade_all(modules, types_in_stock) }
+
+fn expect_applied(stock: [Module], remeasured: [Module], expected: [Module]) {
+  expect apply_remeasured(graded(stock), graded(remeasured)).modules == graded(expected).modules
+}
+
+test "a new record is used whole and in the old one's place, whether it's better or worse" {
+  stock = [leaf_module("Å1", 40), leaf_module("B"), leaf_module("C")]
+  better = Module { ..leaf_module("å1 "), type_name: "zoe" }
+  worse = each(leaf_module("C", 20), leaf_module("c", voltage_v: 2.1), Module {
+    ..leaf_module("C"),
+    temperature_c: -4,
+  })
+
+  expect_applied(stock, [worse, better], [better, stock[1], worse])
+  expect_applied(stock, [better, worse], [better, stock[1], worse])
+  expect_applied(stock, [], stock)
+}
+
+test "the first new id that the stock doesn't list is refused" {
+  remeasured = graded([leaf_module("a"), leaf_module("z"), leaf_module("B")])
+  expect apply_remeasured(graded([leaf_module("A")]), remeasured) fails NotInStock { id: "z" }
+  expect apply_remeasured(graded([]), remeasured) fails NotInStock { id: "a" }
+}
+
+test "new readings don't clear a safety failure" {
+  failed = each(
+    leaf_module("A", voltage_v: 2.99999),
+    leaf_module("A", voltage_v: 4.20001),
+    leaf_module("A", resistance_mohm: 5.0001),
+  )
+
+  // There's one for each grade.
+  not_failed = each(leaf_module("a"), leaf_module("a", 40), leaf_module("a", 20), Module {
+    ..leaf_module("a"),
+    temperature_c: -4,
+  })
+
+  expect_applied([failed], [not_failed], [failed])
+}
+
+test "a record that failed on safety is replaced by one that fails too" {
+  again = leaf_module("a", resistance_mohm: 6)
+  expect_applied([leaf_module("A", voltage_v: 2.1)], [again], [again])
+}
+
+test "a module that was graded recycle, but was safe, can earn a better grade" {
+  expect_applied([leaf_module("A", 20)], [leaf_module("A")], [leaf_module("A")])
+}

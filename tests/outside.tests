@@ -48,3 +48,12 @@ test "or the reason that there's none" {
 
   panic("P3 has to come out")
 }
+
+test "it can apply new readings to a stock" {
+  remeasured = graded(stock_json.replace(": -4,", ": 0,"))
+  stock = battery.apply_remeasured(graded(stock_json), remeasured)
+  offers = battery.find_replacements(graded(pack_json), 2, stock).offers
+  expect offers.map(offer => offer.id) == ["S1", "S6", "S2"]
+
+  expect battery.apply_remeasured(stock, graded(pack_json)) fails battery.NotInStock { id: "P1" }
+}
