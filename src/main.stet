@@ -26,14 +26,16 @@ data Grading {
 }
 
 data Replacing {
-  limits: cli.File,  // the correction table and limits for each type of module
-  stock: cli.File,   // the modules to choose from
-  module: Text?,     // the module to take out, if not the pack's worst
+  limits: cli.File,       // the correction table and limits for each type of module
+  stock: cli.File,        // the modules to choose from
+  remeasured: cli.File?,  // new readings for some of the stock
+  module: Text?,          // the module to take out, if not the pack's worst
 }
 
 data Repairing {
   limits: cli.File,  // the correction table and limits for each type of module
   stock: cli.File,  // the modules to choose from
+  remeasured: cli.File?,  // new readings for some of the stock
   modules: List<Text>,  // a module that has to come out, besides the unsafe ones
   max_swaps: SwapCount = repair.default_max_swaps,  // the most swaps allowed
 }
@@ -44,12 +46,16 @@ Options is cli.Cli { command as "COMMAND" }
 Grading is cli.Cli { limits as "--limits FILE" }
 
 Replacing is cli.Cli {
-  limits as "--limits FILE", stock as "--stock FILE", module as "--module ID"
+  limits as "--limits FILE",
+  stock as "--stock FILE",
+  remeasured as "--remeasured FILE",
+  module as "--module ID"
 }
 
 Repairing is cli.Cli {
   limits as "--limits FILE",
   stock as "--stock FILE",
+  remeasured as "--remeasured FILE",
   modules as "--module ID",
   max_swaps as "--max-swaps N"
 }
@@ -92,6 +98,33 @@ fn read_and_grade(file: cli.File, types: [ModuleType], limits_file: cli.File) ->
   }
 }
 
+fn read_stock(
+  file: cli.File,
+  remeasured_file: cli.File?,
+  types: [ModuleType],
+  limits_file: cli.File,
+) -> Batch {
+  stock = read_and_grade(file, types, limits_file)
+  new_file = remeasured_file else return stock
+  remeasured = read_and_grade(new_file, types, limits_file)
+  batch.apply_remeasured(stock, remeasured) catch e {
+    fail BadInput { message: "{new_file.text()}: {e}" }
+  }
+}
+
+// It's all of the stock's file, with all of the new readings applied if there's a file of them.
+spec fn is_whole_stock(stock: Batch, file: cli.File, remeasured_file: cli.File?) -> Bool {
+  if remeasured_file is some(new_file) {
+    any batch.apply_remeasured(earlier, later) returned applied {
+      applied == stock
+        and read_and_grade(file, _, _) returned earlier
+        and read_and_grade(new_file, _, _) returned later
+    }
+  } else {
+    read_and_grade(file, _, _) returned stock
+  }
+}
+
 fn run_grade(file: cli.File, options: Grading) -> Outcome {
   claim before report.grades(graded) {
     any read_and_grade(source, _, _) returned whole { source == file and graded == whole.modules }
@@ -106,7 +139,7 @@ fn run_replace(file: cli.File, options: Replacing) -> Outcome {
   // The whole pack is matched with the whole stock, and the whole answer goes into the report.
   claim before matching.find_replacements(whole_pack, _, whole_stock) {
     read_and_grade(file, _, _) returned whole_pack
-      and read_and_grade(options.stock, _, _) returned whole_stock
+      and is_whole_stock(whole_stock, options.stock, options.remeasured)
   }
 
   // Unless one is named, a safe module isn't taken out while either file shows another is unsafe.
@@ -122,7 +155,7 @@ fn run_replace(file: cli.File, options: Replacing) -> Outcome {
 
   types = read_json<List<ModuleType>>(options.limits)
   pack = read_and_grade(file, types, options.limits)
-  stock = read_and_grade(options.stock, types, options.limits)
+  stock = read_stock(options.stock, options.remeasured, types, options.limits)
   slot = if options.module is some(id) {
     pack.modules.find_where(each => each.key == spelling.key(id)) else fail not_in_pack(file, id)
   } else {
@@ -141,7 +174,7 @@ fn run_repair(file: cli.File, options: Repairing) -> Outcome {
   // The plan is made from both whole files and the options as given, and goes into the report.
   claim before repair.plan(whole_pack, whole_stock, named, max_swaps) {
     read_and_grade(file, _, _) returned whole_pack
-      and read_and_grade(options.stock, _, _) returned whole_stock
+      and is_whole_stock(whole_stock, options.stock, options.remeasured)
       and named == options.modules
       and max_swaps == options.max_swaps
   }
@@ -152,7 +185,7 @@ fn run_repair(file: cli.File, options: Repairing) -> Outcome {
 
   types = read_json<List<ModuleType>>(options.limits)
   pack = read_and_grade(file, types, options.limits)
-  stock = read_and_grade(options.stock, types, options.limits)
+  stock = read_stock(options.stock, options.remeasured, types, options.limits)
   plan = repair.plan(pack, stock, options.modules, options.max_swaps) catch why {
     text = match why {
       :not_in_pack(id) => fail not_in_pack(file, id)

@@ -1,7 +1,7 @@
 // These tests run the real main on a simulated machine.
 
 import random
-import server/scenarios { CommandResult, run_command, start_command, write_file }
+import server/scenarios { CommandResult, read_file, run_command, start_command, write_file }
 import ./model {
   ModelOffer, draw_module, draw_workshop, model_choices, model_grade, model_offers, model_state,
   model_types,
@@ -420,11 +420,7 @@ test "in any worn pack, the warnings are of just the recycle modules that stay" 
 const repair_pack = "repair pack --stock stock --limits limits"
 
 // Both types have the demo's table and limits, except that a zoe may only spread by 2 Ah.
-fn run_repair_of(
-  in_pack: List<Module>,
-  in_stock: List<Module>,
-  options: Str = "",
-) -> CommandResult {
+fn write_usual_workshop(in_pack: List<Module>, in_stock: List<Module>) {
   correction = json.decode_strict<List<ModuleType>>(limits)[0].correction
   zoe = type_allowing("zoe", AllowedSpread { ..leaf.limits.pack_spread, capacity_ah: 2 })
   write_workshop(
@@ -432,6 +428,14 @@ fn run_repair_of(
     in_pack,
     in_stock,
   )
+}
+
+fn run_repair_of(
+  in_pack: List<Module>,
+  in_stock: List<Module>,
+  options: Str = "",
+) -> CommandResult {
+  write_usual_workshop(in_pack, in_stock)
   run_command("{repair_pack} {options}")
 }
 
@@ -702,6 +706,159 @@ test "what repair prints agrees with the model" with scenarios {
   })
 }
 
+fn run_remeasured(command: Str, records: List<Module>) -> CommandResult {
+  write_file("new", json.encode(records))
+  run_command("{command} --remeasured new")
+}
+
+const one_worn: List<Module> = [usual("P1", 48), usual("P2", 36), usual("P3", 49)]
+
+const at_storage_charge: List<Module> = [
+  usual("S1", 48, voltage_v: 3.7),
+  usual("S2", 48, voltage_v: 3.7),
+  usual("S3", 50, voltage_v: 3.7),
+]
+
+test "a module is offered once it's charged and measured again, and no file changes"
+    with scenarios {
+  expected = """
+    Replacing P2 (leaf, 2 cells, stationary)
+
+    Replacement  Limited by  Pack Ah  Spread Ah  Spread mΩ  Spread V
+    S2           P1           48.000      1.000     0.1000   0.01000
+
+    Not offered:
+      S1: the pack would spread by 0.15 V (0.05 allowed)
+      S3: the pack would spread by 0.15 V (0.05 allowed)
+
+    """
+
+  with_demo(() => {
+    write_usual_workshop(one_worn, at_storage_charge)
+    charged = [usual("S2", 48.5, 1.6, 3.86)]
+    expect run_remeasured(replace_in_pack, charged) == CommandResult { stdout: expected }
+    expect read_file("stock") == json.encode(at_storage_charge)
+    expect read_file("new") == json.encode(charged.list())
+  })
+}
+
+test "new records are used in the stock's order and their own spelling, even if they're worse"
+    with scenarios {
+  in_stock = [
+    usual("S1", 44, temperature_c: -4),
+    usual("S2", 49),
+    usual("Å3", 49, voltage_v: 3.7),
+    usual("S4", 47),
+  ]
+
+  expected = """
+    Replacing P2 (leaf, 2 cells, stationary)
+
+    Replacement  Limited by  Pack Ah  Spread Ah  Spread mΩ  Spread V
+    S1           P1           48.000      1.000     0.0000   0.00000
+    å3           P1           48.000      1.000     0.0000   0.00000
+    S4           S4           47.000      2.000     0.0000   0.00000
+
+    Not offered:
+      S2: it's graded stationary
+
+    """
+
+  with_demo(() => {
+    write_usual_workshop(one_worn, in_stock)
+    expect run_remeasured(replace_in_pack, [usual("å3", 49), usual("S2", 40), usual("S1", 49)])
+      == CommandResult { stdout: expected }
+  })
+}
+
+test "a plan uses the new readings, and an empty list changes nothing" with scenarios {
+  refused = """
+    No repair is possible from this stock (swaps allowed: 6).
+
+    Take out  State
+    P2        stationary
+    P4        stationary
+
+    The rest has 48 to 49 Ah, 1.5 to 1.5 mΩ and 3.85 to 3.85 V.
+
+    """
+
+  planned = """
+    Swaps: 2
+
+    Take out  State       Put in
+    P2        stationary  S1
+    P4        stationary  S3
+
+    Limited by  Pack Ah  Spread Ah  Spread mΩ  Spread V
+    P1           48.000      2.000     0.0000   0.03000
+
+    """
+
+  charged = [usual("S3", 50, voltage_v: 3.84), usual("S1", 48, voltage_v: 3.87)]
+  with_demo(() => {
+    write_usual_workshop(one_worn + [usual("P4", 38)], at_storage_charge)
+    expect run_remeasured(repair_pack, []) == CommandResult { exit_code: 1, stdout: refused }
+    expect run_remeasured(repair_pack, charged) == CommandResult { stdout: planned }
+  })
+}
+
+test "a module that failed on safety isn't put in or left in, however well it reads now"
+    with scenarios {
+  command = each(replace_in_pack, "{replace_in_pack} --module P2", repair_pack)
+  id = each("S1", "P1")
+  with_demo(() => {
+    write_usual_workshop(one_worn, [usual(id, 48, voltage_v: 2.1)])
+    without = run_command(command)
+    expect without.exit_code == 1
+    expect run_remeasured(command, [usual(id.lower_ascii(), 48)]) == without
+  })
+}
+
+test "a safety failure in the new readings counts against the pack's module" with scenarios {
+  expected = "Replacing P1 (leaf, 2 cells, unsafe by the stock's readings)"
+  with_demo(() => {
+    write_usual_workshop(one_worn, [usual("P1", 48)])
+    expect run_remeasured(replace_in_pack, [usual("p1", 48, voltage_v: 2.1)]).stdout.lines()[0]
+      == expected
+  })
+}
+
+test "new readings that can't be used are refused, and the error names their file" with scenarios {
+  command = each(replace_in_pack, repair_pack)
+  (second, message) = each(
+    (usual("P2", 48), "the stock has no module P2"),
+    (usual("S\n1", 48), `the stock has no module S\x0a1`),
+    (usual("s1", 49), "module s1 is listed more than once"),
+    (usual("S2", 48, type_name: "lef"), "module S2 is of type lef, which has no limits"),
+  )
+
+  with_demo(() => {
+    write_usual_workshop(one_worn + [usual("P4", 38)], at_storage_charge)
+    expect run_remeasured(command, [usual("S1", 48), second])
+      == CommandResult { exit_code: 2, stderr: "battery: new: {message}\n" }
+  })
+}
+
+test "a bad record in stock is refused even if it has been measured again" with scenarios {
+  command = each(replace_in_pack, repair_pack)
+  message = "battery: stock: module S1 is of type lef, which has no limits\n"
+  with_demo(() => {
+    write_usual_workshop(one_worn, [usual("S1", 48, type_name: "lef")])
+    expect run_remeasured(command, [usual("S1", 48)])
+      == CommandResult { exit_code: 2, stderr: message }
+  })
+}
+
+test "grade takes no new readings" with scenarios {
+  with_demo(() => {
+    expect_refusal(
+      "grade stock --limits limits --remeasured stock",
+      "unknown option --remeasured (see --help)",
+    )
+  })
+}
+
 // Makes one edit to a file of the demo, and expects it to be refused with this message.
 fn expect_bad_edit(file: Str, from: Str, to: Str, message: Str) {
   with_demo(() => {
@@ -884,6 +1041,8 @@ test "a refusal begins with the file that needs mending" with scenarios {
     (repair_pack, "pack", pack),
     (repair_pack, "stock", stock),
     (repair_pack, "limits", limits),
+    ("{replace_in_pack} --remeasured new", "new", stock),
+    ("{repair_pack} --remeasured new", "new", stock),
   )
 
   entries = contents.trim().trim_prefix("[").trim_suffix("]")
@@ -918,6 +1077,8 @@ test "an option that's given twice is refused, and its first value isn't dropped
     ("{repair_pack} --stock pack", "--stock"),
     ("{repair_pack} --limits limits", "--limits"),
     ("{repair_pack} --max-swaps 1 --max-swaps 2", "--max-swaps"),
+    ("{replace_in_pack} --remeasured stock --remeasured stock", "--remeasured"),
+    ("{repair_pack} --remeasured stock --remeasured stock", "--remeasured"),
     ("grade stock --limits lost --limits limits", "--limits"),
   )
 
@@ -925,7 +1086,8 @@ test "an option that's given twice is refused, and its first value isn't dropped
 }
 
 test "a missing file is named" with scenarios {
-  with_demo(() => expect_refusal("grade lost --limits limits", "lost: no such file or folder"))
+  arguments = each("grade lost --limits limits", "{repair_pack} --remeasured lost")
+  with_demo(() => expect_refusal(arguments, "lost: no such file or folder"))
 }
 
 test "a reader that goes away ends the command with 141" with scenarios {
