@@ -4,7 +4,7 @@ import random
 import server/scenarios { CommandResult, read_file, run_command, start_command, write_file }
 import ./model {
   ModelOffer, draw_module, draw_workshop, model_choices, model_grade, model_offers, model_state,
-  model_types,
+  model_types, model_remeasured, draw_remeasured,
 }
 import ./samples { cell, leaf, leaf_module, type_allowing }
 import ./spelling { draw_spelling }
@@ -847,6 +847,26 @@ test "a bad record in stock is refused even if it has been measured again" with 
     write_usual_workshop(one_worn, [usual("S1", 48, type_name: "lef")])
     expect run_remeasured(command, [usual("S1", 48)])
       == CommandResult { exit_code: 2, stderr: message }
+  })
+}
+
+test "a report is the same as if the new records had been pasted into the stock" with scenarios {
+  command = each(replace_in_pack, repair_pack)
+  with_demo(() => {
+    var rng = random.new(9), changed_count = 0
+    for _ in 0..60 {
+      workshop = draw_workshop(edit rng)
+      remeasured = draw_remeasured(edit rng, workshop.stock)
+      write_workshop(model_types, workshop.pack, workshop.stock)
+      without = run_command(command)
+      ran = run_remeasured(command, remeasured)
+
+      write_file("stock", json.encode(model_remeasured(workshop.stock, remeasured)))
+      expect ran == run_command(command)
+      if ran != without { changed_count += 1 }
+    }
+
+    expect changed_count > 10  // Otherwise the two could agree just by ignoring the new file.
   })
 }
 

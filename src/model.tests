@@ -390,3 +390,51 @@ test "plans agree on any readings at all" (first: Module, second: Module, third:
   workshop = Workshop { pack, stock: [Module { ..c, id: "S" }], named: [], max_swaps: 6 }
   expect workshop.library_answer() == workshop.model_answer()
 }
+
+// Pastes each new record over the old one, as the technician did by hand, but never a passing one
+// over a safety failure.
+pub fn model_remeasured(stock: [Module], remeasured: [Module]) -> List<Module> {
+  var pasted = copy stock
+  for record in remeasured {
+    for edit module in pasted {
+      if module.id == record.id and (is_unsafe(record) or not is_unsafe(module)) { module = record }
+    }
+  }
+
+  pasted
+}
+
+// New records for about half of the stock, in any order.
+pub fn draw_remeasured(edit rng: random.Rng, stock: [Module]) -> List<Module> {
+  var records = List<Module>()
+  for each in stock {
+    if rng.below(2) == 0 { records.push(draw_near_module(edit rng, each.id, 20)) }
+  }
+
+  rng.shuffle(edit records)
+  records
+}
+
+test "new readings are applied as the model does it, in a thousand stocks" {
+  var rng = random.new(8), ignored_count = 0, failed_twice_count = 0
+  for _ in 0..1000 {
+    var stock = List<Module>(), remeasured = List<Module>()
+    for n in 0..rng.below(9) {
+      stock.push(draw_module(edit rng, "S{n}"))
+      if rng.below(2) == 0 { remeasured.push(draw_module(edit rng, "S{n}")) }
+    }
+
+    rng.shuffle(edit remeasured)
+    applied = batch.apply_remeasured(
+      batch.grade_all(stock, model_types),
+      batch.grade_all(remeasured, model_types),
+    )
+
+    expect applied.modules.map(each => each.module) == model_remeasured(stock, remeasured)
+    for record in remeasured.filter(each => has_unsafe_record(each.id, stock)) {
+      if is_unsafe(record) { failed_twice_count += 1 } else { ignored_count += 1 }
+    }
+  }
+
+  expect ignored_count > 50 and failed_twice_count > 5
+}

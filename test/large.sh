@@ -36,6 +36,11 @@ expect_lines 5000 'leaf-24  recycle'
 expect_lines 3500 '^S'
 expect_lines 16500 '^  S'
 
+# All of the stock is measured again, and now has 50 Ah.
+modules s 20000 50 1 > remeasured.json
+"$PROGRAM" replace pack.json --stock stock.json --remeasured remeasured.json --limits "$limits" > out
+expect_lines 20000 '^s'
+
 # A second record of a module is found even at the far end of the stock.
 sed 's/"S19999"/"S19998"/' stock.json > repeated.json
 code=0

@@ -16,10 +16,11 @@ modules() {
 
 # It takes a few seconds. The limit leaves room for a slow and busy machine.
 expect_report() {
-  code=0
-  timeout 40 "$PROGRAM" repair pack.json --stock stock.json --limits "$limits" --max-swaps "$1" \
-    > out || code=$?
-  [ "$code" = "$2" ] || { echo "expected exit code $2, but got $code"; exit 1; }
+  swaps=$1 expected_code=$2 code=0
+  shift 2
+  timeout 40 "$PROGRAM" repair pack.json --stock stock.json --limits "$limits" \
+    --max-swaps "$swaps" "$@" > out || code=$?
+  [ "$code" = "$expected_code" ] || { echo "expected exit code $expected_code, but got $code"; exit 1; }
   tr -s ' ' < out | diff expected -
 }
 
@@ -56,3 +57,12 @@ awk 'BEGIN {
   print "\nThe rest has 50.6 to 54.6 Ah, 1.2 to 1.2 mΩ and 3.8 to 3.8 V."
 }' > expected
 expect_report 54 1
+
+# All of the stock is measured again, from last to first, and now suits the last 41.
+awk 'BEGIN { for (n = 500; n >= 1; n--) print "s" n, 54, 1.2, 3.8 }' | modules > remeasured.json
+awk 'BEGIN {
+  print "Swaps: 55\n\nTake out State Put in"
+  for (n = 1; n <= 55; n++) print "P" n, "vehicle", "s" n
+  print "\nLimited by Pack Ah Spread Ah Spread mΩ Spread V\nP56 50.600 4.000 0.0000 0.00000"
+}' > expected
+expect_report 55 0 --remeasured remeasured.json
