@@ -90,6 +90,47 @@ pub fn grade_all(modules: [Module], types: [ModuleType]) -> Batch fails Problem 
 // on safety keeps that record unless the new one fails too, since a cell that was drained too far
 // reads well again once it's charged.
 pub fn apply_remeasured(stock: Batch, remeasured: Batch) -> Batch fails NotInStock {
+  // No module is added, dropped or moved.
+  claim if succeeds {
+    result.modules.size == stock.modules.size
+      and every at, earlier in stock.modules { result.modules[at].key == earlier.key }
+  }
+
+  // A module that wasn't measured again keeps its record.
+  claim if succeeds {
+    every at, earlier in stock.modules {
+      remeasured.lists(earlier) or result.modules[at] == earlier
+    }
+  }
+
+  // One that was gets the whole new record, unless that would clear a safety failure.
+  claim if succeeds {
+    every at, earlier in stock.modules {
+      every later in remeasured.modules {
+        if later.key == earlier.key {
+          would_clear = earlier.failed_safety() and not later.failed_safety()
+          result.modules[at] == if would_clear { earlier } else { later }
+        }
+      }
+    }
+  }
+
+  // No safety failure, old or new, is hidden from matching and planning.
+  claim if succeeds {
+    every record in stock.modules + remeasured.modules {
+      if record.failed_safety() {
+        result.modules.any(each => each.key == record.key and each.failed_safety())
+      }
+    }
+  }
+
+  // New readings are refused just if the stock doesn't list one, and the first of those is named.
+  claim succeeds == remeasured.modules.all(each => stock.lists(each))
+  claim if fails NotInStock(stray) {
+    remeasured.modules.first_where(each => not stock.lists(each)) is some(first)
+      and first.module.id == stray.id
+  }
+
   listed = Set.of(stock.modules.map(each => each.key))
   if remeasured.modules.first_where(each => not listed.has(each.key)) is some(stray) {
     fail NotInStock { id: stray.module.id }
@@ -121,6 +162,8 @@ fn first_repeat(names: [Text]) -> Text? {
 
   none
 }
+
+spec fn Batch.lists(self, other: Graded) -> Bool { @modules.any(each => each.key == other.key) }
 
 spec fn are_distinct(names: [Text]) -> Bool {
   every j in 0..names.size {
