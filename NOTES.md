@@ -58,8 +58,8 @@
   it out, and it's called unsafe when it's taken out. So a customer's modules need ids that the
   stock doesn't use for other modules.
 - A record given by `--remeasured` is used whole, with its spelling of the id, its type and its cell
-  count, in the place of the stock's record. The exception is a safe or untested record of a module
-  that the stock shows to be unsafe. It's ignored, and the report is the same as without it.
+  count, in the place of the stock's record. But if the stock's record is unsafe and the new one
+  isn't, the new one is ignored, and the report is the same as without it.
 - The pack and the stock are checked whole before the new readings. Those are checked as a stock is,
   and then for the first id, in their own order, that the stock doesn't list.
 - A reading isn't refused for being too good to be true, since the limits have no highest capacity.

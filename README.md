@@ -80,6 +80,15 @@ readings that the modules you buy or charge have to suit:
 A pack of 96 and a stock of 500 take up to a second or two, and about 4 s with readings that were
 made up to be slow. The time grows steeply with the stock: 2,000 usable modules can take 40 s.
 
+If you've charged or warmed some of the stock and measured it again, give `replace` or `repair` the
+bench's file with `--remeasured FILE`. It's a list of modules, like the stock. Each record is used
+whole in the place of the stock's, whether it's better or worse, and no file is changed. An id that
+the stock doesn't list is refused.
+
+**New readings don't clear a safety failure.** If the stock's record is unsafe and the new one isn't,
+the stock's is kept, and the module is still graded `recycle`. If a new record is unsafe, copy it into
+the stock file, since a later run without that file won't know of it.
+
 The command exits with 1 if there's no replacement to offer or no plan, with 2 if an argument or a
 file is wrong, and with 3 if the report couldn't be written.
 
@@ -124,6 +133,9 @@ pub fn best_offer(pack: [Module], stock: [Module], types: [ModuleType]) -> Offer
 `battery.plan_repair(graded_pack, graded_stock, named, max_swaps)` returns the `Plan` that `repair`
 prints, or fails with a `NoPlan` that says why there's none. The last two arguments are optional.
 
+`battery.apply_remeasured(graded_stock, graded_new)` returns the stock that `--remeasured` would use,
+or fails with a `NotInStock` that has the first id that the stock doesn't list.
+
 ## What's proved
 For all readings and limits, in grading:
 - A module is only graded for reuse if all of its cells were measured, and are within the safety
@@ -139,6 +151,14 @@ For all readings and limits, in grading:
 - A list of modules is graded if and only if no id or type is repeated, and each module's type has
   limits. Matching only takes a list that was graded whole, so a record that passes can't hide one
   that fails under the same id.
+
+In applying new readings:
+- No module is added to the stock, dropped or moved, and one that wasn't measured again keeps its
+  record.
+- One that was measured again gets the whole new record, unless only the old one is unsafe. Then it
+  keeps the old one. So if either record of a module is unsafe, the stock that results shows it.
+- Graded readings are refused if and only if the stock doesn't list one of them, and the first such
+  id is given.
 
 In matching:
 - A module in stock is offered if and only if it's vehicle grade, matches in type and cell count, isn't
@@ -177,20 +197,21 @@ In planning a repair:
 In the command:
 - Every module that's read from a file is graded. The whole pack is matched with the whole stock, and
   a report of grades or offers is given all of them.
+- With `--remeasured`, the stock that's matched or planned from has all of the new readings applied.
 - If no module is named, and either file shows one in the pack to be unsafe, the stock is matched
   against an unsafe one.
 - A repair is planned from the whole pack, the whole stock, and the names and number of swaps that
   were given, and a report of a plan is given that plan.
 - If writing the report fails, the exit code is 3.
 
-Correcting, grading, matching and planning don't crash, given a position that's in the pack and a
-number of swaps that isn't negative. Nor can the report fail to find a module, a cell or a reading
-that it names.
+Correcting, grading, applying new readings, matching and planning don't crash, given a position that's
+in the pack and a number of swaps that isn't negative. Nor can the report fail to find a module, a
+cell or a reading that it names.
 
 ## Where the proofs stop
 They're about the values that were read and the values that are handed to the report, and not about
 the text of either. Matching and planning trust the limits that each batch was graded by, so a caller
-of the library has to grade the pack and the stock by the same ones, as above.
+of the library has to grade the pack, the stock and any new readings by the same ones, as above.
 
 These are checked at run time, as a file is read or a value is built: the ranges of numbers, that a
 table is in rising order, and that no vehicle limit is looser than the stationary one. So is that the
@@ -209,9 +230,10 @@ position to replace is in the pack, that the number of swaps isn't negative, and
   with 141.
 - That battery.stet passes its calls on to the proved code.
 - A stock of 20,000 modules for `grade` and `replace`, and a pack of 96 with a stock of 500 for
-  `repair`, through the built program.
+  `repair`, through the built program, also with the whole stock measured again.
 
 Grades and offers are also compared with a separate, plain model, both in the library and as the
 command prints them for packs and stocks of mixed types, and for modules that are listed in both.
 Plans, and what's said when there's none, are compared with a model that tries every repair, for
-packs of up to five modules.
+packs of up to five modules. Reports with `--remeasured` are compared with those for a stock file that
+has the new records pasted in.
