@@ -43,7 +43,7 @@ of 3,000 still took 209 s to give "Swaps: 0".
 
 The ticket for `repair` only asked for a stock of 500, which is met, and README.md warns that the time
 grows steeply. It's counted since this is the easiest repair there is, and `grade` and `replace` are
-tested on the same stock file at 20,000 modules.
+tested with a stock of 20,000.
 
 ### For the owner to decide
 README.md or NOTES.md names each of these, so none is counted as a bug. Each was tried, with the files
