@@ -137,12 +137,15 @@ prints, or fails with a `NoPlan` that says why there's none. The last two argume
 or fails with a `NotInStock` that has the first id that the stock doesn't list.
 
 ## What's proved
-For all readings and limits, in grading:
+These hold for all readings and limits. A record is *unsafe* if a cell's voltage or corrected
+resistance is outside the safety limits. Outside the correction table, only voltage is judged.
+
+In grading:
 - A module is only graded for reuse if all of its cells were measured, and are within the safety
-  limits. One that fails a safety limit is recycled, whatever its capacity.
+  limits. An unsafe one is recycled, whatever its capacity.
 - A module that was measured outside the table gets a retest, unless its voltage is unsafe.
-- A corrected reading is on the straight line between the two nearest rows of the table, with
-  capacity rounded down and resistance up, by less than the last decimal place.
+- A reading is corrected by the factor on the straight line between the table's rows on either side
+  of its temperature. Capacity is rounded down and resistance up, by less than the last decimal place.
 - The weak cells that are found are exactly those too far behind another cell of their module.
 - A safe, fully measured module gets the best grade whose limits it meets, by its own type's limits.
   One that's vehicle grade meets the stationary limits too.
@@ -157,10 +160,10 @@ In applying new readings:
   record.
 - One that was measured again gets the whole new record, unless only the old one is unsafe. Then it
   keeps the old one. So if either record of a module is unsafe, the stock that results shows it.
-- Graded readings are refused if and only if the stock doesn't list one of them, and the first such
-  id is given.
+- Once they're graded, new readings are refused if and only if the stock doesn't list one of their
+  ids. The first such id is given.
 
-In matching:
+In matching, as for `replace`:
 - A module in stock is offered if and only if it's vehicle grade, matches in type and cell count, isn't
   in the pack already, and leaves a pack whose modules are all known to be safe, and within the spread
   that every type in the pack allows. A module that stays in the pack doesn't count as safe if the
@@ -175,8 +178,8 @@ In matching:
 - A reason for not offering a module, or for offering nothing, is true, and so is the spread that
   it measured.
 - The worst module is one that's unsafe by the pack's readings, if there is one. If not, it's the
-  first that has an unsafe record in stock, and otherwise the first with the least corrected capacity
-  in the lowest grade, where a retest comes last.
+  first that has an unsafe record in stock. Otherwise it's the first with the least corrected capacity
+  in the lowest grade. One that needs a retest is only chosen if they all do.
 
 In planning a repair:
 - No plan leaves in or puts in a module that needs a retest, or that has an unsafe record in the pack
@@ -197,12 +200,13 @@ In planning a repair:
 In the command:
 - Every module that's read from a file is graded. The whole pack is matched with the whole stock, and
   a report of grades or offers is given all of them.
-- With `--remeasured`, the stock that's matched or planned from has all of the new readings applied.
-- If no module is named, and either file shows one in the pack to be unsafe, the stock is matched
-  against an unsafe one.
+- With `--remeasured`, `replace` and `repair` use every new record, except one that would clear a
+  safety failure in the stock.
+- If you name no module, and the pack or the stock shows one in the pack to be unsafe, `replace` looks
+  for replacements for an unsafe one.
 - A repair is planned from the whole pack, the whole stock, and the names and number of swaps that
   were given, and a report of a plan is given that plan.
-- If writing the report fails, the exit code is 3.
+- If writing the report fails, the exit code is 3. A closed pipe isn't covered by this.
 
 Correcting, grading, applying new readings, matching and planning don't crash, given a position that's
 in the pack and a number of swaps that isn't negative. Nor can the report fail to find a module, a
@@ -212,6 +216,10 @@ cell or a reading that it names.
 They're about the values that were read and the values that are handed to the report, and not about
 the text of either. Matching and planning trust the limits that each batch was graded by, so a caller
 of the library has to grade the pack, the stock and any new readings by the same ones, as above.
+
+A module that's in the pack is judged by the pack's readings. Another record of it, in the stock or
+the new readings, only counts if it's unsafe. So the module can stay in the pack, with no warning,
+when its other record is badly worn or needs a retest.
 
 These are checked at run time, as a file is read or a value is built: the ranges of numbers, that a
 table is in rising order, and that no vehicle limit is looser than the stationary one. So is that the
@@ -223,6 +231,7 @@ position to replace is in the pack, that the number of swaps isn't negative, and
 - Which spellings of an id count as the same one. The proofs take that from `spelling.key`.
 - The text of the reports and the errors, and that a name can't put control characters in them.
 - That a report has the warnings that were found, in pack order, and the right "allowed" figures.
+- That the report gives the reason that was found for offering nothing, or for having no plan.
 - That a plan's report warns of the `recycle` modules that stay, and that retests are in pack order.
 - That a module that's taken out is called unsafe if either file shows that it is.
 - That the command uses the limits that it read, takes out the module that was named or else the
