@@ -824,6 +824,57 @@ test "a safety failure in the new readings counts against the pack's module" wit
   })
 }
 
+// One of its two cells has been drained too far.
+fn drained(id: Text, capacity_ah: Capacity) -> Module {
+  Module { ..usual(id, capacity_ah), cells: [cell(1.5, 3.85), cell(1.5, 2.1)] }
+}
+
+test "a safety failure that's only in the new readings gets a warning" with scenarios {
+  expected = """
+    Warning: S1 is unsafe by its new readings. Copy them into the stock file.
+
+    Swaps: 1
+
+    Take out  State       Put in
+    P2        stationary  S2
+
+    Limited by  Pack Ah  Spread Ah  Spread mΩ  Spread V
+    S2           47.000      2.000     0.0000   0.00000
+
+    """
+
+  with_demo(() => {
+    write_usual_workshop(one_worn, [usual("S1", 49), usual("S2", 47)])
+    expect run_remeasured(repair_pack, [drained("S1", 49)]) == CommandResult { stdout: expected }
+  })
+}
+
+test "warnings on safety are in the stock's order, and spelled as in the record that's used"
+    with scenarios {
+  in_stock = [drained("S1", 49), usual("S2", 49), drained("S3", 49), usual("S4", 48)]
+  expected = """
+    Warning: S1 is unsafe in the stock file, so its new readings are ignored.
+    Warning: s2 is unsafe by its new readings. Copy them into the stock file.
+
+    Replacing P2 (leaf, 2 cells, stationary)
+
+    Replacement  Limited by  Pack Ah  Spread Ah  Spread mΩ  Spread V
+    S4           P1           48.000      1.000     0.0000   0.00000
+
+    Not offered:
+      S1: it's graded recycle
+      s2: it's graded recycle
+      S3: it's graded recycle
+
+    """
+
+  with_demo(() => {
+    write_usual_workshop(one_worn, in_stock)
+    expect run_remeasured(replace_in_pack, [drained("S3", 48), usual("s2", 49, 6), usual("s1", 49)])
+      == CommandResult { stdout: expected }
+  })
+}
+
 test "new readings that can't be used are refused, and the error names their file" with scenarios {
   command = each(replace_in_pack, repair_pack)
   (second, message) = each(
