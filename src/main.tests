@@ -4,7 +4,7 @@ import random
 import server/scenarios { CommandResult, read_file, run_command, start_command, write_file }
 import ./model {
   ModelOffer, draw_module, draw_workshop, model_choices, model_grade, model_offers, model_state,
-  model_types, model_remeasured, draw_remeasured,
+  model_types, model_remeasured, draw_remeasured, model_warnings,
 }
 import ./samples { cell, leaf, leaf_module, type_allowing }
 import ./spelling { draw_spelling }
@@ -918,6 +918,42 @@ test "a report is the same as if the new records had been pasted into the stock"
     }
 
     expect changed_count > 10  // Otherwise the two could agree just by ignoring the new file.
+  })
+}
+
+// The warnings that a report begins with, and what follows the blank line after them.
+fn split_warnings(printed: Str) -> (List<Text>, Text) {
+  if not printed.starts_with("Warning") { return ([], printed) }
+  (warnings, some(rest)) = printed.cut_text("\n\n") else panic("a blank line follows them")
+  (warnings.lines().map(line => "{line}"), rest)
+}
+
+test "every kind of report begins with just the warnings that the model gives" with scenarios {
+  (command, outcomes) = each(
+    (replace_in_pack, ["Limited by", "Nothing in stock", "Nothing can be offered"]),
+    (repair_pack, ["Limited by", "No repair is possible", "needs a retest"]),
+  )
+
+  with_demo(() => {
+    var rng = random.new(10), warned = List<Text>()
+    for _ in 0..150 {
+      var in_pack = List<Module>(), in_stock = List<Module>(), remeasured = List<Module>()
+      for n in 0..=rng.below(3) { in_pack.push(draw_module(edit rng, "P{n}")) }
+      for n in 0..8 {
+        id = if n < 2 { "P{n}" } else { "S{n}" }
+        if rng.below(4) == 0 { continue }
+        in_stock.push(draw_module(edit rng, id))
+        if rng.below(3) > 0 { remeasured.push(draw_module(edit rng, id)) }
+      }
+
+      rng.shuffle(edit in_stock)
+      write_workshop(model_types, in_pack, in_stock)
+      (warnings, rest) = split_warnings(run_remeasured(command, remeasured).stdout)
+      expect warnings == model_warnings(in_stock, remeasured)
+      if not warnings.is_empty() { warned.push(rest) }
+    }
+
+    for outcome in outcomes { expect warned.count(rest => rest.contains(outcome)) >= 3 }
   })
 }
 

@@ -438,3 +438,22 @@ test "new readings are applied as the model does it, in a thousand stocks" {
 
   expect ignored_count > 50 and failed_twice_count > 5
 }
+
+// The lines that a report of `replace` or `repair` should begin with.
+pub fn model_warnings(stock: [Module], remeasured: [Module]) -> List<Text> {
+  var lines = List<Text>()
+  for used in model_remeasured(stock, remeasured) {
+    records = (stock + remeasured).filter(each => each.id == used.id)
+    if records.size == 2 and records.count(is_unsafe) == 1 {
+      lines.push(
+        if is_unsafe(records[0]) {
+          "Warning: {used.id} is unsafe in the stock file, so its new readings are ignored."
+        } else {
+          "Warning: {used.id} is unsafe by its new readings. Copy them into the stock file."
+        }
+      )
+    }
+  }
+
+  lines
+}
