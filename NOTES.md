@@ -1,11 +1,7 @@
 # Notes
 
 ## Open questions
-- Should new readings ever clear a safety failure? `--remeasured` was asked to use a new record
-  "whether its readings are better or worse". But a cell that was drained to 2.1 V reads well once
-  it's charged, and rules 1, 7, 9 and 10 forbid reusing it. So for now an unsafe record in stock is
-  kept, unless the new one is unsafe too. If the failure was a mistake of the bench, mend the stock
-  file by hand.
+None.
 
 ## Rules that must always hold
 1. A module that fails a safety measurement is never reused, whatever its capacity.
@@ -31,6 +27,7 @@
 13. New readings never add a module to the stock, drop one, or change its order.
 14. A module that wasn't measured again keeps its record.
 15. New readings never clear a safety failure, and one that they show counts as the stock's.
+16. If just one of a module's old and new records is unsafe, the report says so.
 
 ## Other rules
 - The safety measurements are each cell's resting voltage, which has a lowest and a highest limit,
@@ -59,7 +56,8 @@
   stock doesn't use for other modules.
 - A record given by `--remeasured` is used whole, with its spelling of the id, its type and its cell
   count, in the place of the stock's record. But if the stock's record is unsafe and the new one
-  isn't, the new one is ignored, and the report is the same as without it.
+  isn't, the new one is ignored, with a warning. If the failure was a mistake of the bench, the stock
+  file has to be mended by hand.
 - The pack and the stock are checked whole before the new readings. Those are checked as a stock is,
   and then for the first id, in their own order, that the stock doesn't list.
 - A reading isn't refused for being too good to be true, since the limits have no highest capacity.

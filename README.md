@@ -89,6 +89,12 @@ the stock doesn't list is refused.
 the stock's is kept, and the module is still graded `recycle`. If a new record is unsafe, copy it into
 the stock file, since a later run without that file won't know of it.
 
+Every report of `replace` and `repair` begins with a warning for each module whose records disagree,
+whether or not it's used. They're in the stock's order, and change nothing else:
+
+    Warning: S1 is unsafe by its new readings. Copy them into the stock file.
+    Warning: S5 is unsafe in the stock file, so its new readings are ignored.
+
 The command exits with 1 if there's no replacement to offer or no plan, with 2 if an argument or a
 file is wrong, and with 3 if the report couldn't be written.
 
@@ -136,6 +142,9 @@ prints, or fails with a `NoPlan` that says why there's none. The last two argume
 `battery.apply_remeasured(graded_stock, graded_new)` returns the stock that `--remeasured` would use,
 or fails with a `NotInStock` that has the first id that the stock doesn't list.
 
+`battery.find_conflicts(graded_stock, graded_new)` returns a `Conflict` for each warning that a report
+would begin with. Give it the stock as it was before `apply_remeasured`.
+
 ## What's proved
 These hold for all readings and limits. A record is *unsafe* if a cell's voltage or corrected
 resistance is outside the safety limits. Outside the correction table, only voltage is judged.
@@ -162,6 +171,10 @@ In applying new readings:
   keeps the old one. So if either record of a module is unsafe, the stock that results shows it.
 - Once they're graded, new readings are refused if and only if the stock doesn't list one of their
   ids. The first such id is given.
+
+In finding conflicts:
+- A module is found to be unsafe by its new readings, or to have them ignored, if and only if that's
+  so. Its id is spelled as in the unsafe record.
 
 In matching, as for `replace`:
 - A module in stock is offered if and only if it's vehicle grade, matches in type and cell count, isn't
@@ -202,6 +215,8 @@ In the command:
   a report of grades or offers is given all of them.
 - With `--remeasured`, `replace` and `repair` use every new record, except one that would clear a
   safety failure in the stock.
+- Every outcome of `replace` and `repair`, other than a refusal, comes with all of the conflicts
+  between the whole files. Printing them is only tested.
 - If you name no module, and the pack or the stock shows one in the pack to be unsafe, `replace` looks
   for replacements for an unsafe one.
 - A repair is planned from the whole pack, the whole stock, and the names and number of swaps that
@@ -231,6 +246,7 @@ position to replace is in the pack, that the number of swaps isn't negative, and
 - Which spellings of an id count as the same one. The proofs take that from `spelling.key`.
 - The text of the reports and the errors, and that a name can't put control characters in them.
 - That a report has the warnings that were found, in pack order, and the right "allowed" figures.
+- That a report begins with the conflicts that were found, once each and in the stock's order.
 - That the report gives the reason that was found for offering nothing, or for having no plan.
 - That a plan's report warns of the `recycle` modules that stay, and that retests are in pack order.
 - That a module that's taken out is called unsafe if either file shows that it is.

@@ -5,6 +5,7 @@ pub module
 
 import ./src/batch
 import ./src/bench
+import ./src/conflicts
 import ./src/correction
 import ./src/grading
 import ./src/matching
@@ -23,6 +24,12 @@ pub fn grade_all(modules: [Module], types: [ModuleType]) -> Batch fails Problem 
 // safety is only replaced by one that fails too. Grade both by the same limits.
 pub fn apply_remeasured(stock: Batch, remeasured: Batch) -> Batch fails NotInStock {
   batch.apply_remeasured(stock, remeasured)
+}
+
+// Lists the modules whose records disagree, in the stock's order. Pass the stock as it was before
+// `apply_remeasured`, which keeps only one record of each module.
+pub fn find_conflicts(stock: Batch, remeasured: Batch) -> List<Conflict> {
+  conflicts.find(stock, remeasured)
 }
 
 // Returns the position of the module that most needs replacing, or none if the pack is empty.
@@ -70,6 +77,7 @@ pub type AllowedSpread = standards.AllowedSpread
 pub type Batch = batch.Batch
 pub type Problem = batch.Problem
 pub type NotInStock = batch.NotInStock
+pub type Conflict = conflicts.Conflict
 pub type Graded = grading.Graded
 pub type Grade = grading.Grade
 pub type Corrected = grading.Corrected

@@ -7,6 +7,7 @@ import scan
 import system
 import ./batch { Batch }
 import ./bench { Module }
+import ./conflicts { Conflict }
 import ./matching
 import ./repair
 import ./report
@@ -60,7 +61,8 @@ Repairing is cli.Cli {
   max_swaps as "--max-swaps N"
 }
 
-data Outcome { report: Text, exit_code: u8 }
+// The conflicts are printed first, whatever the report is.
+data Outcome { conflicts: List<Conflict>, report: Text, exit_code: u8 }
 
 // A file couldn't be read, or what it holds can't be used.
 type BadInput { message: Text }
@@ -98,18 +100,21 @@ fn read_and_grade(file: cli.File, types: [ModuleType], limits_file: cli.File) ->
   }
 }
 
+// Returns the stock with any new readings applied, and the conflicts between the two.
 fn read_stock(
   file: cli.File,
   remeasured_file: cli.File?,
   types: [ModuleType],
   limits_file: cli.File,
-) -> Batch {
+) -> (Batch, List<Conflict>) {
   stock = read_and_grade(file, types, limits_file)
-  new_file = remeasured_file else return stock
+  new_file = remeasured_file else return (stock, [])
   remeasured = read_and_grade(new_file, types, limits_file)
-  batch.apply_remeasured(stock, remeasured) catch e {
+  applied = batch.apply_remeasured(stock, remeasured) catch e {
     fail BadInput { message: "{new_file.text()}: {e}" }
   }
+
+  (applied, conflicts.find(stock, remeasured))
 }
 
 // It's all of the stock's file, with all of the new readings applied if there's a file of them.
@@ -125,6 +130,23 @@ spec fn is_whole_stock(stock: Batch, file: cli.File, remeasured_file: cli.File?)
   }
 }
 
+// They're all that were found between the whole files.
+spec fn are_all_conflicts(
+  found: List<Conflict>,
+  file: cli.File,
+  remeasured_file: cli.File?,
+) -> Bool {
+  if remeasured_file is some(new_file) {
+    any conflicts.find(earlier, later) returned all {
+      all == found
+        and read_and_grade(file, _, _) returned earlier
+        and read_and_grade(new_file, _, _) returned later
+    }
+  } else {
+    found.is_empty()
+  }
+}
+
 fn run_grade(file: cli.File, options: Grading) -> Outcome {
   claim before report.grades(graded) {
     any read_and_grade(source, _, _) returned whole { source == file and graded == whole.modules }
@@ -132,7 +154,7 @@ fn run_grade(file: cli.File, options: Grading) -> Outcome {
 
   types = read_json<List<ModuleType>>(options.limits)
   graded = read_and_grade(file, types, options.limits)
-  Outcome { report: report.grades(graded.modules), exit_code: 0 }
+  Outcome { conflicts: [], report: report.grades(graded.modules), exit_code: 0 }
 }
 
 fn run_replace(file: cli.File, options: Replacing) -> Outcome {
@@ -152,10 +174,13 @@ fn run_replace(file: cli.File, options: Replacing) -> Outcome {
   }
 
   claim before report.replacements(_, _, _, found) { matching.find_replacements returned found }
+  claim if succeeds {
+    are_all_conflicts(result.conflicts, options.stock, options.remeasured)
+  }
 
   types = read_json<List<ModuleType>>(options.limits)
   pack = read_and_grade(file, types, options.limits)
-  stock = read_stock(options.stock, options.remeasured, types, options.limits)
+  (stock, disputed) = read_stock(options.stock, options.remeasured, types, options.limits)
   slot = if options.module is some(id) {
     pack.modules.find_where(each => each.key == spelling.key(id)) else fail not_in_pack(file, id)
   } else {
@@ -163,11 +188,19 @@ fn run_replace(file: cli.File, options: Replacing) -> Outcome {
   }
 
   matches = matching.find_replacements(pack, slot, stock) catch why {
-    return Outcome { report: report.blocked(pack, slot, stock, why), exit_code: 1 }
+    return Outcome {
+      conflicts: disputed,
+      report: report.blocked(pack, slot, stock, why),
+      exit_code: 1,
+    }
   }
 
   exit_code: u8 = if matches.offers.is_empty() { 1 } else { 0 }
-  Outcome { report: report.replacements(pack, slot, stock, matches), exit_code }
+  Outcome {
+    conflicts: disputed,
+    report: report.replacements(pack, slot, stock, matches),
+    exit_code,
+  }
 }
 
 fn run_repair(file: cli.File, options: Repairing) -> Outcome {
@@ -183,9 +216,13 @@ fn run_repair(file: cli.File, options: Repairing) -> Outcome {
     repair.plan(given, records, _, _) returned found
   }
 
+  claim if succeeds {
+    are_all_conflicts(result.conflicts, options.stock, options.remeasured)
+  }
+
   types = read_json<List<ModuleType>>(options.limits)
   pack = read_and_grade(file, types, options.limits)
-  stock = read_stock(options.stock, options.remeasured, types, options.limits)
+  (stock, disputed) = read_stock(options.stock, options.remeasured, types, options.limits)
   plan = repair.plan(pack, stock, options.modules, options.max_swaps) catch why {
     text = match why {
       :not_in_pack(id) => fail not_in_pack(file, id)
@@ -194,10 +231,10 @@ fn run_repair(file: cli.File, options: Repairing) -> Outcome {
       :no_repair(shortage) => report.no_repair(pack, stock, options.max_swaps, shortage)
     }
 
-    return Outcome { report: text, exit_code: 1 }
+    return Outcome { conflicts: disputed, report: text, exit_code: 1 }
   }
 
-  Outcome { report: report.plan(pack, stock, plan), exit_code: 0 }
+  Outcome { conflicts: disputed, report: report.plan(pack, stock, plan), exit_code: 0 }
 }
 
 fn run(command: Command) -> Outcome {
@@ -216,7 +253,7 @@ fn main() -> u8 {
     return io.report(2, "battery: {system.unquoted_line(e.message)}")
   }
 
-  io.with_stdout(add => add(outcome.report)) catch e {
+  io.with_stdout(add => add(report.conflicts(outcome.conflicts) + outcome.report)) catch e {
     return io.report(3, "battery: the report is incomplete: {e}")
   }
 

@@ -811,16 +811,19 @@ test "a module that failed on safety isn't put in or left in, however well it re
     write_usual_workshop(one_worn, [usual(id, 48, voltage_v: 2.1)])
     without = run_command(command)
     expect without.exit_code == 1
-    expect run_remeasured(command, [usual(id.lower_ascii(), 48)]) == without
+    warning = "Warning: {id} is unsafe in the stock file, so its new readings are ignored.\n\n"
+    expect run_remeasured(command, [usual(id.lower_ascii(), 48)])
+      == CommandResult { ..without, stdout: warning + without.stdout }
   })
 }
 
 test "a safety failure in the new readings counts against the pack's module" with scenarios {
-  expected = "Replacing P1 (leaf, 2 cells, unsafe by the stock's readings)"
+  expected = "Warning: p1 is unsafe by its new readings. Copy them into the stock file.\n\n"
+    + "Replacing P1 (leaf, 2 cells, unsafe by the stock's readings)\n"
   with_demo(() => {
     write_usual_workshop(one_worn, [usual("P1", 48)])
-    expect run_remeasured(replace_in_pack, [usual("p1", 48, voltage_v: 2.1)]).stdout.lines()[0]
-      == expected
+    expect run_remeasured(replace_in_pack, [usual("p1", 48, voltage_v: 2.1)]).stdout
+      .starts_with(expected)
   })
 }
 
@@ -901,7 +904,8 @@ test "a bad record in stock is refused even if it has been measured again" with 
   })
 }
 
-test "a report is the same as if the new records had been pasted into the stock" with scenarios {
+test "below its warnings, a report is as if the new records had been pasted into the stock"
+    with scenarios {
   command = each(replace_in_pack, repair_pack)
   with_demo(() => {
     var rng = random.new(9), changed_count = 0
@@ -911,10 +915,13 @@ test "a report is the same as if the new records had been pasted into the stock"
       write_workshop(model_types, workshop.pack, workshop.stock)
       without = run_command(command)
       ran = run_remeasured(command, remeasured)
+      (warnings, rest) = split_warnings(ran.stdout)
+      expect warnings == model_warnings(workshop.stock, remeasured)
 
       write_file("stock", json.encode(model_remeasured(workshop.stock, remeasured)))
-      expect ran == run_command(command)
-      if ran != without { changed_count += 1 }
+      pasted = run_command(command)
+      expect CommandResult { ..ran, stdout: rest } == pasted
+      if pasted != without { changed_count += 1 }
     }
 
     expect changed_count > 10  // Otherwise the two could agree just by ignoring the new file.
@@ -954,6 +961,15 @@ test "every kind of report begins with just the warnings that the model gives" w
     }
 
     for outcome in outcomes { expect warned.count(rest => rest.contains(outcome)) >= 3 }
+  })
+}
+
+test "a run that's refused prints no warning" with scenarios {
+  command = each(replace_in_pack, repair_pack)
+  with_demo(() => {
+    write_usual_workshop(one_worn, [usual("S1", 49)])
+    expect run_remeasured("{command} --module P9", [drained("S1", 49)])
+      == CommandResult { exit_code: 2, stderr: "battery: pack: the pack has no module P9\n" }
   })
 }
 

@@ -6,6 +6,7 @@ import printf
 import unicode
 import ./batch { Batch }
 import ./bench { Name }
+import ./conflicts { Conflict }
 import ./grading { Graded, Reason }
 import ./matching { Blocked, Matches, Objection, Offer }
 import ./repair { Plan, Shortage }
@@ -95,12 +96,24 @@ fn resistance_of(graded: Graded, cell: Int) -> Text {
   "cell {cell + 1} has {short(graded.readings().resistances_mohm[cell].text())} mΩ"
 }
 
+// The warnings that come before any report of replacements or of a repair.
+pub fn conflicts(found: [Conflict]) -> Text { warnings(found.map(explain_conflict)) }
+
+fn explain_conflict(conflict: Conflict) -> Text {
+  match conflict {
+    :unsafe_by_new_readings(id) =>
+      "{printable(id)} is unsafe by its new readings. Copy them into the stock file."
+    :new_readings_ignored(id) =>
+      "{printable(id)} is unsafe in the stock file, so its new readings are ignored."
+  }
+}
+
 // Any warnings, a table of the offers, and then why each other module in stock isn't offered.
 pub fn replacements(pack: Batch, slot: Size, stock: Batch, matches: Matches) -> Text {
   proved require slot < pack.modules.size
 
   kept_recycle = matching.find_kept_recycle(pack.modules, slot)
-  var text = "{heading(pack.modules[slot], stock)}\n{warnings(kept_recycle)}"
+  var text = "{heading(pack.modules[slot], stock)}\n{recycle_warnings(kept_recycle)}"
   if matches.offers.is_empty() {
     text.add("Nothing in stock is compatible.\n")
   } else {
@@ -142,7 +155,7 @@ pub fn plan(pack: Batch, stock: Batch, found: Plan) -> Text {
 
   // Every replacement is vehicle grade, so these are all modules that stay.
   kept_recycle = found.repaired.filter(each => each.grade == :recycle).map(each => each.module.id)
-  var text = "Swaps: {found.taken_out.size}\n\n{warnings(kept_recycle)}"
+  var text = "Swaps: {found.taken_out.size}\n\n{recycle_warnings(kept_recycle)}"
   if not found.taken_out.is_empty() {
     var rows: List<List<Text>> = [["Take out", "State", "Put in"]]
     for slot in found.taken_out {
@@ -202,13 +215,16 @@ fn state(removed: Graded, stock: Batch) -> Text {
   }
 }
 
-// A line for each module, and then an empty one, or nothing if there's no module to warn of.
-fn warnings(kept_recycle: [Name]) -> Text {
-  var text = ""
-  for id in kept_recycle {
-    text.add("Warning: {printable(id)} would stay in the pack, and it's graded recycle.\n")
-  }
+fn recycle_warnings(kept_recycle: [Name]) -> Text {
+  warnings(
+    kept_recycle.map(id => "{printable(id)} would stay in the pack, and it's graded recycle.")
+  )
+}
 
+// A line for each message, and then an empty one, or nothing if there's no message.
+fn warnings(messages: [Text]) -> Text {
+  var text = ""
+  for message in messages { text.add("Warning: {message}\n") }
   if not text.is_empty() { text.add("\n") }
   text
 }

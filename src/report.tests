@@ -66,6 +66,7 @@ fn reports_naming(name: Text) -> List<Text> {
     plan(pack, no_stock, planned),
     retests([name]),
     no_repair(pack, no_stock, 6, Shortage { taken_out: [0], rest: none }),
+    conflicts([:unsafe_by_new_readings(name), :new_readings_ignored(name)]),
   ]
 }
 
@@ -75,7 +76,7 @@ test "no id or type can break a line, move the cursor or reverse the text of any
 }
 
 test "whatever a name holds, the reports have the same number of lines" (name: Text) {
-  expect reports_naming("A{name}").map(text => text.count("\n")) == [5, 7, 9, 3, 3, 3, 9, 1, 4]
+  expect reports_naming("A{name}").map(text => text.count("\n")) == [5, 7, 9, 3, 3, 3, 9, 1, 4, 3]
 }
 
 test "a Norwegian name is printed as it is" {

@@ -57,3 +57,9 @@ test "it can apply new readings to a stock" {
 
   expect battery.apply_remeasured(stock, graded(pack_json)) fails battery.NotInStock { id: "P1" }
 }
+
+test "it can find where new readings and the stock disagree on safety" {
+  remeasured = graded(stock_json.replace("S1", "S0").replace("S5", "s1").replace("S0", "s5"))
+  expect battery.find_conflicts(graded(stock_json), remeasured)
+    == [:unsafe_by_new_readings("s1"), :new_readings_ignored("S5")]
+}
