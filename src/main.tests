@@ -878,6 +878,45 @@ test "warnings on safety are in the stock's order, and spelled as in the record 
   })
 }
 
+test "a module that gets another grade in the stock, after new readings, gets a warning"
+    with scenarios {
+  in_stock = [usual("P1", 48), drained("P2", 36), usual("P3", 40), usual("S1", 49)]
+  expected = """
+    Warning: P1 is graded vehicle in the pack, but recycle in the stock.
+
+    Swaps: 1
+
+    Take out  State                           Put in
+    P2        unsafe by the stock's readings  S1
+
+    Limited by  Pack Ah  Spread Ah  Spread mΩ  Spread V
+    P1           48.000      1.000     0.0000   0.00000
+
+    """
+
+  with_demo(() => {
+    write_usual_workshop(one_worn, in_stock)
+    expect run_remeasured(repair_pack, [usual("P1", 20), usual("P3", 46)])
+      == CommandResult { stdout: expected }
+  })
+}
+
+test "it gets one without new readings too, in the stock's order and spelling" with scenarios {
+  in_pack = [usual("P1", 48), usual("P2", 44, temperature_c: -4), usual("P3", 49)]
+  expected = """
+    Warning: p3 is graded vehicle in the pack, but retest in the stock.
+    Warning: P2 is graded retest in the pack, but vehicle in the stock.
+
+    P2 needs a retest.
+
+    """
+
+  with_demo(() => {
+    expect run_repair_of(in_pack, [usual("p3", 49, temperature_c: 30), usual("P2", 48)])
+      == CommandResult { exit_code: 1, stdout: expected }
+  })
+}
+
 test "new readings that can't be used are refused, and the error names their file" with scenarios {
   command = each(replace_in_pack, repair_pack)
   (second, message) = each(
