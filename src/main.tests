@@ -368,13 +368,15 @@ test "it agrees with the model when the stock lists the pack's modules too" with
       offers = model_offers(in_pack, slot, in_stock)
       state = model_state(in_pack[slot], in_stock)
       replaced = run_command("{replace_in_pack} --module P{slot}")
-      expect replaced.stdout.lines()[0].contains(", {state}")
+      (warnings, rest) = split_warnings(replaced.stdout)
+      expect warnings == model_warnings(in_pack, in_stock)
+      expect rest.lines()[0].contains(", {state}")
       expect replaced.exit_code == if offers.is_empty() { 1 } else { 0 }
       expect stock_rows(replaced.stdout) == offers.map(offer_columns)
       offer_count += offers.size
       if state == "unsafe" { unsafe_count += 1 }
 
-      unnamed = run_command(replace_in_pack).stdout
+      (_, unnamed) = split_warnings(run_command(replace_in_pack).stdout)
       expect model_choices(in_pack, in_stock)
         .any(each => unnamed.starts_with("Replacing {each.id} "))
     }
@@ -402,7 +404,9 @@ test "in any worn pack, the warnings are of just the recycle modules that stay" 
       warnings = kept
         .filter(each => model_grade(each) == :recycle)
         .map(each => "Warning: {each.id} would stay in the pack, and it's graded recycle.")
-      printed = run_command("{replace_in_pack} --module P{slot}").stdout
+      (first_warnings, printed) =
+        split_warnings(run_command("{replace_in_pack} --module P{slot}").stdout)
+      expect first_warnings == model_warnings(in_pack, in_stock)
       warned = printed.lines().filter(line => line.starts_with("Warning"))
       if printed.contains("Nothing can be offered") {
         expect warned.is_empty()
@@ -955,11 +959,12 @@ test "below its warnings, a report is as if the new records had been pasted into
       without = run_command(command)
       ran = run_remeasured(command, remeasured)
       (warnings, rest) = split_warnings(ran.stdout)
-      expect warnings == model_warnings(workshop.stock, remeasured)
+      expect warnings == model_warnings(workshop.pack, workshop.stock, remeasured)
 
       write_file("stock", json.encode(model_remeasured(workshop.stock, remeasured)))
       pasted = run_command(command)
-      expect CommandResult { ..ran, stdout: rest } == pasted
+      expect CommandResult { ..ran, stdout: rest }
+        == CommandResult { ..pasted, stdout: split_warnings(pasted.stdout).1 }
       if pasted != without { changed_count += 1 }
     }
 
@@ -995,7 +1000,7 @@ test "every kind of report begins with just the warnings that the model gives" w
       rng.shuffle(edit in_stock)
       write_workshop(model_types, in_pack, in_stock)
       (warnings, rest) = split_warnings(run_remeasured(command, remeasured).stdout)
-      expect warnings == model_warnings(in_stock, remeasured)
+      expect warnings == model_warnings(in_pack, in_stock, remeasured)
       if not warnings.is_empty() { warned.push(rest) }
     }
 

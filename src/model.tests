@@ -246,7 +246,9 @@ fn Workshop.ids_at(self, slots: [Int]) -> List<Text> { slots.map(slot => @pack[s
 
 // The lines that the command should print, with one space between the columns of a table.
 pub fn Workshop.model_report(self) -> List<Text> {
-  match @model_answer() {
+  var warnings = model_warnings(@pack, @stock)
+  if not warnings.is_empty() { warnings.push("") }
+  warnings + match @model_answer() {
     :retest(untested) => untested.map(id => "{id} needs a retest.")
     :plan(taken_out, repaired) => @plan_lines(taken_out, repaired.map(id => @module(id)))
     :no_repair(taken_out) => @no_repair_lines(taken_out)
@@ -440,7 +442,7 @@ test "new readings are applied as the model does it, in a thousand stocks" {
 }
 
 // The lines that a report of `replace` or `repair` should begin with.
-pub fn model_warnings(stock: [Module], remeasured: [Module]) -> List<Text> {
+pub fn model_warnings(pack: [Module], stock: [Module], remeasured: [Module] = []) -> List<Text> {
   var lines = List<Text>()
   for used in model_remeasured(stock, remeasured) {
     records = (stock + remeasured).filter(each => each.id == used.id)
@@ -452,6 +454,12 @@ pub fn model_warnings(stock: [Module], remeasured: [Module]) -> List<Text> {
           "Warning: {used.id} is unsafe by its new readings. Copy them into the stock file."
         }
       )
+    }
+
+    listed = pack.first_where(each => each.id == used.id) else continue
+    (in_pack, in_stock) = (model_grade(listed).name, model_grade(used).name)
+    if in_pack != in_stock and not is_unsafe(listed) and not is_unsafe(used) {
+      lines.push("Warning: {used.id} is graded {in_pack} in the pack, but {in_stock} in the stock.")
     }
   }
 
