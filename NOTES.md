@@ -54,6 +54,8 @@ None.
   fail on safety. Then nothing is offered while that module would stay in the pack, `repair` takes
   it out, and it's called unsafe when it's taken out. So a customer's modules need ids that the
   stock doesn't use for other modules.
+- Two records of a pack's module only get a warning if their grades differ and neither is unsafe.
+  Other differences, such as in capacity within one grade, or in type, get none.
 - A record given by `--remeasured` is used whole, with its spelling of the id, its type and its cell
   count, in the place of the stock's record. But if the stock's record is unsafe and the new one
   isn't, the new one is ignored, with a warning. If the failure was a mistake of the bench, the stock

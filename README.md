@@ -92,8 +92,12 @@ the stock file, since a later run without that file won't know of it.
 Every report of `replace` and `repair` begins with a warning for each module whose records disagree,
 whether or not it's used. They're in the stock's order, and change nothing else:
 
+    Warning: P1 is graded vehicle in the pack, but recycle in the stock.
     Warning: S1 is unsafe by its new readings. Copy them into the stock file.
     Warning: S5 is unsafe in the stock file, so its new readings are ignored.
+
+The first is for a module that the pack and the stock both list, if neither record is unsafe. It goes
+by the stock's record after any new readings, while offers and plans go by the pack's.
 
 The command exits with 1 if there's no replacement to offer or no plan, with 2 if an argument or a
 file is wrong, and with 3 if the report couldn't be written.
@@ -142,8 +146,9 @@ prints, or fails with a `NoPlan` that says why there's none. The last two argume
 `battery.apply_remeasured(graded_stock, graded_new)` returns the stock that `--remeasured` would use,
 or fails with a `NotInStock` that has the first id that the stock doesn't list.
 
-`battery.find_conflicts(graded_stock, graded_new)` returns a `Conflict` for each warning that a report
-would begin with. Give it the stock as it was before `apply_remeasured`.
+`battery.find_conflicts(graded_pack, graded_stock, graded_new)` returns a `Conflict` for each warning
+that a report would begin with. Give it the stock as it was before `apply_remeasured`. The last
+argument is optional.
 
 ## What's proved
 These hold for all readings and limits. A record is *unsafe* if a cell's voltage or corrected
@@ -175,6 +180,8 @@ In applying new readings:
 In finding conflicts:
 - A module is found to be unsafe by its new readings, or to have them ignored, if and only if that's
   so. Its id is spelled as in the unsafe record.
+- A module is found to have two grades if and only if the pack's record and the stock's, after any new
+  readings, get those grades and neither is unsafe. Its id is spelled as in the stock's.
 
 In matching, as for `replace`:
 - A module in stock is offered if and only if it's vehicle grade, matches in type and cell count, isn't
@@ -233,8 +240,8 @@ the text of either. Matching and planning trust the limits that each batch was g
 of the library has to grade the pack, the stock and any new readings by the same ones, as above.
 
 A module that's in the pack is judged by the pack's readings. Another record of it, in the stock or
-the new readings, only counts if it's unsafe. So the module can stay in the pack, with no warning,
-when its other record is badly worn or needs a retest.
+the new readings, only counts if it's unsafe. So the module can stay in the pack, with just a
+warning, when its other record is badly worn or needs a retest.
 
 These are checked at run time, as a file is read or a value is built: the ranges of numbers, that a
 table is in rising order, and that no vehicle limit is looser than the stationary one. So is that the
@@ -260,5 +267,6 @@ position to replace is in the pack, that the number of swaps isn't negative, and
 Grades and offers are also compared with a separate, plain model, both in the library and as the
 command prints them for packs and stocks of mixed types, and for modules that are listed in both.
 Plans, and what's said when there's none, are compared with a model that tries every repair, for
-packs of up to five modules. Reports with `--remeasured` are compared with those for a stock file that
-has the new records pasted in.
+packs of up to five modules. The warnings that a report begins with are compared with a model's, for
+each kind of outcome. Below those, reports with `--remeasured` are compared with those for a stock
+file that has the new records pasted in.

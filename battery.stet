@@ -27,9 +27,13 @@ pub fn apply_remeasured(stock: Batch, remeasured: Batch) -> Batch fails NotInSto
 }
 
 // Lists the modules whose records disagree, in the stock's order. Pass the stock as it was before
-// `apply_remeasured`, which keeps only one record of each module.
-pub fn find_conflicts(stock: Batch, remeasured: Batch) -> List<Conflict> {
-  conflicts.find(stock, remeasured)
+// `apply_remeasured`, which keeps only one record of each module. Grade all by the same limits.
+pub fn find_conflicts(
+  pack: Batch,
+  stock: Batch,
+  remeasured: Batch = batch.empty,
+) -> List<Conflict> {
+  conflicts.find(pack, stock, remeasured)
 }
 
 // Returns the position of the module that most needs replacing, or none if the pack is empty.

@@ -37,6 +37,8 @@ pub type Batch { pub readonly modules: List<Graded> }
     every j, b in @modules { i == j or a.key != b.key }
   }
 
+pub const empty = Batch { modules: [] }
+
 // Whether this batch has a record of a module from another one, which failed on safety.
 pub fn Batch.shows_unsafe(self, other: Graded) -> Bool {
   @modules.any(record => record.key == other.key and record.is_unsafe())
@@ -163,7 +165,7 @@ fn first_repeat(names: [Text]) -> Text? {
   none
 }
 
-spec fn Batch.lists(self, other: Graded) -> Bool { @modules.any(each => each.key == other.key) }
+pub spec fn Batch.lists(self, other: Graded) -> Bool { @modules.any(each => each.key == other.key) }
 
 spec fn are_distinct(names: [Text]) -> Bool {
   every j in 0..names.size {

@@ -4,36 +4,68 @@ must not panic
 
 import ./batch { Batch }
 import ./bench { Name }
+import ./grading { Grade, Graded }
 
 // An id is spelled as in the stock record that's used.
 pub type Conflict =
   | unsafe_by_new_readings(id: Name)  // The stock's own record doesn't show the failure.
-  | new_readings_ignored(id: Name)    // They would have cleared a safety failure.
+  | new_readings_ignored(id: Name)  // They would have cleared a safety failure.
+  | grades_differ(id: Name, in_pack: Grade, in_stock: Grade)  // Neither record is unsafe.
 
 // `stock` is as it was before the new readings were applied. The conflicts are in its order.
-pub fn find(stock: Batch, remeasured: Batch) -> List<Conflict> {
+pub fn find(pack: Batch, stock: Batch, remeasured: Batch) -> List<Conflict> {
   // Every conflict is found, and nothing else.
-  claim every conflict: Conflict { result.has(conflict) == applies(conflict, stock, remeasured) }
+  claim every conflict: Conflict {
+    result.has(conflict) == applies(conflict, pack, stock, remeasured)
+  }
 
-  by_key = Map.of(remeasured.modules, each => (each.key, each))
+  in_pack = Map.of(pack.modules, each => (each.key, each))
+  measured_again = Map.of(remeasured.modules, each => (each.key, each))
+  prove every key, record in in_pack { record.key == key and pack.modules.has(record) }
+  prove every key, record in measured_again { record.key == key and remeasured.modules.has(record) }
   stock.modules.filter_map(earlier => {
-    later = try by_key.get(earlier.key)
-    if earlier.is_unsafe() == later.is_unsafe() { return none }
-    if later.is_unsafe() {
-      Conflict.unsafe_by_new_readings(later.module.id)
-    } else {
-      Conflict.new_readings_ignored(earlier.module.id)
+    latest = measured_again.get(earlier.key) else earlier
+    match (earlier.is_unsafe(), latest.is_unsafe()) {
+      (false, true) => Conflict.unsafe_by_new_readings(latest.module.id)
+      (true, false) => Conflict.new_readings_ignored(earlier.module.id)
+      (true, true) => none
+      (false, false) => compare_grades(try in_pack.get(latest.key), latest)
     }
   })
 }
 
+fn compare_grades(in_pack: Graded, in_stock: Graded) -> Conflict? {
+  if in_pack.grade == in_stock.grade or in_pack.is_unsafe() { return none }
+  :grades_differ(in_stock.module.id, in_pack.grade, in_stock.grade)
+}
+
 // The rest of this file states the rules for the claim above.
 
-spec fn applies(conflict: Conflict, stock: Batch, remeasured: Batch) -> Bool {
+spec fn applies(conflict: Conflict, pack: Batch, stock: Batch, remeasured: Batch) -> Bool {
   match conflict {
     :unsafe_by_new_readings(id) => fails_only_in(remeasured, stock, id)
     :new_readings_ignored(id) => fails_only_in(stock, remeasured, id)
+    :grades_differ(id, in_pack, in_stock) => in_pack != in_stock and any earlier in stock.modules {
+      ends_up_as(earlier, remeasured, id, in_stock)
+        and pack.modules.any(each => each.key == earlier.key and earns(each, in_pack))
+    }
   }
+}
+
+// After any new readings, the module has this id and grade, and no record of it is unsafe.
+spec fn ends_up_as(earlier: Graded, remeasured: Batch, id: Name, grade: Grade) -> Bool {
+  not earlier.failed_safety()
+    and if remeasured.lists(earlier) {
+      any later in remeasured.modules {
+        later.key == earlier.key and later.module.id == id and earns(later, grade)
+      }
+    } else {
+      earlier.module.id == id and earlier.grade == grade
+    }
+}
+
+spec fn earns(record: Graded, grade: Grade) -> Bool {
+  record.grade == grade and not record.failed_safety()
 }
 
 // Both batches list the module, and only the first, which spells its id this way, shows it unsafe.

@@ -100,21 +100,26 @@ fn read_and_grade(file: cli.File, types: [ModuleType], limits_file: cli.File) ->
   }
 }
 
-// Returns the stock with any new readings applied, and the conflicts between the two.
+// Returns the stock with any new readings applied, and the conflicts among those and the pack.
 fn read_stock(
+  pack: Batch,
   file: cli.File,
   remeasured_file: cli.File?,
   types: [ModuleType],
   limits_file: cli.File,
 ) -> (Batch, List<Conflict>) {
   stock = read_and_grade(file, types, limits_file)
-  new_file = remeasured_file else return (stock, [])
+  new_file = remeasured_file else {
+    found = conflicts.find(pack, stock, batch.empty)
+    return (stock, found)
+  }
+
   remeasured = read_and_grade(new_file, types, limits_file)
   applied = batch.apply_remeasured(stock, remeasured) catch e {
     fail BadInput { message: "{new_file.text()}: {e}" }
   }
 
-  (applied, conflicts.find(stock, remeasured))
+  (applied, conflicts.find(pack, stock, remeasured))
 }
 
 // It's all of the stock's file, with all of the new readings applied if there's a file of them.
@@ -133,17 +138,19 @@ spec fn is_whole_stock(stock: Batch, file: cli.File, remeasured_file: cli.File?)
 // They're all that were found between the whole files.
 spec fn are_all_conflicts(
   found: List<Conflict>,
-  file: cli.File,
+  pack_file: cli.File,
+  stock_file: cli.File,
   remeasured_file: cli.File?,
 ) -> Bool {
-  if remeasured_file is some(new_file) {
-    any conflicts.find(earlier, later) returned all {
-      all == found
-        and read_and_grade(file, _, _) returned earlier
-        and read_and_grade(new_file, _, _) returned later
-    }
-  } else {
-    found.is_empty()
+  any conflicts.find(listed, earlier, later) returned all {
+    all == found
+      and read_and_grade(pack_file, _, _) returned listed
+      and read_and_grade(stock_file, _, _) returned earlier
+      and if remeasured_file is some(new_file) {
+        read_and_grade(new_file, _, _) returned later
+      } else {
+        later.modules.is_empty()
+      }
   }
 }
 
@@ -175,12 +182,12 @@ fn run_replace(file: cli.File, options: Replacing) -> Outcome {
 
   claim before report.replacements(_, _, _, found) { matching.find_replacements returned found }
   claim if succeeds {
-    are_all_conflicts(result.conflicts, options.stock, options.remeasured)
+    are_all_conflicts(result.conflicts, file, options.stock, options.remeasured)
   }
 
   types = read_json<List<ModuleType>>(options.limits)
   pack = read_and_grade(file, types, options.limits)
-  (stock, disputed) = read_stock(options.stock, options.remeasured, types, options.limits)
+  (stock, disputed) = read_stock(pack, options.stock, options.remeasured, types, options.limits)
   slot = if options.module is some(id) {
     pack.modules.find_where(each => each.key == spelling.key(id)) else fail not_in_pack(file, id)
   } else {
@@ -217,12 +224,12 @@ fn run_repair(file: cli.File, options: Repairing) -> Outcome {
   }
 
   claim if succeeds {
-    are_all_conflicts(result.conflicts, options.stock, options.remeasured)
+    are_all_conflicts(result.conflicts, file, options.stock, options.remeasured)
   }
 
   types = read_json<List<ModuleType>>(options.limits)
   pack = read_and_grade(file, types, options.limits)
-  (stock, disputed) = read_stock(options.stock, options.remeasured, types, options.limits)
+  (stock, disputed) = read_stock(pack, options.stock, options.remeasured, types, options.limits)
   plan = repair.plan(pack, stock, options.modules, options.max_swaps) catch why {
     text = match why {
       :not_in_pack(id) => fail not_in_pack(file, id)

@@ -105,6 +105,8 @@ fn explain_conflict(conflict: Conflict) -> Text {
       "{printable(id)} is unsafe by its new readings. Copy them into the stock file."
     :new_readings_ignored(id) =>
       "{printable(id)} is unsafe in the stock file, so its new readings are ignored."
+    :grades_differ(id, in_pack, in_stock) =>
+      "{printable(id)} is graded {in_pack.name} in the pack, but {in_stock.name} in the stock."
   }
 }
 

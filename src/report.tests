@@ -67,6 +67,7 @@ fn reports_naming(name: Text) -> List<Text> {
     retests([name]),
     no_repair(pack, no_stock, 6, Shortage { taken_out: [0], rest: none }),
     conflicts([:unsafe_by_new_readings(name), :new_readings_ignored(name)]),
+    conflicts([:grades_differ(name, :vehicle, :retest)]),
   ]
 }
 
@@ -76,7 +77,8 @@ test "no id or type can break a line, move the cursor or reverse the text of any
 }
 
 test "whatever a name holds, the reports have the same number of lines" (name: Text) {
-  expect reports_naming("A{name}").map(text => text.count("\n")) == [5, 7, 9, 3, 3, 3, 9, 1, 4, 3]
+  expect reports_naming("A{name}").map(text => text.count("\n"))
+    == [5, 7, 9, 3, 3, 3, 9, 1, 4, 3, 2]
 }
 
 test "a Norwegian name is printed as it is" {

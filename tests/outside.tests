@@ -60,6 +60,11 @@ test "it can apply new readings to a stock" {
 
 test "it can find where new readings and the stock disagree on safety" {
   remeasured = graded(stock_json.replace("S1", "S0").replace("S5", "s1").replace("S0", "s5"))
-  expect battery.find_conflicts(graded(stock_json), remeasured)
+  expect battery.find_conflicts(graded(pack_json), graded(stock_json), remeasured)
     == [:unsafe_by_new_readings("s1"), :new_readings_ignored("S5")]
+}
+
+test "and where the pack and the stock disagree on a grade" {
+  expect battery.find_conflicts(graded(pack_json), graded(stock_json.replace("S4", "p1")))
+    == [:grades_differ("p1", :vehicle, :stationary)]
 }
