@@ -8,7 +8,7 @@ import ./model {
 }
 import ./samples { cell, leaf, leaf_module, type_allowing }
 import ./spelling { draw_spelling }
-import ./standards { AllowedSpread }
+import ./standards { Acceptance, AllowedSpread, Limits }
 import ./units { AmpHours, Capacity, Resistance, Temperature, Voltage }
 
 const limits: Str = embed "../demo/limits.json"
@@ -673,6 +673,87 @@ test "the rest's readings are given even if they're equal, but not if there's no
     expect run_repair_of(in_pack, []) == CommandResult { exit_code: 1, stdout: start + rest }
     expect run_repair_of(in_pack, [], "--module P2")
       == CommandResult { exit_code: 1, stdout: "{start}P2        vehicle\n" }
+  })
+}
+
+const no_repair_heading = "No repair is possible from this stock (swaps allowed: 6).\n\n"
+
+test "with no plan, modules that are too worn to match come out, and a good one stays"
+    with scenarios {
+  in_pack = [usual("P1", 38), usual("P2", 38), usual("P3", 38), usual("P4", 46), drained("P5", 40)]
+  advice = """
+    Take out  State
+    P1        stationary
+    P2        stationary
+    P3        stationary
+    P5        unsafe
+
+    The rest has 46 to 46 Ah, 1.5 to 1.5 mΩ and 3.85 to 3.85 V.
+
+    """
+
+  with_demo(() => {
+    expect run_repair_of(in_pack, [])
+      == CommandResult { exit_code: 1, stdout: no_repair_heading + advice }
+  })
+}
+
+test "a module that's just the allowed spread from vehicle grade isn't too worn" with scenarios {
+  in_pack = [
+    usual("P1", 41, 2.5),
+    usual("P2", 40.999, 2.4),
+    Module { ..usual("P3", 43), cells: [cell(2.4, 3.85), cell(2.5001, 3.85)] },
+    usual("P4", 44, 2.2),
+    drained("P5", 44),
+  ]
+
+  advice = """
+    Take out  State
+    P2        stationary
+    P3        stationary
+    P5        unsafe
+
+    The rest has 41 to 44 Ah, 2.2 to 2.5 mΩ and 3.85 to 3.85 V.
+
+    """
+
+  with_demo(() => {
+    expect run_repair_of(in_pack, [])
+      == CommandResult { exit_code: 1, stdout: no_repair_heading + advice }
+  })
+}
+
+test "if all are too worn, there's no rest" with scenarios {
+  in_pack = [usual("P1", 38), drained("P2", 39), usual("P3", 40)]
+  advice = "Take out  State\nP1        stationary\nP2        unsafe\nP3        stationary\n"
+  with_demo(() => {
+    expect run_repair_of(in_pack, [usual("S1", 45)])
+      == CommandResult { exit_code: 1, stdout: no_repair_heading + advice }
+  })
+}
+
+test "in a mixed pack, a module has to be too worn for every type" with scenarios {
+  vehicle = Acceptance { ..leaf.limits.vehicle, min_capacity_ah: 40 }
+  zoe = ModuleType { ..leaf, name: "zoe", limits: Limits { ..leaf.limits, vehicle } }
+  in_pack = [
+    usual("P1", 38),
+    usual("P2", 37),
+    Module { ..drained("P3", 41), type_name: "zoe" },
+    usual("P4", 35),
+  ]
+  advice = """
+    Take out  State
+    P3        unsafe
+    P4        stationary
+
+    The rest has 37 to 38 Ah, 1.5 to 1.5 mΩ and 3.85 to 3.85 V.
+
+    """
+
+  with_demo(() => {
+    write_workshop([leaf, zoe], in_pack, [])
+    expect run_command(repair_pack)
+      == CommandResult { exit_code: 1, stdout: no_repair_heading + advice }
   })
 }
 
