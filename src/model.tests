@@ -7,7 +7,7 @@ import ./bench { Cell, Module }
 import ./grading { Grade }
 import ./matching
 import ./repair
-import ./samples { leaf, type_allowing }
+import ./samples { leaf, leaf_module, type_allowing }
 import ./standards { AllowedSpread, ModuleType }
 import ./units { AmpHours, Capacity, Milliohms, Resistance, Temperature, Voltage, Volts }
 
@@ -391,6 +391,50 @@ test "plans agree on any readings at all" (first: Module, second: Module, third:
   pack: List<Module> = [Module { ..a, id: "P1" }, Module { ..b, id: "P2" }]
   workshop = Workshop { pack, stock: [Module { ..c, id: "S" }], named: [], max_swaps: 6 }
   expect workshop.library_answer() == workshop.model_answer()
+}
+
+// A pack whose modules are around the most worn that a vehicle-grade one could suit.
+fn draw_worn_pack(edit rng: random.Rng) -> List<Module> {
+  var pack = List<Module>()
+  for n in 0..=rng.below(5) {
+    capacity_ah = draw<Capacity>(edit rng, [38, 40.999, 41, 42.5, 44, 46], [42.499, 29])
+    resistance_mohm = draw<Resistance>(edit rng, [1.9, 2.1, 2.2, 2.5, 2.5001], [1.4, 2.6, 2.6001])
+    voltage_v = draw<Voltage>(edit rng, [3.8, 3.85], [2.1, 3.86])
+    var module = leaf_module("P{n}", capacity_ah, resistance_mohm, voltage_v)
+    if rng.below(4) == 0 { module.cells[rng.below(2)].resistance_mohm = 2.1 }
+    if rng.below(4) == 0 { module.temperature_c = 23.33 }
+    pack.push(module)
+  }
+
+  pack
+}
+
+// Whether vehicle-grade modules that are all alike can go in for just the modules that are named.
+fn can_buy_for(pack: [Module], named: [Text]) -> Bool {
+  for capacity_ah in [45] + pack.map(each => AmpHours.units(capacity(each))) {
+    for resistance_mohm in [2] + pack.flat_map(resistances).map(each => Milliohms.units(each)) {
+      for voltage_v in pack.map(each => each.cells[0].voltage_v) + [3.8] {
+        stock = named.map(id => leaf_module("for {id}", capacity_ah, resistance_mohm, voltage_v))
+        bought = Workshop { pack, stock, named, max_swaps: named.size }
+        if bought.library_answer() is :plan(_, _) { return true }
+      }
+    }
+  }
+
+  false
+}
+
+test "in a pack of one type, the advice can be followed by buying vehicle-grade modules" {
+  var rng = random.new(11), followed_count = 0
+  for _ in 0..500 {
+    pack = draw_worn_pack(edit rng)
+    workshop = Workshop { pack, stock: [], named: [], max_swaps: 6 }
+    :no_repair(taken_out) = workshop.library_answer() else continue
+    expect can_buy_for(pack, taken_out)
+    if taken_out.size < pack.size { followed_count += 1 }
+  }
+
+  expect followed_count > 100  // Otherwise it could pass just by taking everything out.
 }
 
 // Pastes each new record over the old one, as the technician did by hand, but never a passing one

@@ -11,8 +11,8 @@ import ./group { Group, Kind, Piece, Seat, is_even, swap_count }
 import ./matching
 import ./search
 import ./spelling
-import ./spread { Extremes, Spread }
-import ./standards { AllowedSpread }
+import ./spread { Extremes, Readings, Spread }
+import ./standards { AllowedSpread, Limits }
 import ./units { CorrectedCapacity }
 import ./windows { Span }
 
@@ -71,6 +71,10 @@ pub fn plan(pack: Batch, stock: Batch, named: [Text], max_swaps: Int) -> Plan fa
   }
 
   claim if fails NoPlan(why) { applies(why, pack.modules, stock.modules, named) }
+
+  // If there's no repair, the advice is about the modules that stay, and can be followed.
+  claim if fails NoPlan(why) and why is :no_repair(short) { is_good_advice(short, pack.modules) }
+
   claim if succeeds {
     not pack.modules.any(each => calls_for_retest(each, stock.modules, named))
       and named.all(id => is_listed(spelling.key(id), pack.modules))
@@ -317,4 +321,37 @@ spec fn applies(why: NoPlan, pack: [Graded], stock: [Graded], named: [Text]) -> 
       and every at, each in pack { may_stay(each, stock, named) or short.taken_out.has(at) }
       and not pack.any(each => calls_for_retest(each, stock, named))
   }
+}
+
+// It gives the readings of the modules that stay. If the whole pack has the same limits, as one of
+// a single type does, there are readings that would complete it.
+spec fn is_good_advice(short: Shortage, pack: [Graded]) -> Bool {
+  kept = kept_by(short.taken_out, pack)
+  rest = short.rest else return kept.is_empty()
+  rest.are_extremes_of(kept) and every first in pack {
+    if pack.all(each => each.limits == first.limits) {
+      any new: Readings { completes(new, rest, first.limits) }
+    }
+  }
+}
+
+spec fn kept_by(taken_out: [Size], pack: [Graded]) -> [Graded] {
+  range_list(0, pack.size).filter_map(at => if taken_out.has(at) { none } else { pack.get(at) })
+}
+
+// A module whose cells all read like this is safe and vehicle grade, and any number of them would
+// be within the allowed spread together with the rest.
+spec fn completes(new: Readings, rest: Extremes, limits: Limits) -> Bool {
+  all = [new, rest.lowest, rest.highest]
+  new.capacity_ah >= limits.vehicle.min_capacity_ah
+    and new.resistance_mohm <= limits.vehicle.max_cell_resistance_mohm
+    and new.resistance_mohm <= limits.safety.max_cell_resistance_mohm
+    and limits.safety.min_cell_voltage_v <= new.voltage_v <= limits.safety.max_cell_voltage_v
+    and all.all(a => all.all(b => are_close(a, b, limits.pack_spread)))
+}
+
+spec fn are_close(a: Readings, b: Readings, allowed: AllowedSpread) -> Bool {
+  a.capacity_ah - b.capacity_ah <= allowed.capacity_ah
+    and a.resistance_mohm - b.resistance_mohm <= allowed.resistance_mohm
+    and a.voltage_v - b.voltage_v <= allowed.voltage_v
 }
