@@ -28,6 +28,8 @@ None.
 14. A module that wasn't measured again keeps its record.
 15. New readings never clear a safety failure, and one that they show counts as the stock's.
 16. If just one of a module's old and new records is unsafe, the report says so.
+17. In a pack of one type, vehicle-grade modules with suitable readings could always complete the
+    rest that `repair` describes.
 
 ## Other rules
 - The safety measurements are each cell's resting voltage, which has a lowest and a highest limit,
@@ -47,9 +49,12 @@ None.
   modules, and then the fewest `stationary`. Then it goes by the most capacity, the least spread in
   capacity, the modules taken out being earliest in the pack, and the replacements, read down the
   table, being earliest in the stock.
-- If there's no plan, `repair` lists the unsafe and named modules, and as few others as leave the
-  rest within the allowed spread, whatever the stock and `--max-swaps` are. It chooses among them as
-  it does among repairs, judging only the rest.
+- If there's no plan, `repair` lists the unsafe and named modules, those that are too worn for every
+  type in the pack, and as few others as leave the rest within the allowed spread, whatever the stock
+  and `--max-swaps` are. It chooses among them as it does among repairs, judging only the rest.
+- A module is too worn for a type if its corrected capacity is more than the pack's allowed spread
+  under that type's vehicle minimum, or a cell's corrected resistance is more than that spread over
+  its vehicle maximum. It's listed with its usual state. A plan may leave such a module in.
 - If the pack and the stock both list a module, the pack's readings are used, unless those in stock
   fail on safety. Then nothing is offered while that module would stay in the pack, `repair` takes
   it out, and it's called unsafe when it's taken out. So a customer's modules need ids that the

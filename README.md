@@ -66,8 +66,8 @@ NOTES.md says which of several such plans is chosen.
     S2           47.515      2.835     0.2100   0.02000
 
 It gives the same warnings as `replace`. If a module that's neither unsafe nor named needs a retest,
-it says only that. If there's no plan, it lists what has to come out whatever goes in, and the
-readings that the modules you buy or charge have to suit:
+it says only that. If there's no plan, it lists what to take out, and the readings that the modules
+you buy or charge have to suit:
 
     $ out/battery repair demo/pack.json --stock demo/stock.json --limits demo/limits.json --max-swaps 0
     No repair is possible from this stock (swaps allowed: 0).
@@ -76,6 +76,12 @@ readings that the modules you buy or charge have to suit:
     P3        stationary
 
     The rest has 48.76 to 49.82 Ah, 1.4 to 1.54 mΩ and 3.84 to 3.86 V.
+
+It lists the unsafe and the named modules, those that are too worn for a vehicle-grade module of any
+type in the pack to match, and as few others as leave the rest within the spread. In a pack of one
+type, vehicle-grade modules with suitable readings can always complete that rest, though it may take
+a higher `--max-swaps`. **In a mixed pack, the advice may still be impossible to follow,** since the
+rest may only suit another type than the one that has to go in.
 
 A pack of 96 and a stock of 500 take up to a second or two, and about 4 s with readings that were
 made up to be slow. The time grows steeply with the stock: 2,000 usable modules can take 40 s.
@@ -215,7 +221,11 @@ In planning a repair:
 - The retests that are called for are exactly those of the modules that need one and are neither
   unsafe nor named.
 - If there's no repair, the modules that are said to come out include the unsafe and the named ones.
-  Which others do, and the readings of the rest, are only tested.
+  The readings that are given are the lowest and highest of the rest. Which others come out is only
+  tested.
+- If the pack is of one type, there are corrected readings within its safety and vehicle limits that
+  keep that rest within the allowed spread. That modules bought with such readings get a plan is only
+  tested.
 
 In the command:
 - Every module that's read from a file is graded. The whole pack is matched with the whole stock, and

@@ -226,6 +226,13 @@ pub spec fn is_even_on(axis: Axis, lineup: [Piece], allowed: AllowedSpread) -> B
   }
 }
 
+// None of its readings is further above the other's than is allowed.
+pub spec fn Piece.is_near(self, other: Piece, allowed: AllowedSpread) -> Bool {
+  @capacity - other.capacity <= allowed.capacity_ah.units
+    and @resistance.high - other.resistance.low <= allowed.resistance_mohm.units
+    and @voltage.high - other.voltage.low <= allowed.voltage_v.units
+}
+
 pub spec fn all_fit(lineup: [Piece], axis: Axis, floor: Units, allowed: AllowedSpread) -> Bool {
   lineup.all(piece => piece.span(axis).fits(floor, axis.width(allowed)))
 }

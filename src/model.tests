@@ -51,8 +51,12 @@ pub fn model_grade(module: Module) -> Grade {
 
 fn are_within(values: [Int], gap: Int) -> Bool { values.all(a => values.all(b => a - b <= gap)) }
 
+fn spread_for(type_name: Str) -> (Int, Int, Int) {
+  if type_name == "zoe" { (2500, 6000, 3000) } else { (4000, 5000, 5000) }
+}
+
 fn is_even_for(type_name: Str, pack: [Module]) -> Bool {
-  (ah, mohm, volts) = if type_name == "zoe" { (2500, 6000, 3000) } else { (4000, 5000, 5000) }
+  (ah, mohm, volts) = spread_for(type_name)
   are_within(pack.map(capacity), ah)
     and are_within(pack.flat_map(resistances), mohm)
     and are_within(pack.flat_map(each => each.cells.map(cell => cell.voltage_v.units)), volts)
@@ -189,6 +193,14 @@ fn Workshop.must_remove(self, module: Module) -> Bool {
   has_unsafe_record(module.id, @pack + @stock) or @named.has(module.id)
 }
 
+// Both types have the same vehicle limits, and the pack has to be within the spread of each.
+fn Workshop.is_too_worn(self, module: Module) -> Bool {
+  @pack.any(each => {
+    (ah, mohm, _) = spread_for(each.type_name)
+    capacity(module) < 45_000 - ah or resistances(module).any(cell => cell > 20_000 + mohm)
+  })
+}
+
 fn Workshop.can_replace(self, module: Module, spare: Module) -> Bool {
   model_grade(spare) == :vehicle
     and (spare.type_name, spare.cell_count) == (module.type_name, module.cell_count)
@@ -201,7 +213,8 @@ fn Workshop.best_way(self, refills: Bool) -> Way? {
   for slot, module in @pack {
     var next = List<Way>()
     for way in ways {
-      if not @must_remove(module) { next.push(Way { ..way, modules: way.modules + [module] }) }
+      may_stay = not @must_remove(module) and (refills or not @is_too_worn(module))
+      if may_stay { next.push(Way { ..way, modules: way.modules + [module] }) }
       taken_out = way.taken_out + [slot]
       if not refills { next.push(Way { ..way, taken_out }) }
       for at, spare in @stock {
@@ -407,6 +420,24 @@ fn draw_worn_pack(edit rng: random.Rng) -> List<Module> {
   }
 
   pack
+}
+
+test "plans and advice agree with the model in worn packs, of one type or two" {
+  var rng = random.new(12), no_repair_count = 0
+  for _ in 0..1000 {
+    var pack = draw_worn_pack(edit rng)
+    for edit module in pack { module.type_name = draw<Text>(edit rng, ["leaf"], ["zoe"]) }
+    if rng.below(4) == 0 {
+      for edit module in pack { module.type_name = "zoe" }
+    }
+
+    workshop = Workshop { pack, stock: [leaf_module("S1", 45, 2)], named: [], max_swaps: 6 }
+    expected = workshop.model_answer()
+    expect workshop.library_answer() == expected
+    if expected is :no_repair(_) { no_repair_count += 1 }
+  }
+
+  expect 300 < no_repair_count < 900
 }
 
 // Whether vehicle-grade modules that are all alike can go in for just the modules that are named.

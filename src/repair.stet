@@ -32,7 +32,7 @@ pub type NoPlan =
   | needs_retest(ids: List<Name>)
   | no_repair(Shortage)
 
-// What has to come out whatever goes in, and the readings that replacements would have to suit.
+// What to take out when there's no repair, and the readings that replacements would have to suit.
 pub data Shortage {
   taken_out: List<Size>,
   rest: Extremes?,  // This is none if no module is left.
@@ -101,7 +101,7 @@ pub fn plan(pack: Batch, stock: Batch, named: [Text], max_swaps: Int) -> Plan fa
   allowed = spread.allowed_in(pack.modules)
   lineup = search.find_repair(whole, allowed, max_swaps) else {
     proof bound_holds_for_repairs(whole, pack, stock, named, max_swaps + 1)
-    fail :no_repair(shortage(pack.modules, search.find_culprits(whole, allowed)))
+    fail :no_repair(find_shortage(pack.modules, forced))
   }
 
   proof bound_holds_for_repairs(whole, pack, stock, named, swap_count(lineup))
@@ -240,17 +240,51 @@ fn describe(take repaired: List<Graded>, pack: [Graded]) -> Plan {
   }
 }
 
-fn shortage(pack: [Graded], taken_out: [Size]) -> Shortage {
-  proved require every at, each in pack { taken_out.has(at) or each.is_known_safe() }
+// Takes out the modules that are forced out or too worn, and as few others as leave the rest even.
+fn find_shortage(pack: [Graded], forced: [Bool]) -> Shortage {
+  proved require forced.size == pack.size and not pack.is_empty()
+  proved require every at, each in pack { forced[at] or each.is_known_safe() }
 
-  claim result.taken_out == taken_out
+  claim result.taken_out.all(at => at < pack.size) and is_good_advice(result, pack)
+  claim every at, each in pack {
+    if forced[at] or is_too_worn(each, pack) { result.taken_out.has(at) }
+  }
+
+  leaving = List.filled_by(pack.size, at => forced[at] or is_too_worn(pack[at], pack))
+  whole = Group { seats: seats_of(pack, leaving), spares: [] }
+  taken_out = search.find_culprits(whole, spread.allowed_in(pack))
 
   var rest = List<Graded>()
   for at, each in pack {
+    invariant rest
+      == range_list(0, at).filter_map(i => if taken_out.has(i) { none } else { pack.get(i) })
+    invariant rest.all(kept => any i in 0..at { not taken_out.has(i) and pack[i] == kept })
+
     if not taken_out.has(at) { rest.push(each) }
   }
 
-  Shortage { taken_out, rest: spread.extremes(rest) }
+  proof rest_is_even(rest, taken_out, whole, pack)
+  extremes = spread.extremes(rest)
+  if extremes is some(found) {
+    proof rest_can_be_completed(found, rest, pack)
+  }
+
+  Shortage { taken_out, rest: extremes }
+}
+
+// Whether no vehicle-grade module, of any type in the pack, could be within the spread of this one.
+fn is_too_worn(graded: Graded, pack: [Graded]) -> Bool {
+  proved require not pack.is_empty()
+
+  readings = graded.corrected else return false
+  allowed = spread.allowed_in(pack)
+  pack.all(each => {
+    needed = each.limits.vehicle
+    needed.min_capacity_ah - readings.capacity_ah > allowed.capacity_ah
+      or readings.resistances_mohm.any(
+        cell => cell - needed.max_cell_resistance_mohm > allowed.resistance_mohm
+      )
+  })
 }
 
 // The rest of this file states the rules for the claims on `plan`.

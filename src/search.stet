@@ -148,22 +148,27 @@ pub fn find_culprits(whole: Group, allowed: AllowedSpread) -> List<Size> {
     if seat.holder is none { result.has(at) }
   }
 
+  claim leaves_even(result, whole, allowed)
+
   pack = Group { ..whole, spares: [] }
   var best = rank(Group { ..pack, seats: pack.seats.map(seat => seat.vacated()) }, [])
   for resistance in pack.floors(:resistance, allowed) {
     invariant has_the_vacancies(best.taken_out, whole)
+      and leaves_even(best.taken_out, whole, allowed)
 
     by_resistance = pack.within(:resistance, resistance, allowed)
     if by_resistance.vacancy_count() > best.cost.swaps { continue }
 
     for voltage in by_resistance.floors(:voltage, allowed) {
       invariant has_the_vacancies(best.taken_out, whole)
+        and leaves_even(best.taken_out, whole, allowed)
 
       by_voltage = by_resistance.within(:voltage, voltage, allowed)
       if by_voltage.vacancy_count() > best.cost.swaps { continue }
 
       for capacity in by_voltage.floors(:capacity, allowed) {
         invariant has_the_vacancies(best.taken_out, whole)
+          and leaves_even(best.taken_out, whole, allowed)
 
         rest = by_voltage.within(:capacity, capacity, allowed)
         found = rank(rest, rest.holders())
@@ -224,5 +229,15 @@ spec fn window_to_beat(best: Group?, max_swaps: Int) -> Int {
 spec fn has_the_vacancies(taken_out: [Size], whole: Group) -> Bool {
   taken_out.all(at => at < whole.seats.size) and every at, seat in whole.seats {
     if seat.holder is none { taken_out.has(at) }
+  }
+}
+
+pub spec fn leaves_even(taken_out: [Size], whole: Group, allowed: AllowedSpread) -> Bool {
+  every i, first in whole.seats {
+    every j, second in whole.seats {
+      taken_out.has(i)
+        or taken_out.has(j)
+        or (first.holder is some(a) and second.holder is some(b) and a.is_near(b, allowed))
+    }
   }
 }
