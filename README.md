@@ -83,8 +83,8 @@ type, vehicle-grade modules with suitable readings can always complete that rest
 a higher `--max-swaps`. **In a mixed pack, the advice may still be impossible to follow,** since the
 rest may only suit another type than the one that has to go in.
 
-A pack of 96 and a stock of 500 take up to a second or two, and about 4 s with readings that were
-made up to be slow. The time grows steeply with the stock: 2,000 usable modules can take 40 s.
+With a stock of 3,000, a pack of 96 that needs a few swaps takes well under a second. If most of the
+pack has to come out, or the readings were made up to be slow, it can take a few seconds.
 
 If you've charged or warmed some of the stock and measured it again, give `replace` or `repair` the
 bench's file with `--remeasured FILE`. It's a list of modules, like the stock. Each record is used
@@ -273,6 +273,8 @@ position to replace is in the pack, that the number of swaps isn't negative, and
 - That battery.stet passes its calls on to the proved code.
 - A stock of 20,000 modules for `grade` and `replace`, and a pack of 96 with a stock of 500 for
   `repair`, through the built program, also with the whole stock measured again.
+- That `repair` takes 10 s at most with a stock of 3,000, for several kinds of stock and pack. It's
+  only proved that the search for a repair ends.
 
 Grades and offers are also compared with a separate, plain model, both in the library and as the
 command prints them for packs and stocks of mixed types, and for modules that are listed in both.

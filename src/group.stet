@@ -48,7 +48,23 @@ pub fn Axis.width(self, allowed: AllowedSpread) -> Units {
   }
 }
 
+// The lowest and the highest of these modules' readings on an axis.
+pub fn extent(pieces: [Piece], axis: Axis) -> Span {
+  proved require not pieces.is_empty()
+
+  claim pieces.all(piece => piece.span(axis).is_between(result.low, result.high))
+  claim pieces.any(piece => piece.span(axis).low == result.low)
+  claim pieces.any(piece => piece.span(axis).high == result.high)
+
+  Span {
+    low: pieces.map(piece => piece.span(axis).low).min() else never,
+    high: pieces.map(piece => piece.span(axis).high).max() else never,
+  }
+}
+
 pub fn Group.holders(self) -> List<Piece> { @seats.filter_map(seat => seat.holder) }
+
+pub fn Group.pieces(self) -> List<Piece> { @holders() + @spares }
 
 pub fn Group.vacancy_count(self) -> Int { @seats.count(seat => seat.holder is none) }
 
@@ -119,24 +135,7 @@ pub fn Group.line_up(self) -> List<Piece> {
 
 // Where it's worth putting a window on this axis, from low to high.
 pub fn Group.floors(self, axis: Axis, allowed: AllowedSpread) -> List<Units> {
-  claim every lineup: List<Piece> {
-    if @admits(lineup) and not lineup.is_empty() and is_even_on(axis, lineup, allowed) {
-      any floor in result { all_fit(lineup, axis, floor, allowed) }
-    }
-  }
-
-  spans = (@holders() + @spares).map(piece => piece.span(axis))
-  found = windows.floors(spans, axis.width(allowed))
-  prove every piece in @holders() + @spares { spans.has(piece.span(axis)) }
-  prove every lineup: List<Piece> {
-    if @admits(lineup) and not lineup.is_empty() and is_even_on(axis, lineup, allowed) {
-      any floor in found { all_fit(lineup, axis, floor, allowed) }
-    }
-  } by {
-    even_lineup_has_a_floor(lineup, axis, allowed, spans, found)
-  }
-
-  found
+  windows.floors(@pieces().map(piece => piece.span(axis)), axis.width(allowed))
 }
 
 // Leaves out the modules that don't fit in a window.
@@ -144,18 +143,52 @@ pub fn Group.within(self, axis: Axis, floor: Units, allowed: AllowedSpread) -> G
   proved require @is_well_formed()
 
   claim result.is_well_formed() and result.seats.size == @seats.size
-  claim result.narrows(self, axis, allowed)
-  claim every lineup: List<Piece> {
-    result.admits(lineup) == (@admits(lineup) and all_fit(lineup, axis, floor, allowed))
+  claim every at, seat in result.seats {
+    if seat.holder is some(held) {
+      @seats[at].holder == held and held.span(axis).fits(floor, axis.width(allowed))
+    }
   }
 
+  @between(axis, floor, floor + axis.width(allowed))
+}
+
+// Returns the modules that are low on an axis, and those that are high. The two overlap by just
+// enough that any pack that's within the allowed spread is in one of them.
+pub fn Group.split(self, axis: Axis, allowed: AllowedSpread) -> [Group; 2] {
+  proved require @is_well_formed() and not is_even_on(axis, @pieces(), allowed)
+
+  claim every half in result { half.is_well_formed() and half.narrows(self) }
+  claim every half in result { half.size() < @size() }
+  claim every lineup: List<Piece> {
+    if @admits(lineup) and is_even(lineup, allowed) { result.any(half => half.admits(lineup)) }
+  }
+
+  Span { low, high } = extent(@pieces(), axis)
   width = axis.width(allowed)
+  middle = low + (high - low - width - 1) / 2
+  [@between(axis, low, middle + width), @between(axis, middle + 1, high)]
+}
+
+// Leaves out the modules that have a reading outside these two.
+fn Group.between(self, axis: Axis, low: Int, high: Int) -> Group {
+  proved require @is_well_formed()
+
+  claim result.is_well_formed() and result.seats.size == @seats.size
+  claim if @pieces().any(piece => not piece.span(axis).is_between(low, high)) {
+    result.size() < @size()
+  }
+
+  claim every lineup: List<Piece> {
+    result.admits(lineup)
+      == (@admits(lineup) and lineup.all(piece => piece.span(axis).is_between(low, high)))
+  }
+
   seats = @seats.map(seat => {
-    stays = seat.holder is some(piece) and piece.span(axis).fits(floor, width)
+    stays = seat.holder is some(piece) and piece.span(axis).is_between(low, high)
     if stays { seat } else { seat.vacated() }
   })
 
-  Group { seats, spares: @spares.filter(piece => piece.span(axis).fits(floor, width)) }
+  Group { seats, spares: @spares.filter(piece => piece.span(axis).is_between(low, high)) }
 }
 
 // Leaves out the spares that don't pass a test.
@@ -192,6 +225,8 @@ pub spec fn Group.is_well_formed(self) -> Bool {
     and @spares.all(spare => spare.in_stock and spare.kind < @seats.size)
     and @spares.all_distinct(spare => spare.at)
 }
+
+pub spec fn Group.size(self) -> Int { @seats.count(seat => seat.holder is not none) + @spares.size }
 
 // Whether this pack can be made from the group, however far it spreads.
 pub spec fn Group.admits(self, lineup: [Piece]) -> Bool {
@@ -233,14 +268,10 @@ pub spec fn Piece.is_near(self, other: Piece, allowed: AllowedSpread) -> Bool {
     and @voltage.high - other.voltage.low <= allowed.voltage_v.units
 }
 
-pub spec fn all_fit(lineup: [Piece], axis: Axis, floor: Units, allowed: AllowedSpread) -> Bool {
-  lineup.all(piece => piece.span(axis).fits(floor, axis.width(allowed)))
-}
-
-// Any pack that's made from this group can be made from the wider one, and is even on this axis.
-pub spec fn Group.narrows(self, wider: Group, axis: Axis, allowed: AllowedSpread) -> Bool {
+// Any pack that's made from this group can be made from the wider one.
+pub spec fn Group.narrows(self, wider: Group) -> Bool {
   every lineup: List<Piece> {
-    if @admits(lineup) { wider.admits(lineup) and is_even_on(axis, lineup, allowed) }
+    if @admits(lineup) { wider.admits(lineup) }
   }
 }
 

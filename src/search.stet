@@ -1,14 +1,14 @@
 // Chooses which modules come out of a pack, and which go in.
 //
-// Modules are within the allowed spread just when they fit in one window on each of the three axes.
-// So the search tries windows, and not sets of modules, of which there are far too many. Once the
-// windows are chosen, it never pays to take out a module that's inside them.
+// It's quick to find the best pack that a group of modules can make if the spread is ignored, and
+// no repair from that group can be better. If that pack spreads too far, the group is split in two.
+// So the search only goes on with the few groups that could beat the best repair so far.
 
 must not panic
 
 import ./group {
-  Group, Piece, can_fill, is_even, swap_count, vacancies_bound_swaps, vacancies_need_spares,
-  windows_cover,
+  Axis, Group, Piece, can_fill, extent, is_even, is_even_on, swap_count, vacancies_bound_swaps,
+  vacancies_need_spares,
 }
 import ./standards { AllowedSpread }
 
@@ -41,80 +41,98 @@ pub fn find_repair(whole: Group, allowed: AllowedSpread, max_swaps: Int) -> List
     whole.needs_at_least(max_swaps + 1, allowed)
   }
 
+  claim terminates
+
   var best: Choice? = none
-  resistances = whole.floors(:resistance, allowed)
-  for i, resistance in resistances {
-    invariant is_sound(best, whole, allowed, max_swaps)
-    invariant every done in resistances[..i] {
-      whole.within(:resistance, done, allowed).needs_at_least(to_beat(best, max_swaps), allowed)
+  proof vacancies_bound_swaps(whole, allowed)
+  var pending = choose_from([whole], max_swaps)
+  while not pending.is_empty() {
+    invariant pending.all(each => each.is_sound(whole, max_swaps))
+    invariant if best is some(found) {
+      found.is_sound(whole, max_swaps) and is_even(found.lineup, allowed)
     }
 
-    by_resistance = whole.within(:resistance, resistance, allowed)
-    proof vacancies_bound_swaps(by_resistance, allowed)
-    if not can_repair(by_resistance, best?.rank.cost.swaps else max_swaps) { continue }
-
-    spec bar = to_beat(best, max_swaps)
-    voltages = by_resistance.floors(:voltage, allowed)
-    for j, voltage in voltages {
-      invariant is_sound(best, whole, allowed, max_swaps) and to_beat(best, max_swaps) <= bar
-      invariant every done in voltages[..j] {
-        by_resistance.within(:voltage, done, allowed)
-          .needs_at_least(to_beat(best, max_swaps), allowed)
+    invariant every lineup: List<Piece> {
+      if whole.admits(lineup)
+          and is_even(lineup, allowed)
+          and swap_count(lineup) < to_beat(best, max_swaps) {
+        pending.any(each => each.group.admits(lineup))
       }
-
-      by_voltage = by_resistance.within(:voltage, voltage, allowed)
-      limit = best?.rank.cost.swaps else max_swaps
-      chosen = find_capacity_window(by_voltage, allowed, limit) else continue
-      lineup = line_up_best(chosen)
-      found = Choice { lineup, rank: rank(chosen, lineup) }
-      prove is_sound(found, whole, allowed, max_swaps)
-      if best is not some(other) or found.rank < other.rank { best = found }
     }
 
-    proof windows_cover(by_resistance, :voltage, allowed, to_beat(best, max_swaps))
+    decreases pending.sum(each => most_steps(each.group.size()))
+
+    choice = pending.pop() else never
+    proof vacancies_bound_swaps(choice.group, allowed)
+    if best is some(other) and other.rank <= choice.rank { continue }
+
+    if find_uneven_axis(choice, allowed) is some(axis) {
+      halves = choice.group.split(axis, allowed)
+      proof vacancies_bound_swaps(halves[0], allowed)
+      proof vacancies_bound_swaps(halves[1], allowed)
+      pending += choose_from(halves, max_swaps)
+    } else {
+      best = choice
+    }
   }
 
-  // No window has a repair with fewer swaps, and every repair is in some window.
-  proof windows_cover(whole, :resistance, allowed, to_beat(best, max_swaps))
   best?.lineup
 }
 
-data Choice { lineup: List<Piece>, rank: Rank }
+// The best pack that a group can make, however far it spreads.
+data Choice { group: Group, lineup: List<Piece>, rank: Rank }
 
-fn can_repair(group: Group, max_swaps: Int) -> Bool {
-  proved require group.is_well_formed()
+// Returns a choice for each group that can fill the pack within `max_swaps`, with the best one
+// last, so that it's tried first.
+fn choose_from(groups: [Group], max_swaps: Int) -> List<Choice> {
+  proved require groups.all(group => group.is_well_formed())
 
-  group.vacancy_count() <= max_swaps and group.has_enough_spares()
-}
-
-// Returns the highest of the cheapest windows that a repair can be made from. A repair that's only
-// in a lower one has less capacity, so the others needn't be lined up.
-fn find_capacity_window(group: Group, allowed: AllowedSpread, max_swaps: Int) -> Group? {
-  proved require group.is_well_formed() and not group.seats.is_empty()
-
-  claim if result is some(found) { is_usable(found, group, allowed, max_swaps) }
-  claim group.needs_at_least(window_to_beat(result, max_swaps), allowed)
-
-  proof vacancies_bound_swaps(group, allowed)
-  if not can_repair(group, max_swaps) { return none }
-
-  var best: Group? = none
-  capacities = group.floors(:capacity, allowed)
-  for i, floor in reverse capacities {
-    invariant if best is some(other) { is_usable(other, group, allowed, max_swaps) }
-    invariant every done in capacities[i..] {
-      group.within(:capacity, done, allowed)
-        .needs_at_least(window_to_beat(best, max_swaps), allowed)
-    }
-
-    found = group.within(:capacity, floor, allowed)
-    proof vacancies_bound_swaps(found, allowed)
-    if not can_repair(found, max_swaps) { continue }
-    if best is not some(other) or cost(found) < cost(other) { best = found }
+  claim result.sum(each => most_steps(each.group.size()))
+    <= groups.sum(each => most_steps(each.size()))
+  claim every choice in result {
+    groups.has(choice.group) and choice.is_sound(choice.group, max_swaps)
   }
 
-  proof windows_cover(group, :capacity, allowed, window_to_beat(best, max_swaps))
-  best
+  claim every group in groups {
+    if group.vacancy_count() <= max_swaps and can_fill(group.seats, group.spares) {
+      result.any(each => each.group == group)
+    }
+  }
+
+  var choices = List<Choice>()
+  for at, group in groups {
+    invariant choices.sum(each => most_steps(each.group.size()))
+      <= groups[..at].sum(each => most_steps(each.size()))
+    invariant every done in groups[..at] {
+      if done.vacancy_count() <= max_swaps and can_fill(done.seats, done.spares) {
+        choices.any(each => each.group == done)
+      }
+    }
+
+    if group.vacancy_count() > max_swaps or not group.has_enough_spares() { continue }
+    lineup = line_up_best(group)
+    choices.push(Choice { rank: rank(group, lineup), group, lineup })
+  }
+
+  choices.sort_with((a, b) => b.rank < a.rank)
+  choices
+}
+
+// Of the axes on which the lineup spreads too far, returns the one on which its group is the most
+// uneven. Always taking the first would split that finely before the others had ruled anything out.
+fn find_uneven_axis(choice: Choice, allowed: AllowedSpread) -> Axis? {
+  proved require choice.group.admits(choice.lineup) and not choice.lineup.is_empty()
+
+  claim if result is some(axis) {
+    not is_even_on(axis, choice.group.pieces(), allowed)
+  } else {
+    is_even(choice.lineup, allowed)
+  }
+
+  pieces = choice.group.pieces()
+  Axis.all
+    .filter(axis => extent(choice.lineup, axis).size() > axis.width(allowed))
+    .max_by(axis => F64(extent(pieces, axis).size()) / F64(axis.width(allowed) + 1))
 }
 
 // Fills the vacant seats for the most capacity, then the least spread in it, and then from the
@@ -139,7 +157,9 @@ fn line_up_best(group: Group) -> List<Piece> {
 }
 
 // Returns the positions of the vacant seats, and of as few others as leave the rest within the
-// allowed spread, whatever could go in.
+// allowed spread, whatever could go in. Modules are within it just when they fit in one window on
+// each of the three axes, so this tries windows, and not sets of modules, of which there are far
+// too many.
 pub fn find_culprits(whole: Group, allowed: AllowedSpread) -> List<Size> {
   proved require whole.is_well_formed()
 
@@ -172,6 +192,8 @@ pub fn find_culprits(whole: Group, allowed: AllowedSpread) -> List<Size> {
 
         rest = by_voltage.within(:capacity, capacity, allowed)
         found = rank(rest, rest.holders())
+        prove has_the_vacancies(found.taken_out, whole)
+        prove leaves_even(found.taken_out, whole, allowed)
         if found < best { best = found }
       }
     }
@@ -202,19 +224,13 @@ fn cost(chosen: Group) -> Cost {
 
 // The rest of this file has terms for the proofs above.
 
-spec fn is_sound(best: Choice?, whole: Group, allowed: AllowedSpread, max_swaps: Int) -> Bool {
-  best is not some(choice)
-    or (whole.admits(choice.lineup)
-      and is_even(choice.lineup, allowed)
-      and swap_count(choice.lineup) == choice.rank.cost.swaps
-      and choice.rank.cost.swaps <= max_swaps)
-}
-
-spec fn is_usable(window: Group, group: Group, allowed: AllowedSpread, max_swaps: Int) -> Bool {
-  window.is_well_formed()
-    and window.narrows(group, :capacity, allowed)
-    and can_fill(window.seats, window.spares)
-    and window.vacancy_count() <= max_swaps
+spec fn Choice.is_sound(self, whole: Group, max_swaps: Int) -> Bool {
+  @group.is_well_formed()
+    and @group.narrows(whole)
+    and @group.admits(@lineup)
+    and swap_count(@lineup) == @group.vacancy_count()
+    and @rank.cost.swaps == @group.vacancy_count()
+    and @rank.cost.swaps <= max_swaps
 }
 
 // The search would have to have found any repair that takes fewer swaps than this.
@@ -222,8 +238,12 @@ spec fn to_beat(best: Choice?, max_swaps: Int) -> Int {
   if best is some(choice) { choice.rank.cost.swaps } else { max_swaps + 1 }
 }
 
-spec fn window_to_beat(best: Group?, max_swaps: Int) -> Int {
-  if best is some(window) { window.vacancy_count() } else { max_swaps + 1 }
+// A group of this many modules takes one step, and then those of two smaller groups.
+spec fn most_steps(size: Int) -> Int {
+  claim result >= 1
+  claim every smaller in 0..size { 2 * most_steps(smaller) < result }
+
+  if size <= 0 { 1 } else { 1 + 2 * most_steps(size - 1) }
 }
 
 spec fn has_the_vacancies(taken_out: [Size], whole: Group) -> Bool {

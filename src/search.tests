@@ -81,6 +81,18 @@ test "a sound module comes out if that lets a replacement fit, but only within t
   expect repaired(pack, [piece(51), piece(52)], max_swaps: 1) is none
 }
 
+test "a spare whose own cells spread too far isn't used, however good it is" {
+  too_wide = Piece { ..piece(54), voltage: Span { low: 0, high: 5 } }
+  expect repaired([none], [too_wide, piece(50)]) == "S1"
+  expect repaired([none], [too_wide]) is none
+}
+
+test "two spares that are just the allowed spread apart are found, wherever the split falls" {
+  low = each(-12..=8)
+  stock = [piece(50, -20), piece(50, low), piece(50, low + 4), piece(50, 20)]
+  expect repaired([none, none], stock) == "S1 S2"
+}
+
 test "a seat only takes a spare of its own kind" {
   pack: List<Piece?> = [none, Piece { ..piece(10), kind: 1 }]
   expect repaired(pack, [Piece { ..piece(50), kind: 1 }, piece(50)]) == "S1 S0"

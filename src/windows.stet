@@ -9,9 +9,11 @@ pub type Units = Int where -10_000_000_000_000 <= it <= 10_000_000_000_000
 // The lowest and the highest of one module's readings.
 pub data Span { low: Units, high: Units }
 
-pub fn Span.fits(self, floor: Units, width: Units) -> Bool {
-  floor <= @low and @high <= floor + width
-}
+pub fn Span.size(self) -> Int { @high - @low }
+
+pub fn Span.is_between(self, low: Int, high: Int) -> Bool { low <= @low and @high <= high }
+
+pub fn Span.fits(self, floor: Units, width: Units) -> Bool { @is_between(floor, floor + width) }
 
 // Returns the floors of the fullest windows, from low to high. Whatever fits together in any window
 // fits in one of these. If there are k of them, each leaves out at least k - 1 of the spans, so

@@ -1,5 +1,5 @@
 #!/bin/sh
-# Plans for a pack of 96 and a stock of 500, with readings that give the search the most to try.
+# Plans for a pack of 96 and a stock of 500, with readings that give the search a lot to try.
 set -eu
 
 limits=$(dirname "$0")/../demo/limits.json
@@ -14,7 +14,7 @@ modules() {
   } END { print "]" }'
 }
 
-# It takes a few seconds. The limit leaves room for a slow and busy machine.
+# It takes under a second. The limit leaves room for a slow and busy machine.
 expect_report() {
   swaps=$1 expected_code=$2 code=0
   shift 2

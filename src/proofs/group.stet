@@ -38,41 +38,6 @@ pub proof fn count_at_most<A: Exact, B: Exact>(
   claim xs.count(f) <= ys.count(g)
 }
 
-proof fn even_lineup_has_a_floor(
-  lineup: [Piece],
-  axis: Axis,
-  allowed: AllowedSpread,
-  spans: [Span],
-  floors: [Units],
-) {
-  require not lineup.is_empty() and is_even_on(axis, lineup, allowed)
-  require lineup.all(piece => spans.has(piece.span(axis)))
-  require every floor: Units {
-    if spans.any(span => span.fits(floor, axis.width(allowed))) {
-      any other in floors {
-        windows.holds_as_much(other, floor, spans, axis.width(allowed))
-      }
-    }
-  }
-
-  claim any floor in floors { all_fit(lineup, axis, floor, allowed) }
-
-  if lineup.min_by(piece => piece.span(axis).low) is some(lowest) {
-    prove all_fit(lineup, axis, lowest.span(axis).low, allowed)
-    prove spans.any(span => span.fits(lowest.span(axis).low, axis.width(allowed)))
-  }
-}
-
-// A bound that holds in each of the windows on an axis holds for the whole group.
-pub proof fn windows_cover(group: Group, axis: Axis, allowed: AllowedSpread, swaps: Int) {
-  require group.is_well_formed() and not group.seats.is_empty()
-  require every floor in group.floors(axis, allowed) {
-    group.within(axis, floor, allowed).needs_at_least(swaps, allowed)
-  }
-
-  claim group.needs_at_least(swaps, allowed)
-}
-
 pub proof fn vacancies_bound_swaps(group: Group, allowed: AllowedSpread) {
   claim group.needs_at_least(group.vacancy_count(), allowed)
   claim if not can_fill(group.seats, group.spares) {
