@@ -32,6 +32,15 @@ expect_text out 'Swaps: 1'
 expect_exit 2 "$PROGRAM" grade missing --limits "$demo/limits.json"
 expect_text err 'no such file or folder'
 
+# In Latin-1, Ø is one byte that isn't UTF-8. What's left of HØ1 without it is another module's id.
+sed 's/"P1"/"H1"/; s/"P2"/"HØ1"/' "$demo/pack.json" > pack.json
+for command in replace repair; do
+  expect_exit 2 "$PROGRAM" $command pack.json --module "$(printf 'H\3301')" \
+    --stock "$demo/stock.json" --limits "$demo/limits.json"
+  expect_text err UTF-8
+  [ ! -s out ] || { echo "expected no report, but got: $(cat out)"; exit 1; }
+done
+
 # A report that can't be written mustn't pass for a whole one, or for "nothing to offer".
 without_output() { "$@" >&-; }
 
