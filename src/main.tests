@@ -1279,6 +1279,21 @@ test "--module finds an id however the pack spells it" with scenarios {
   })
 }
 
+test "--module is refused if its bytes aren't UTF-8, whichever they are" with scenarios {
+  command = each(replace_in_pack, repair_pack)
+  message = "--module: must be UTF-8 (see --help)"
+  with_demo(() => {
+    var rng = random.new(13)
+    for _ in 0..100 {
+      var id = copy "P3".bytes
+      at = rng.below(3)
+      for _ in 0..=rng.below(3) { id.insert(at, u8(0x80 + rng.below(0x80))) }
+      arguments = "{command} --module '{system.decode_file_name(id)}'"
+      if id.utf8() is none { expect_refusal(arguments, message) }
+    }
+  })
+}
+
 test "a refusal begins with the file that needs mending" with scenarios {
   (arguments, file, contents) = each(
     ("grade stock --limits limits", "stock", stock),

@@ -1,6 +1,7 @@
 // Names that read the same have to be treated as the same, wherever they're compared.
 
 import random
+import system
 import unicode
 import ./batch
 import ./matching
@@ -62,6 +63,12 @@ test "a letter of any alphabet is the same in upper and lower case" {
 
     // I is the capital of i, so it can't stand for the Turkish ı too.
     expect (key("{letter}") == key(unicode.upper("{letter}"))) == (letter != 'ı')
+  }
+}
+
+test "no byte that couldn't be read is dropped from an id, which would make it another one" {
+  for byte in 0x80..=0xff {
+    expect key(system.decode_file_name(['H', u8(byte), '1'])) != key("H1")
   }
 }
 
