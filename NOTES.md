@@ -30,6 +30,7 @@ None.
 16. If just one of a module's old and new records is unsafe, the report says so.
 17. In a pack of one type, vehicle-grade modules with suitable readings could always complete the
     rest that `repair` describes.
+18. `--module` only ever picks the module that was named.
 
 ## Other rules
 - The safety measurements are each cell's resting voltage, which has a lowest and a highest limit,

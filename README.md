@@ -116,7 +116,8 @@ taken as typed, however good it looks. So 475 Ah, typed for 47.5, is graded `veh
 Ids that differ only in upper and lower case, such as `Å1` and `å1`, are one module: in a file,
 between the pack and the stock, and for `--module`. So are those that differ only in the ways that
 NOTES.md lists, such as a space at the end. No other typo is caught. `Å1` and `A1` are two modules, so
-a failed record of one doesn't stop the other from being offered.
+a failed record of one doesn't stop the other from being offered. An id that's given to `--module` has
+to be UTF-8, like the files, or it's refused.
 
 The limits, as in demo/limits.json, have an entry for each type of module. A reading that's right on
 a limit passes.
@@ -261,6 +262,7 @@ position to replace is in the pack, that the number of swaps isn't negative, and
 ## What's only tested
 - Reading the files, and refusing a missing or unknown field or a number with too many places.
 - Which spellings of an id count as the same one. The proofs take that from `spelling.key`.
+- That an id that isn't UTF-8 is refused.
 - The text of the reports and the errors, and that a name can't put control characters in them.
 - That a report has the warnings that were found, in pack order, and the right "allowed" figures.
 - That a report begins with the conflicts that were found, once each and in the stock's order.

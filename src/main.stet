@@ -30,15 +30,30 @@ data Replacing {
   limits: cli.File,       // the correction table and limits for each type of module
   stock: cli.File,        // the modules to choose from
   remeasured: cli.File?,  // new readings for some of the stock
-  module: Text?,          // the module to take out, if not the pack's worst
+  module: ModuleId?,      // the module to take out, if not the pack's worst
 }
 
 data Repairing {
   limits: cli.File,  // the correction table and limits for each type of module
   stock: cli.File,  // the modules to choose from
   remeasured: cli.File?,  // new readings for some of the stock
-  modules: List<Text>,  // a module that has to come out, besides the unsafe ones
+  modules: List<ModuleId>,  // a module that has to come out, besides the unsafe ones
   max_swaps: SwapCount = repair.default_max_swaps,  // the most swaps allowed
+}
+
+// An id just as it was typed. In an argument, the bytes that aren't UTF-8 have been escaped.
+data ModuleId { typed: Text }
+
+ModuleId is Shown {
+  fn text(self) -> Text { @typed }
+}
+
+ModuleId is FromText {
+  misfit = "must be UTF-8"
+
+  fn read(text: Str) -> ModuleId? {
+    ModuleId { typed: try system.raw_name_bytes(text).into_text() }
+  }
 }
 
 type SwapCount = Int where it >= 0, "must be at least 0"
@@ -189,7 +204,8 @@ fn run_replace(file: cli.File, options: Replacing) -> Outcome {
   pack = read_and_grade(file, types, options.limits)
   (stock, disputed) = read_stock(pack, options.stock, options.remeasured, types, options.limits)
   slot = if options.module is some(id) {
-    pack.modules.find_where(each => each.key == spelling.key(id)) else fail not_in_pack(file, id)
+    pack.modules.find_where(each => each.key == spelling.key(id.typed))
+      else fail not_in_pack(file, id.typed)
   } else {
     matching.find_worst(pack.modules, stock) else fail empty_pack(file)
   }
@@ -215,7 +231,7 @@ fn run_repair(file: cli.File, options: Repairing) -> Outcome {
   claim before repair.plan(whole_pack, whole_stock, named, max_swaps) {
     read_and_grade(file, _, _) returned whole_pack
       and is_whole_stock(whole_stock, options.stock, options.remeasured)
-      and named == options.modules
+      and named == options.modules.map(id => id.typed)
       and max_swaps == options.max_swaps
   }
 
@@ -230,7 +246,8 @@ fn run_repair(file: cli.File, options: Repairing) -> Outcome {
   types = read_json<List<ModuleType>>(options.limits)
   pack = read_and_grade(file, types, options.limits)
   (stock, disputed) = read_stock(pack, options.stock, options.remeasured, types, options.limits)
-  plan = repair.plan(pack, stock, options.modules, options.max_swaps) catch why {
+  named_ids = options.modules.map(id => id.typed)
+  plan = repair.plan(pack, stock, named_ids, options.max_swaps) catch why {
     text = match why {
       :not_in_pack(id) => fail not_in_pack(file, id)
       :empty_pack => fail empty_pack(file)

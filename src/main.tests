@@ -1,5 +1,6 @@
 // These tests run the real main on a simulated machine.
 
+import printf
 import random
 import server/scenarios { CommandResult, read_file, run_command, start_command, write_file }
 import ./model {
@@ -1281,7 +1282,7 @@ test "--module finds an id however the pack spells it" with scenarios {
 
 test "--module is refused if its bytes aren't UTF-8, whichever they are" with scenarios {
   command = each(replace_in_pack, repair_pack)
-  message = "--module: must be UTF-8 (see --help)"
+  message = "--module must be UTF-8 (see --help)"
   with_demo(() => {
     var rng = random.new(13)
     for _ in 0..100 {
@@ -1290,6 +1291,19 @@ test "--module is refused if its bytes aren't UTF-8, whichever they are" with sc
       for _ in 0..=rng.below(3) { id.insert(at, u8(0x80 + rng.below(0x80))) }
       arguments = "{command} --module '{system.decode_file_name(id)}'"
       if id.utf8() is none { expect_refusal(arguments, message) }
+    }
+  })
+}
+
+test "--module tells apart ids that differ by one character, even one that's used as an escape"
+    with scenarios {
+  ids: List<Text> = ["H1", "HØ1", "H\u{fffd}1", "H\u{10fed8}1"]
+  with_demo(() => {
+    write_workshop([leaf], ids.map(id => leaf_module(id)), [leaf_module("S1")])
+    for id in ids {
+      named = "--module '{system.decode_file_name(id)}'"
+      printed = printf.replace_control_chars(id)
+      expect run_command("{replace_in_pack} {named}").stdout.starts_with("Replacing {printed} (")
     }
   })
 }

@@ -15,4 +15,9 @@ pub fn key(name: Str) -> Text {
   unicode.words(folded).join(" ")
 }
 
-fn is_invisible(c: Char) -> Bool { unicode.is_default_ignorable(c) or c.is_unsafe_to_print() }
+fn is_invisible(c: Char) -> Bool {
+  unicode.is_default_ignorable(c) or (c.is_unsafe_to_print() and not is_escaped_byte(c))
+}
+
+// In an argument or a file's name, these stand for bytes that aren't UTF-8, such as Ø in Latin-1.
+fn is_escaped_byte(c: Char) -> Bool { c is '\u{10fe80}'..='\u{10feff}' }
