@@ -250,7 +250,14 @@ fn find_shortage(pack: [Graded], forced: [Bool]) -> Shortage {
     if forced[at] or is_too_worn(each, pack) { result.taken_out.has(at) }
   }
 
-  leaving = List.filled_by(pack.size, at => forced[at] or is_too_worn(pack[at], pack))
+  var leaving = List<Bool>()
+  for at, each in pack {
+    invariant leaving.size == at
+    invariant every i in 0..at { leaving[i] == (forced[i] or is_too_worn(pack[i], pack)) }
+
+    leaving.push(forced[at] or is_too_worn(each, pack))
+  }
+
   whole = Group { seats: seats_of(pack, leaving), spares: [] }
   taken_out = search.find_culprits(whole, spread.allowed_in(pack))
 
