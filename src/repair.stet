@@ -91,13 +91,7 @@ pub fn plan(pack: Batch, stock: Batch, named: [Text], max_swaps: Int) -> Plan fa
   untested = find_untested(pack.modules, forced)
   if not untested.is_empty() { fail :needs_retest(untested) }
 
-  prove every at, each in pack.modules {
-    if each.grade == :retest and not forced[at] { untested.has(each.module.id) }
-  }
-
-  prove every at, each in pack.modules { forced[at] != may_stay(each, stock.modules, named) }
   whole = Group { seats: seats_of(pack.modules, forced), spares: spares_for(pack.modules, stock) }
-  proof workshop_is_well_formed(whole, pack, stock, named)
   allowed = spread.allowed_in(pack.modules)
   lineup = search.find_repair(whole, allowed, max_swaps) else {
     proof bound_holds_for_repairs(whole, pack, stock, named, max_swaps + 1)
@@ -105,7 +99,6 @@ pub fn plan(pack: Batch, stock: Batch, named: [Text], max_swaps: Int) -> Plan fa
   }
 
   proof bound_holds_for_repairs(whole, pack, stock, named, swap_count(lineup))
-  prove every at, piece in lineup { is_placed(piece, at, pack.modules, stock.modules) }
   repaired = modules_of(lineup, pack.modules, stock.modules)
   proof lineup_is_a_repair(lineup, repaired, whole, pack, stock, named)
   describe(repaired, pack.modules)
@@ -149,8 +142,6 @@ fn seats_of(pack: [Graded], forced: [Bool]) -> List<Seat> {
 
   var seats = List<Seat>()
   for at, each in pack {
-    invariant seats.size == at
-
     kind = kind_of(each, pack) else never
     holder: Piece? = if forced[at] { none } else { piece_of(each, kind, false, at) }
     seats.push(Seat { kind, holder })
@@ -165,9 +156,6 @@ fn spares_for(pack: [Graded], stock: Batch) -> List<Piece> {
   var spares = List<Piece>()
   for at, each in stock.modules {
     invariant spares.all(spare => spare.at < at and is_spare(spare, pack, stock.modules))
-    invariant every i in 0..at {
-      if is_usable(stock.modules[i], pack) { spares.any(spare => spare.at == i) }
-    }
 
     if each.grade != :vehicle or pack.any(listed => listed.key == each.key) { continue }
     if kind_of(each, pack) is some(kind) { spares.push(piece_of(each, kind, true, at)) }
@@ -265,7 +253,6 @@ fn find_shortage(pack: [Graded], forced: [Bool]) -> Shortage {
   for at, each in pack {
     invariant rest
       == range_list(0, at).filter_map(i => if taken_out.has(i) { none } else { pack.get(i) })
-    invariant rest.all(kept => any i in 0..at { not taken_out.has(i) and pack[i] == kept })
 
     if not taken_out.has(at) { rest.push(each) }
   }

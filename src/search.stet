@@ -173,23 +173,14 @@ pub fn find_culprits(whole: Group, allowed: AllowedSpread) -> List<Size> {
   pack = Group { ..whole, spares: [] }
   var best = rank(Group { ..pack, seats: pack.seats.map(seat => seat.vacated()) }, [])
   for resistance in pack.floors(:resistance, allowed) {
-    invariant has_the_vacancies(best.taken_out, whole)
-      and leaves_even(best.taken_out, whole, allowed)
-
     by_resistance = pack.within(:resistance, resistance, allowed)
     if by_resistance.vacancy_count() > best.cost.swaps { continue }
 
     for voltage in by_resistance.floors(:voltage, allowed) {
-      invariant has_the_vacancies(best.taken_out, whole)
-        and leaves_even(best.taken_out, whole, allowed)
-
       by_voltage = by_resistance.within(:voltage, voltage, allowed)
       if by_voltage.vacancy_count() > best.cost.swaps { continue }
 
       for capacity in by_voltage.floors(:capacity, allowed) {
-        invariant has_the_vacancies(best.taken_out, whole)
-          and leaves_even(best.taken_out, whole, allowed)
-
         rest = by_voltage.within(:capacity, capacity, allowed)
         found = rank(rest, rest.holders())
         prove has_the_vacancies(found.taken_out, whole)

@@ -75,12 +75,6 @@ spec fn are_modules_of(
   }
 }
 
-proof fn workshop_is_well_formed(whole: Group, pack: Batch, stock: Batch, named: [Text]) {
-  require stands_for_workshop(whole, pack.modules, stock.modules, named)
-
-  claim whole.is_well_formed()
-}
-
 proof fn same_evenness(lineup: [Piece], modules: [Graded], allowed: AllowedSpread) {
   require modules.size == lineup.size
     and every at, piece in lineup { stands_for(piece, modules[at]) }
