@@ -41,6 +41,14 @@ modules s 20000 50 1 > remeasured.json
 "$PROGRAM" replace pack.json --stock stock.json --remeasured remeasured.json --limits "$limits" > out
 expect_lines 20000 '^s'
 
+# If all of it is now unsafe, each module gets its warning.
+sed 's/3\.85/2.1/g' remeasured.json > drained.json
+for command in replace repair; do
+  "$PROGRAM" $command pack.json --stock stock.json --remeasured drained.json --limits "$limits" \
+    > out || [ $? = 1 ]
+  expect_lines 20000 '^Warning: s.* is unsafe by its new readings'
+done
+
 # A second record of a module is found even at the far end of the stock.
 sed 's/"S19999"/"S19998"/' stock.json > repeated.json
 code=0
