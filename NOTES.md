@@ -45,7 +45,7 @@ None.
 - The modules that stay in the pack needn't be vehicle grade, since a customer's pack may be evenly
   worn. But nothing is offered while one of them is unsafe or needs a retest.
 - `repair` calls for a retest of each module that needs one and is neither unsafe nor named, and then
-  prints nothing else.
+  prints nothing else, apart from the warnings that begin every report.
 - Of the repairs with the fewest swaps, `repair` chooses the one that leaves in the fewest `recycle`
   modules, and then the fewest `stationary`. Then it goes by the most capacity, the least spread in
   capacity, the modules taken out being earliest in the pack, and the replacements, read down the

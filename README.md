@@ -46,7 +46,7 @@ one if the pack's file or the stock shows any. The offers that leave the most ca
 and among those the closest in capacity.
 
 A module that's safe but graded `recycle` may stay in the pack. The report warns of each one, below
-its first line, and the offers and the exit code are the same as without it:
+its heading, and the offers and the exit code are the same as without it:
 
     Warning: P1 would stay in the pack, and it's graded recycle.
 
@@ -66,8 +66,8 @@ NOTES.md says which of several such plans is chosen.
     S2           47.515      2.835     0.2100   0.02000
 
 It gives the same warnings as `replace`. If a module that's neither unsafe nor named needs a retest,
-it says only that. If there's no plan, it lists what to take out, and the readings that the modules
-you buy or charge have to suit:
+it says that and plans nothing. If there's no plan, it lists what to take out, and the readings that
+the modules you buy or charge have to suit:
 
     $ out/battery repair demo/pack.json --stock demo/stock.json --limits demo/limits.json --max-swaps 0
     No repair is possible from this stock (swaps allowed: 0).
@@ -185,8 +185,8 @@ In applying new readings:
   ids. The first such id is given.
 
 In finding conflicts:
-- A module is found to be unsafe by its new readings, or to have them ignored, if and only if that's
-  so. Its id is spelled as in the unsafe record.
+- A module's old and new records are found to disagree on safety if and only if just one of them is
+  unsafe. The conflict says which, and spells the id as that record does.
 - A module is found to have two grades if and only if the pack's record and the stock's, after any new
   readings, get those grades and neither is unsafe. Its id is spelled as in the stock's.
 
