@@ -1,4 +1,4 @@
-import ./samples { leaf, leaf_module }
+import ./samples { leaf, leaf_module, zoe_module }
 import ./standards { Acceptance, Limits }
 
 test "each module is graded by the limits of its own type" {
@@ -51,11 +51,12 @@ fn expect_applied(stock: [Module], remeasured: [Module], expected: [Module]) {
 
 test "a new record is used whole and in the old one's place, whether it's better or worse" {
   stock = [leaf_module("Å1", 40), leaf_module("B"), leaf_module("C")]
-  better = Module { ..leaf_module("å1 "), type_name: "zoe" }
-  worse = each(leaf_module("C", 20), leaf_module("c", voltage_v: 2.1), Module {
-    ..leaf_module("C"),
-    temperature_c: -4,
-  })
+  better = zoe_module("å1 ")
+  worse = each(
+    leaf_module("C", 20),
+    leaf_module("c", voltage_v: 2.1),
+    leaf_module("C", temperature_c: -4),
+  )
 
   expect_applied(stock, [worse, better], [better, stock[1], worse])
   expect_applied(stock, [better, worse], [better, stock[1], worse])
@@ -76,10 +77,12 @@ test "new readings don't clear a safety failure" {
   )
 
   // There's one for each grade.
-  not_failed = each(leaf_module("a"), leaf_module("a", 40), leaf_module("a", 20), Module {
-    ..leaf_module("a"),
-    temperature_c: -4,
-  })
+  not_failed = each(
+    leaf_module("a"),
+    leaf_module("a", 40),
+    leaf_module("a", 20),
+    leaf_module("a", temperature_c: -4),
+  )
 
   expect_applied([failed], [not_failed], [failed])
 }

@@ -22,8 +22,8 @@ test "so does resistance" {
 }
 
 test "so does the number of weak cells" {
-  one = Module { ..leaf_module(), cells: [cell(), cell(1.5)] }
-  two = Module { ..leaf_module(), cells: [cell(voltage_v: 3.7), cell(1.5)] }
+  one = Module { ..leaf_module(), cells: [cell(1), cell(1.5)] }
+  two = Module { ..leaf_module(), cells: [cell(1, 3.7), cell(1.5, 3.8)] }
   expect_grade(one, :stationary, [:too_many_weak_cells])
   expect_grade(two, :recycle, [:too_many_weak_cells])
   expect grade(one, leaf).weak_cells == [1]
@@ -46,7 +46,7 @@ test "a voltage on a safety limit is safe" {
 }
 
 test "cold readings are corrected before they're judged" {
-  cold = Module { ..leaf_module(capacity_ah: 36, resistance_mohm: 4), temperature_c: 0 }
+  cold = leaf_module(capacity_ah: 36, resistance_mohm: 4, temperature_c: 0)
   expect_grade(cold, :vehicle)
   expect grade(cold, leaf).corrected == Corrected { capacity_ah: 45, resistances_mohm: [2, 2] }
 }

@@ -7,10 +7,10 @@ import ./model {
   ModelOffer, draw_module, draw_workshop, model_choices, model_grade, model_offers, model_state,
   model_types, model_remeasured, draw_remeasured, model_warnings,
 }
-import ./samples { cell, leaf, leaf_module, type_allowing }
+import ./samples { cell, drained, leaf, leaf_module, type_allowing, with_cells, zoe_module }
 import ./spelling { draw_spelling }
 import ./standards { Acceptance, AllowedSpread, Limits }
-import ./units { AmpHours, Capacity, Resistance, Temperature, Voltage }
+import ./units { AmpHours, Capacity }
 
 const limits: Str = embed "../demo/limits.json"
 const stock: Str = embed "../demo/stock.json"
@@ -115,19 +115,15 @@ fn write_workshop(types: List<ModuleType>, in_pack: List<Module>, in_stock: List
   write_file("stock", json.encode(in_stock))
 }
 
-fn zoe_module(id: Text, capacity_ah: Capacity) -> Module {
-  Module { ..leaf_module(id, capacity_ah), type_name: "zoe", cell_count: 1, cells: [cell()] }
-}
-
 test "in a mixed pack, the module that's taken out sets the type and the cells" with scenarios {
   zoe = type_allowing("zoe", AllowedSpread { ..leaf.limits.pack_spread, capacity_ah: 6 })
-  in_pack = [leaf_module("P1", 50), zoe_module("P2", 46), leaf_module("P3", 49)]
+  in_pack = [leaf_module("P1", 50), zoe_module("P2", 46, cell_count: 1), leaf_module("P3", 49)]
   in_stock = [
     leaf_module("L1", 50),
-    zoe_module("Z1", 53),
+    zoe_module("Z1", 53, cell_count: 1),
     leaf_module("L2", 51),
-    zoe_module("Z2", 53.001),
-    Module { ..leaf_module("Z3", 50), type_name: "zoe" },
+    zoe_module("Z2", 53.001, cell_count: 1),
+    zoe_module("Z3", 50),
   ]
 
   for_zoe = """
@@ -172,8 +168,8 @@ test "a mixed pack is held to the lowest of each limit that its types have" with
     type_allowing("egolf", AllowedSpread { capacity_ah: 1, resistance_mohm: 0.1, voltage_v: 0.01 }),
   ]
 
-  in_pack = [leaf_module("P1", 36), zoe_module("P2", 47), leaf_module("P3", 48)]
-  in_stock = [leaf_module("S1", 49), leaf_module("S2", 49.001), leaf_module("S3", 48, 1.35)]
+  in_pack = [leaf_module("P1", 36), zoe_module("P2", 47, cell_count: 1), leaf_module("P3", 48)]
+  in_stock = [leaf_module("S1", 49), leaf_module("S2", 49.001), leaf_module("S3", 48, 1.85)]
   offered = """
     Replacing P1 (leaf, 2 cells, stationary)
 
@@ -269,7 +265,7 @@ test "of two with unsafe records in stock, the first in the pack is taken out" w
 // A safe module of four cells, of which this many are weak.
 fn with_weak_cells(id: Text, capacity_ah: Capacity, weak_count: Int) -> Module {
   cells = List.filled_by(4, n => cell(if n < weak_count { 1.55 } else { 1.2 }))
-  Module { ..leaf_module(id, capacity_ah), cell_count: 4, cells }
+  with_cells(id, capacity_ah, cells)
 }
 
 test "each module graded recycle that would stay in the pack gets a warning" with scenarios {
@@ -444,28 +440,20 @@ fn run_repair_of(
   run_command("{repair_pack} {options}")
 }
 
-// A module of the ticket's cases, whose cells are all alike.
-fn usual(
-  id: Text,
-  capacity_ah: Capacity,
-  resistance_mohm: Resistance = 1.5,
-  voltage_v: Voltage = 3.85,
-  temperature_c: Temperature = 25,
-  type_name: Text = "leaf",
-  cell_count: Int = 2,
-) -> Module {
-  cells = List.filled(cell_count, cell(resistance_mohm, voltage_v))
-  Module { id, type_name, cell_count, temperature_c, capacity_ah, cells }
-}
-
 test "a plan has replacements that suit each other" with scenarios {
-  in_pack = [usual("P1", 49), usual("P2", 36), usual("P3", 48.5), usual("P4", 38), usual("P5", 50)]
+  in_pack = [
+    leaf_module("P1", 49),
+    leaf_module("P2", 36),
+    leaf_module("P3", 48.5),
+    leaf_module("P4", 38),
+    leaf_module("P5", 50),
+  ]
   in_stock = [
-    usual("S1", 49, voltage_v: 3.81),
-    usual("S2", 49.5, voltage_v: 3.89),
-    usual("S3", 45, 2.1, 3.86, temperature_c: 10),
-    usual("S4", 58),
-    Module { ..usual("S5", 49), cells: [cell(1.5, 3.85), cell(1.9, 3.85)] },
+    leaf_module("S1", 49, voltage_v: 3.81),
+    leaf_module("S2", 49.5, voltage_v: 3.89),
+    leaf_module("S3", 45, 2.1, 3.86, temperature_c: 10),
+    leaf_module("S4", 58),
+    with_cells("S5", 49, [cell(1.5), cell(1.9)]),
   ]
 
   expected = """
@@ -487,24 +475,21 @@ test "a plan has replacements that suit each other" with scenarios {
 
 test "a plan takes out the unsafe and the named, and warns of what stays" with scenarios {
   in_pack = [
-    Module {
-      ..usual("P1", 47, cell_count: 3),
-      cells: [cell(1.5, 3.85), cell(1.9, 3.85), cell(1.9, 3.85)],
-    },
-    Module { ..usual("P2", 47), cells: [cell(1.5, 3.85), cell(1.5, 2.1)] },
-    usual("P3", 47),
-    usual("Å4", 47, temperature_c: -4),
-    usual("P5", 48),
+    with_cells("P1", 47, [cell(1.5), cell(1.9), cell(1.9)]),
+    drained("P2", 47),
+    leaf_module("P3", 47),
+    leaf_module("Å4", 47, temperature_c: -4),
+    leaf_module("P5", 48),
   ]
 
   in_stock = [
-    usual("p3", 47, voltage_v: 2.5),
-    usual("P5", 48),
-    usual("S1", 47),
-    usual("S2", 48),
-    usual("S3", 47),
-    usual("S4", 47, temperature_c: 30),
-    usual("S5", 46),
+    leaf_module("p3", 47, voltage_v: 2.5),
+    leaf_module("P5", 48),
+    leaf_module("S1", 47),
+    leaf_module("S2", 48),
+    leaf_module("S3", 47),
+    leaf_module("S4", 47, temperature_c: 30),
+    leaf_module("S5", 46),
   ]
 
   expected = """
@@ -530,13 +515,13 @@ test "a plan takes out the unsafe and the named, and warns of what stays" with s
 
 test "a sound module comes out to suit the stock, if enough swaps are allowed" with scenarios {
   in_pack = [
-    usual("P1", 46),
-    Module { ..usual("P2", 48), cells: [cell(1.4, 3.84), cell(1.54, 3.86)] },
-    usual("P3", 36),
-    usual("P4", 49),
+    leaf_module("P1", 46),
+    with_cells("P2", 48, [cell(1.4, 3.84), cell(1.54, 3.86)]),
+    leaf_module("P3", 36),
+    leaf_module("P4", 49),
   ]
 
-  in_stock = [usual("S1", 51), usual("S2", 50.5), usual("S3", 47, voltage_v: 3.7)]
+  in_stock = [leaf_module("S1", 51), leaf_module("S2", 50.5), leaf_module("S3", 47, voltage_v: 3.7)]
   planned = """
     Swaps: 2
 
@@ -578,39 +563,45 @@ test "an evenly worn pack needs no swaps" with scenarios {
     """
 
   with_demo(() => {
-    expect run_repair_of([usual("P1", 29), usual("P2", 31), usual("P3", 33)], [], "--max-swaps 0")
-      == CommandResult { stdout: expected }
+    expect run_repair_of(
+      [leaf_module("P1", 29), leaf_module("P2", 31), leaf_module("P3", 33)],
+      [],
+      "--max-swaps 0",
+    ) == CommandResult { stdout: expected }
   })
 }
 
 test "only the retests are printed if any are called for" with scenarios {
   in_pack = [
-    usual("P1", 47, temperature_c: -4),
-    usual("P2", 47, voltage_v: 2.1, temperature_c: -4),
-    usual("P3", 47),
-    usual("P4", 47, temperature_c: 26),
+    leaf_module("P1", 47, temperature_c: -4),
+    leaf_module("P2", 47, voltage_v: 2.1, temperature_c: -4),
+    leaf_module("P3", 47),
+    leaf_module("P4", 47, temperature_c: 26),
   ]
 
   with_demo(() => {
-    expect run_repair_of(in_pack, [usual("S1", 47), usual("S2", 47), usual("S3", 47)])
-      == CommandResult { exit_code: 1, stdout: "P1 needs a retest.\nP4 needs a retest.\n" }
+    expect run_repair_of(in_pack, [
+      leaf_module("S1", 47),
+      leaf_module("S2", 47),
+      leaf_module("S3", 47),
+    ]) == CommandResult { exit_code: 1, stdout: "P1 needs a retest.\nP4 needs a retest.\n" }
   })
 }
 
 test "in a mixed pack, each replacement matches its own module" with scenarios {
   in_pack = [
-    usual("P1", 47),
-    usual("P2", 35, type_name: "zoe"),
-    usual("P3", 36, cell_count: 4),
-    usual("P4", 37),
+    leaf_module("P1", 47),
+    zoe_module("P2", 35),
+    leaf_module("P3", 36, cell_count: 4),
+    leaf_module("P4", 37),
   ]
 
   in_stock = [
-    usual("S1", 49.001, cell_count: 4),
-    usual("S2", 48),
-    usual("S3", 49, cell_count: 4),
-    usual("S4", 47, type_name: "zoe", cell_count: 4),
-    usual("S5", 47.5, type_name: "zoe"),
+    leaf_module("S1", 49.001, cell_count: 4),
+    leaf_module("S2", 48),
+    leaf_module("S3", 49, cell_count: 4),
+    zoe_module("S4", 47, cell_count: 4),
+    zoe_module("S5", 47.5),
   ]
 
   expected = """
@@ -632,8 +623,8 @@ test "in a mixed pack, each replacement matches its own module" with scenarios {
 }
 
 test "a stationary module comes out, though another swap would leave more capacity" with scenarios {
-  in_pack = [usual("P1", 46), usual("P2", 48, 1.8), usual("P3", 48, 2.1)]
-  in_stock = [usual("S1", 49, 1.8), usual("S2", 47.5, 1.9), usual("S3", 48, 1.8)]
+  in_pack = [leaf_module("P1", 46), leaf_module("P2", 48, 1.8), leaf_module("P3", 48, 2.1)]
+  in_stock = [leaf_module("S1", 49, 1.8), leaf_module("S2", 47.5, 1.9), leaf_module("S3", 48, 1.8)]
   expected = """
     Swaps: 1
 
@@ -651,8 +642,8 @@ test "a stationary module comes out, though another swap would leave more capaci
 }
 
 test "six swaps are allowed unless another number is given" with scenarios {
-  in_pack = List.filled_by(7, n => usual("P{n}", 50, voltage_v: 2))
-  in_stock = List.filled_by(7, n => usual("S{n}", 50))
+  in_pack = List.filled_by(7, n => leaf_module("P{n}", 50, voltage_v: 2))
+  in_stock = List.filled_by(7, n => leaf_module("S{n}", 50))
   with_demo(() => {
     expect run_repair_of(in_pack[..6], in_stock).stdout.starts_with("Swaps: 6\n")
     expect run_repair_of(in_pack, in_stock).stdout
@@ -668,7 +659,7 @@ test "the rest's readings are given even if they're equal, but not if there's no
     with scenarios {
   start = "No repair is possible from this stock (swaps allowed: 6).\n\nTake out  State\n"
     + "P1        unsafe\n"
-  rest = "\nThe rest has 50 to 50 Ah, 1 to 1 mΩ and 3.8 to 3.8 V.\n"
+  rest = "\nThe rest has 50 to 50 Ah, 1.5 to 1.5 mΩ and 3.85 to 3.85 V.\n"
   in_pack = [leaf_module("P1", voltage_v: 2), leaf_module("P2")]
   with_demo(() => {
     expect run_repair_of(in_pack, []) == CommandResult { exit_code: 1, stdout: start + rest }
@@ -681,7 +672,13 @@ const no_repair_heading = "No repair is possible from this stock (swaps allowed:
 
 test "with no plan, modules that are too worn to match come out, and a good one stays"
     with scenarios {
-  in_pack = [usual("P1", 38), usual("P2", 38), usual("P3", 38), usual("P4", 46), drained("P5", 40)]
+  in_pack = [
+    leaf_module("P1", 38),
+    leaf_module("P2", 38),
+    leaf_module("P3", 38),
+    leaf_module("P4", 46),
+    drained("P5", 40),
+  ]
   advice = """
     Take out  State
     P1        stationary
@@ -701,10 +698,10 @@ test "with no plan, modules that are too worn to match come out, and a good one 
 
 test "a module that's just the allowed spread from vehicle grade isn't too worn" with scenarios {
   in_pack = [
-    usual("P1", 41, 2.5),
-    usual("P2", 40.999, 2.4),
-    Module { ..usual("P3", 43), cells: [cell(2.4, 3.85), cell(2.5001, 3.85)] },
-    usual("P4", 44, 2.2),
+    leaf_module("P1", 41, 2.5),
+    leaf_module("P2", 40.999, 2.4),
+    with_cells("P3", 43, [cell(2.4), cell(2.5001)]),
+    leaf_module("P4", 44, 2.2),
     drained("P5", 44),
   ]
 
@@ -725,10 +722,10 @@ test "a module that's just the allowed spread from vehicle grade isn't too worn"
 }
 
 test "if all are too worn, there's no rest" with scenarios {
-  in_pack = [usual("P1", 38), drained("P2", 39), usual("P3", 40)]
+  in_pack = [leaf_module("P1", 38), drained("P2", 39), leaf_module("P3", 40)]
   advice = "Take out  State\nP1        stationary\nP2        unsafe\nP3        stationary\n"
   with_demo(() => {
-    expect run_repair_of(in_pack, [usual("S1", 45)])
+    expect run_repair_of(in_pack, [leaf_module("S1", 45)])
       == CommandResult { exit_code: 1, stdout: no_repair_heading + advice }
   })
 }
@@ -737,10 +734,10 @@ test "in a mixed pack, a module has to be too worn for every type" with scenario
   vehicle = Acceptance { ..leaf.limits.vehicle, min_capacity_ah: 40 }
   zoe = ModuleType { ..leaf, name: "zoe", limits: Limits { ..leaf.limits, vehicle } }
   in_pack = [
-    usual("P1", 38),
-    usual("P2", 37),
+    leaf_module("P1", 38),
+    leaf_module("P2", 37),
     Module { ..drained("P3", 41), type_name: "zoe" },
-    usual("P4", 35),
+    leaf_module("P4", 35),
   ]
   advice = """
     Take out  State
@@ -797,12 +794,12 @@ fn run_remeasured(command: Str, records: List<Module>) -> CommandResult {
   run_command("{command} --remeasured new")
 }
 
-const one_worn: List<Module> = [usual("P1", 48), usual("P2", 36), usual("P3", 49)]
+const one_worn: List<Module> = [leaf_module("P1", 48), leaf_module("P2", 36), leaf_module("P3", 49)]
 
 const at_storage_charge: List<Module> = [
-  usual("S1", 48, voltage_v: 3.7),
-  usual("S2", 48, voltage_v: 3.7),
-  usual("S3", 50, voltage_v: 3.7),
+  leaf_module("S1", 48, voltage_v: 3.7),
+  leaf_module("S2", 48, voltage_v: 3.7),
+  leaf_module("S3", 50, voltage_v: 3.7),
 ]
 
 test "a module is offered once it's charged and measured again, and no file changes"
@@ -821,7 +818,7 @@ test "a module is offered once it's charged and measured again, and no file chan
 
   with_demo(() => {
     write_usual_workshop(one_worn, at_storage_charge)
-    charged = [usual("S2", 48.5, 1.6, 3.86)]
+    charged = [leaf_module("S2", 48.5, 1.6, 3.86)]
     expect run_remeasured(replace_in_pack, charged) == CommandResult { stdout: expected }
     expect read_file("stock") == json.encode(at_storage_charge)
     expect read_file("new") == json.encode(charged.list())
@@ -831,10 +828,10 @@ test "a module is offered once it's charged and measured again, and no file chan
 test "new records are used in the stock's order and their own spelling, even if they're worse"
     with scenarios {
   in_stock = [
-    usual("S1", 44, temperature_c: -4),
-    usual("S2", 49),
-    usual("Å3", 49, voltage_v: 3.7),
-    usual("S4", 47),
+    leaf_module("S1", 44, temperature_c: -4),
+    leaf_module("S2", 49),
+    leaf_module("Å3", 49, voltage_v: 3.7),
+    leaf_module("S4", 47),
   ]
 
   expected = """
@@ -852,8 +849,11 @@ test "new records are used in the stock's order and their own spelling, even if 
 
   with_demo(() => {
     write_usual_workshop(one_worn, in_stock)
-    expect run_remeasured(replace_in_pack, [usual("å3", 49), usual("S2", 40), usual("S1", 49)])
-      == CommandResult { stdout: expected }
+    expect run_remeasured(replace_in_pack, [
+      leaf_module("å3", 49),
+      leaf_module("S2", 40),
+      leaf_module("S1", 49),
+    ]) == CommandResult { stdout: expected }
   })
 }
 
@@ -881,9 +881,9 @@ test "a plan uses the new readings, and an empty list changes nothing" with scen
 
     """
 
-  charged = [usual("S3", 50, voltage_v: 3.84), usual("S1", 48, voltage_v: 3.87)]
+  charged = [leaf_module("S3", 50, voltage_v: 3.84), leaf_module("S1", 48, voltage_v: 3.87)]
   with_demo(() => {
-    write_usual_workshop(one_worn + [usual("P4", 38)], at_storage_charge)
+    write_usual_workshop(one_worn + [leaf_module("P4", 38)], at_storage_charge)
     expect run_remeasured(repair_pack, []) == CommandResult { exit_code: 1, stdout: refused }
     expect run_remeasured(repair_pack, charged) == CommandResult { stdout: planned }
   })
@@ -894,11 +894,11 @@ test "a module that failed on safety isn't put in or left in, however well it re
   command = each(replace_in_pack, "{replace_in_pack} --module P2", repair_pack)
   id = each("S1", "P1")
   with_demo(() => {
-    write_usual_workshop(one_worn, [usual(id, 48, voltage_v: 2.1)])
+    write_usual_workshop(one_worn, [leaf_module(id, 48, voltage_v: 2.1)])
     without = run_command(command)
     expect without.exit_code == 1
     warning = "Warning: {id} is unsafe in the stock file, so its new readings are ignored.\n\n"
-    expect run_remeasured(command, [usual(id.lower_ascii(), 48)])
+    expect run_remeasured(command, [leaf_module(id.lower_ascii(), 48)])
       == CommandResult { ..without, stdout: warning + without.stdout }
   })
 }
@@ -907,15 +907,10 @@ test "a safety failure in the new readings counts against the pack's module" wit
   expected = "Warning: p1 is unsafe by its new readings. Copy them into the stock file.\n\n"
     + "Replacing P1 (leaf, 2 cells, unsafe by the stock's readings)\n"
   with_demo(() => {
-    write_usual_workshop(one_worn, [usual("P1", 48)])
-    expect run_remeasured(replace_in_pack, [usual("p1", 48, voltage_v: 2.1)]).stdout
+    write_usual_workshop(one_worn, [leaf_module("P1", 48)])
+    expect run_remeasured(replace_in_pack, [leaf_module("p1", 48, voltage_v: 2.1)]).stdout
       .starts_with(expected)
   })
-}
-
-// One of its two cells has been drained too far.
-fn drained(id: Text, capacity_ah: Capacity) -> Module {
-  Module { ..usual(id, capacity_ah), cells: [cell(1.5, 3.85), cell(1.5, 2.1)] }
 }
 
 test "a safety failure that's only in the new readings gets a warning" with scenarios {
@@ -933,14 +928,14 @@ test "a safety failure that's only in the new readings gets a warning" with scen
     """
 
   with_demo(() => {
-    write_usual_workshop(one_worn, [usual("S1", 49), usual("S2", 47)])
+    write_usual_workshop(one_worn, [leaf_module("S1", 49), leaf_module("S2", 47)])
     expect run_remeasured(repair_pack, [drained("S1", 49)]) == CommandResult { stdout: expected }
   })
 }
 
 test "warnings on safety are in the stock's order, and spelled as in the record that's used"
     with scenarios {
-  in_stock = [drained("S1", 49), usual("S2", 49), drained("S3", 49), usual("S4", 48)]
+  in_stock = [drained("S1", 49), leaf_module("S2", 49), drained("S3", 49), leaf_module("S4", 48)]
   expected = """
     Warning: S1 is unsafe in the stock file, so its new readings are ignored.
     Warning: s2 is unsafe by its new readings. Copy them into the stock file.
@@ -959,14 +954,22 @@ test "warnings on safety are in the stock's order, and spelled as in the record 
 
   with_demo(() => {
     write_usual_workshop(one_worn, in_stock)
-    expect run_remeasured(replace_in_pack, [drained("S3", 48), usual("s2", 49, 6), usual("s1", 49)])
-      == CommandResult { stdout: expected }
+    expect run_remeasured(replace_in_pack, [
+      drained("S3", 48),
+      leaf_module("s2", 49, 6),
+      leaf_module("s1", 49),
+    ]) == CommandResult { stdout: expected }
   })
 }
 
 test "a module that gets another grade in the stock, after new readings, gets a warning"
     with scenarios {
-  in_stock = [usual("P1", 48), drained("P2", 36), usual("P3", 40), usual("S1", 49)]
+  in_stock = [
+    leaf_module("P1", 48),
+    drained("P2", 36),
+    leaf_module("P3", 40),
+    leaf_module("S1", 49),
+  ]
   expected = """
     Warning: P1 is graded vehicle in the pack, but recycle in the stock.
 
@@ -982,13 +985,13 @@ test "a module that gets another grade in the stock, after new readings, gets a 
 
   with_demo(() => {
     write_usual_workshop(one_worn, in_stock)
-    expect run_remeasured(repair_pack, [usual("P1", 20), usual("P3", 46)])
+    expect run_remeasured(repair_pack, [leaf_module("P1", 20), leaf_module("P3", 46)])
       == CommandResult { stdout: expected }
   })
 }
 
 test "it gets one without new readings too, in the stock's order and spelling" with scenarios {
-  in_pack = [usual("P1", 48), usual("P2", 44, temperature_c: -4), usual("P3", 49)]
+  in_pack = [leaf_module("P1", 48), leaf_module("P2", 44, temperature_c: -4), leaf_module("P3", 49)]
   expected = """
     Warning: p3 is graded vehicle in the pack, but retest in the stock.
     Warning: P2 is graded retest in the pack, but vehicle in the stock.
@@ -998,7 +1001,7 @@ test "it gets one without new readings too, in the stock's order and spelling" w
     """
 
   with_demo(() => {
-    expect run_repair_of(in_pack, [usual("p3", 49, temperature_c: 30), usual("P2", 48)])
+    expect run_repair_of(in_pack, [leaf_module("p3", 49, temperature_c: 30), leaf_module("P2", 48)])
       == CommandResult { exit_code: 1, stdout: expected }
   })
 }
@@ -1006,15 +1009,18 @@ test "it gets one without new readings too, in the stock's order and spelling" w
 test "new readings that can't be used are refused, and the error names their file" with scenarios {
   command = each(replace_in_pack, repair_pack)
   (second, message) = each(
-    (usual("P2", 48), "the stock has no module P2"),
-    (usual("S\n1", 48), `the stock has no module S\x0a1`),
-    (usual("s1", 49), "module s1 is listed more than once"),
-    (usual("S2", 48, type_name: "lef"), "module S2 is of type lef, which has no limits"),
+    (leaf_module("P2", 48), "the stock has no module P2"),
+    (leaf_module("S\n1", 48), `the stock has no module S\x0a1`),
+    (leaf_module("s1", 49), "module s1 is listed more than once"),
+    (
+      Module { ..leaf_module("S2", 48), type_name: "lef" },
+      "module S2 is of type lef, which has no limits",
+    ),
   )
 
   with_demo(() => {
-    write_usual_workshop(one_worn + [usual("P4", 38)], at_storage_charge)
-    expect run_remeasured(command, [usual("S1", 48), second])
+    write_usual_workshop(one_worn + [leaf_module("P4", 38)], at_storage_charge)
+    expect run_remeasured(command, [leaf_module("S1", 48), second])
       == CommandResult { exit_code: 2, stderr: "battery: new: {message}\n" }
   })
 }
@@ -1023,8 +1029,8 @@ test "a bad record in stock is refused even if it has been measured again" with 
   command = each(replace_in_pack, repair_pack)
   message = "battery: stock: module S1 is of type lef, which has no limits\n"
   with_demo(() => {
-    write_usual_workshop(one_worn, [usual("S1", 48, type_name: "lef")])
-    expect run_remeasured(command, [usual("S1", 48)])
+    write_usual_workshop(one_worn, [Module { ..leaf_module("S1", 48), type_name: "lef" }])
+    expect run_remeasured(command, [leaf_module("S1", 48)])
       == CommandResult { exit_code: 2, stderr: message }
   })
 }
@@ -1093,7 +1099,7 @@ test "every kind of report begins with just the warnings that the model gives" w
 test "a run that's refused prints no warning" with scenarios {
   command = each(replace_in_pack, repair_pack)
   with_demo(() => {
-    write_usual_workshop(one_worn, [usual("S1", 49)])
+    write_usual_workshop(one_worn, [leaf_module("S1", 49)])
     expect run_remeasured("{command} --module P9", [drained("S1", 49)])
       == CommandResult { exit_code: 2, stderr: "battery: pack: the pack has no module P9\n" }
   })

@@ -1,6 +1,6 @@
 import ./batch
 import ./bench { Module }
-import ./samples { cell, leaf, leaf_module, type_allowing }
+import ./samples { cell, leaf, leaf_module, type_allowing, zoe_module }
 import ./standards { AllowedSpread, ModuleType }
 
 fn graded(modules: [Module]) -> Batch {
@@ -13,7 +13,9 @@ fn replace_first(pack: [Module], stock: [Module]) -> Matches {
 }
 
 const dead = leaf_module("dead", 5, voltage_v: 1)
-const customer: List<Module> = [dead, leaf_module("P1", 49), leaf_module("P2", 51)]
+
+// Its resistance is low enough that a module can be too far above it, and still be vehicle grade.
+const customer: List<Module> = [dead, leaf_module("P1", 49, 1.2), leaf_module("P2", 51, 1.2)]
 
 fn objection_to(candidate: Module) -> Objection? {
   replace_first(customer, [candidate]).rejections.first()?.objection
@@ -21,23 +23,22 @@ fn objection_to(candidate: Module) -> Objection? {
 
 test "the type and the cell count have to match" {
   expect objection_to(leaf_module()) is none
-  expect objection_to(Module { ..leaf_module(), type_name: "zoe" }) == :other_type
-  three_cells = Module { ..leaf_module(), cell_count: 3, cells: [cell(), cell(), cell()] }
-  expect objection_to(three_cells) == :other_cell_count
+  expect objection_to(zoe_module()) == :other_type
+  expect objection_to(leaf_module(cell_count: 3)) == :other_cell_count
 }
 
 test "only vehicle grade is offered, however close the readings are" {
-  expect objection_to(Module { ..leaf_module(), cells: [cell(), cell(1.3)] })
+  expect objection_to(Module { ..leaf_module(), cells: [cell(1.2), cell(1.55)] })
     == :not_for_vehicles(:stationary)
-  expect objection_to(Module { ..leaf_module(), temperature_c: 26 }) == :not_for_vehicles(:retest)
+  expect objection_to(leaf_module(temperature_c: 26)) == :not_for_vehicles(:retest)
   expect objection_to(leaf_module(voltage_v: 2)) == :not_for_vehicles(:recycle)
 }
 
 test "a replacement can take the spread up to its limit, in either direction" {
   candidate = each(
     leaf_module(capacity_ah: each(47, 53)),
-    leaf_module(resistance_mohm: each(0.5, 1.5)),
-    leaf_module(voltage_v: each(3.75, 3.85)),
+    leaf_module(resistance_mohm: each(0.7, 1.7)),
+    leaf_module(voltage_v: each(3.8, 3.9)),
   )
 
   expect objection_to(candidate) is none
@@ -46,8 +47,8 @@ test "a replacement can take the spread up to its limit, in either direction" {
 test "but not past it" {
   candidate = each(
     leaf_module(capacity_ah: each(46.999, 53.001)),
-    leaf_module(resistance_mohm: each(0.4999, 1.5001)),
-    leaf_module(voltage_v: each(3.74999, 3.85001)),
+    leaf_module(resistance_mohm: each(0.6999, 1.7001)),
+    leaf_module(voltage_v: each(3.79999, 3.90001)),
   )
 
   expect objection_to(candidate) is some(:too_uneven(_))
@@ -83,7 +84,7 @@ test "a worn module can stay in the pack" {
 
 test "nothing is offered while the rest of the pack is unsafe, untested or uneven" {
   stock = [leaf_module()]
-  cold = Module { ..leaf_module("cold"), temperature_c: -9 }
+  cold = leaf_module("cold", temperature_c: -9)
   expect replace_first(
     [dead, cold, leaf_module("hot", resistance_mohm: 6)],
     stock,
@@ -98,7 +99,7 @@ test "nothing is offered while the rest of the pack is unsafe, untested or uneve
 test "the limits of the module that's taken out count, even if no other is of its type" {
   types = [leaf, type_allowing("zoe", AllowedSpread { ..leaf.limits.pack_spread, voltage_v: 0.01 })]
   zoe = Module { ..dead, type_name: "zoe" }
-  pack = batch.grade_all([zoe, leaf_module("P1"), leaf_module("P2", voltage_v: 3.81001)], types)
+  pack = batch.grade_all([zoe, leaf_module("P1"), leaf_module("P2", voltage_v: 3.86001)], types)
   expect find_replacements(pack, 0, graded([])) fails :keeps_uneven(_)
 }
 
@@ -108,7 +109,7 @@ test "a pass in the pack doesn't hide a safety failure of the same module in sto
 }
 
 test "a record in stock blocks nothing if it's safe, or is of the module that's taken out" {
-  record = each(dead, leaf_module("P2", 1), Module { ..leaf_module("P2"), temperature_c: -9 })
+  record = each(dead, leaf_module("P2", 1), leaf_module("P2", temperature_c: -9))
   expect replace_first(customer, [record, leaf_module("new")]).offers.size == 1
 }
 
@@ -117,7 +118,7 @@ fn worst_of(pack: [Module], stock: [Module] = []) -> Size? {
 }
 
 test "the worst module is an unsafe one, or else the emptiest of the lowest grade" {
-  cold = Module { ..leaf_module("cold"), temperature_c: -9 }
+  cold = leaf_module("cold", temperature_c: -9)
   modules = [
     leaf_module("good", 50),
     leaf_module("lower", 46),
@@ -133,13 +134,13 @@ test "the worst module is an unsafe one, or else the emptiest of the lowest grad
 }
 
 test "the worst module is chosen by its corrected capacity" {
-  cold = Module { ..leaf_module("cold", 40), temperature_c: 0 }  // This is 50 Ah when it's warm.
+  cold = leaf_module("cold", 40, temperature_c: 0)  // This is 50 Ah when it's warm.
   expect worst_of([cold, leaf_module("warm", 49.999)]) == 1
   expect worst_of([leaf_module("warm", 50.001), cold]) == 1
 }
 
 test "of equally bad modules the first is the worst, even if they all need a retest" {
-  module = Module { ..leaf_module(), temperature_c: each(25, -9) }
+  module = leaf_module(temperature_c: each(25, -9))
   expect worst_of([module, Module { ..module, id: "B" }]) == 0
 }
 
@@ -151,6 +152,6 @@ test "an unsafe record in stock comes after an unsafe reading in the pack, and b
 }
 
 test "a record in stock doesn't change the choice if it's safe, or is of another module" {
-  record = each(dead, leaf_module("P2", 1), Module { ..leaf_module("P2"), temperature_c: -9 })
+  record = each(dead, leaf_module("P2", 1), leaf_module("P2", temperature_c: -9))
   expect worst_of([leaf_module("P1", 49), leaf_module("P2")], [record]) == 0
 }

@@ -431,7 +431,7 @@ test "plans and advice agree with the model in worn packs, of one type or two" {
       for edit module in pack { module.type_name = "zoe" }
     }
 
-    workshop = Workshop { pack, stock: [leaf_module("S1", 45, 2)], named: [], max_swaps: 6 }
+    workshop = Workshop { pack, stock: [leaf_module("S1", 45, 2, 3.8)], named: [], max_swaps: 6 }
     expected = workshop.model_answer()
     expect workshop.library_answer() == expected
     if expected is :no_repair(_) { no_repair_count += 1 }

@@ -1,5 +1,5 @@
 import ./bench { Module }
-import ./samples { cell, leaf, leaf_module, type_allowing }
+import ./samples { leaf, leaf_module, type_allowing, zoe_module }
 import ./spread { Readings }
 import ./standards { Acceptance, AllowedSpread, ModuleType }
 
@@ -12,11 +12,11 @@ fn ids_after(pack: [Module], stock: [Module], named: [Text] = []) -> Text {
   plan_for(pack, stock, named).repaired.map(each => each.module.id).join(" ")
 }
 
-fn cold(id: Text) -> Module { Module { ..leaf_module(id), temperature_c: -9 } }
+fn cold(id: Text) -> Module { leaf_module(id, temperature_c: -9) }
 
 test "a plan has the repaired pack and its figures, and the first of a tie limits it" {
-  pack = [leaf_module("P1", 36), leaf_module("P2", 49, 1.2), leaf_module("P3", 38)]
-  found = plan_for(pack, [leaf_module("S1", 49), leaf_module("S2", 51, voltage_v: 3.81)])
+  pack = [leaf_module("P1", 36), leaf_module("P2", 49, 1.7), leaf_module("P3", 38)]
+  found = plan_for(pack, [leaf_module("S1", 49), leaf_module("S2", 51, voltage_v: 3.86)])
   expect found.taken_out == [0, 2]
   expect found.repaired.map(each => each.module.id) == ["S1", "P2", "S2"]
   expect found.limiting_id == "S1" and found.capacity_ah == 49
@@ -39,8 +39,8 @@ test "only a vehicle grade module of the same kind goes in, and none that's list
     leaf_module("S1", 44.999),
     leaf_module("S1", voltage_v: 1),
     cold("S1"),
-    Module { ..leaf_module("S1"), type_name: "zoe" },
-    Module { ..leaf_module("S1"), cell_count: 1, cells: [cell()] },
+    zoe_module("S1"),
+    leaf_module("S1", cell_count: 1),
   )
 
   expect plan_for([leaf_module("P1", voltage_v: 1)], [unfit]) fails NoPlan.no_repair(Shortage {
@@ -57,7 +57,7 @@ test "a retest is called for, even of a module that a swap could take out" {
 
 test "the rest is held to the spread of a type that's taken out, since that type goes back in" {
   zoe = Module { ..leaf_module("P1", voltage_v: 1), type_name: "zoe" }
-  readings = Readings { capacity_ah: 52.001, resistance_mohm: 1, voltage_v: 3.8 }
+  readings = Readings { capacity_ah: 52.001, resistance_mohm: 1.5, voltage_v: 3.85 }
   _ = plan_for([zoe, leaf_module("P2", 50), leaf_module("P3", 52.001)], []) catch NoPlan(why) {
     rest = Extremes { lowest: readings, highest: readings }
     expect why == :no_repair(Shortage { taken_out: [0, 1], rest })

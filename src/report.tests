@@ -86,10 +86,10 @@ test "a Norwegian name is printed as it is" {
 }
 
 test "a row lists every weak cell, and the highest resistance wherever it is" {
-  var cells = List.filled(12, cell())
+  var cells = List.filled(12, cell(1))
   cells[0] = cell(1.3)
   cells[4] = cell(1.9)
-  cells[5] = cell(voltage_v: 3.7)
+  cells[5] = cell(1, 3.7)
   cells[11] = cell(1.4)
   graded = grading.grade(Module { ..leaf_module(), cell_count: 12, cells }, leaf)
   expect grade_row(graded) == ["A", "leaf", "recycle", "50.000", "1.9000", "1, 5, 6, 12"]

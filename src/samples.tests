@@ -1,9 +1,9 @@
-// A type of module, and modules of that type, for the tests to share.
+// Types of module, and modules of those types, for the tests to share.
 
-import ./bench { Cell, Module, Name }
+import ./bench { Cell, CellCount, Module, Name }
 import ./correction { Row }
 import ./standards { Acceptance, AllowedSpread, Limits, ModuleType, Safety }
-import ./units { Capacity, Resistance, Voltage }
+import ./units { Capacity, Resistance, Temperature, Voltage }
 import ./weak_cells { Tolerance }
 
 pub const leaf = ModuleType {
@@ -25,17 +25,33 @@ pub fn type_allowing(name: Text, pack_spread: AllowedSpread) -> ModuleType {
   ModuleType { ..leaf, name, limits: Limits { ..leaf.limits, pack_spread } }
 }
 
-pub fn cell(resistance_mohm: Resistance = 1, voltage_v: Voltage = 3.8) -> Cell {
+pub fn cell(resistance_mohm: Resistance = 1.5, voltage_v: Voltage = 3.85) -> Cell {
   Cell { resistance_mohm, voltage_v }
 }
 
-// A module of two equal cells, measured at a temperature that needs no correction.
+// A module whose cells are all alike. By default it's vehicle grade, and needs no correction.
 pub fn leaf_module(
   id: Name = "A",
   capacity_ah: Capacity = 50,
-  resistance_mohm: Resistance = 1,
-  voltage_v: Voltage = 3.8,
+  resistance_mohm: Resistance = 1.5,
+  voltage_v: Voltage = 3.85,
+  temperature_c: Temperature = 25,
+  cell_count: CellCount = 2,
 ) -> Module {
-  cells: List<Cell> = [cell(resistance_mohm, voltage_v), cell(resistance_mohm, voltage_v)]
-  Module { id, type_name: "leaf", cell_count: 2, temperature_c: 25, capacity_ah, cells }
+  cells = List.filled(cell_count, cell(resistance_mohm, voltage_v))
+  Module { id, type_name: "leaf", cell_count, temperature_c, capacity_ah, cells }
+}
+
+pub fn zoe_module(id: Name = "A", capacity_ah: Capacity = 50, cell_count: CellCount = 2) -> Module {
+  Module { ..leaf_module(id, capacity_ah, cell_count: cell_count), type_name: "zoe" }
+}
+
+// A module with these cells, all of which were measured.
+pub fn with_cells(id: Name, capacity_ah: Capacity, cells: List<Cell>) -> Module {
+  Module { ..leaf_module(id, capacity_ah), cell_count: cells.size, cells }
+}
+
+// An unsafe module, since one of its two cells has been drained too far.
+pub fn drained(id: Name, capacity_ah: Capacity) -> Module {
+  with_cells(id, capacity_ah, [cell(), cell(voltage_v: 2.1)])
 }

@@ -21,13 +21,18 @@ test "cells in the same module count too" {
 }
 
 test "modules that were measured at different temperatures are compared after correction" {
-  cold = Module { ..leaf_module(capacity_ah: 40, resistance_mohm: 2), temperature_c: 0 }
+  cold = leaf_module(capacity_ah: 40, resistance_mohm: 3, temperature_c: 0)
   expect spread_of([cold, leaf_module()]) == spread_of([])
   expect spread_of([]) == Spread { capacity_ah: 0, resistance_mohm: 0, voltage_v: 0 }
 }
 
 test "the extremes are of the corrected readings, in whichever module and cell they are" {
-  cold = Module { ..leaf_module("A", 40), temperature_c: 0, cells: [cell(2.2), cell(2.4, 3.83)] }
+  cold = Module {
+    ..leaf_module("A", 40),
+    temperature_c: 0,
+    cells: [cell(2.2, 3.8), cell(2.4, 3.83)],
+  }
+
   warm = Module { ..leaf_module("B", 47), cells: [cell(1.3, 3.81), cell(1.15, 3.79)] }
   expect extremes([cold, warm].map(each => grading.grade(each, leaf))) == Extremes {
     lowest: Readings { capacity_ah: 47, resistance_mohm: 1.1, voltage_v: 3.79 },
