@@ -3,9 +3,12 @@
 import printf
 import random
 import server/scenarios { CommandResult, read_file, run_command, start_command, write_file }
+import ./draws {
+  draw_module, draw_pack, draw_records, draw_remeasured, draw_spare, draw_stock, draw_workshop,
+}
 import ./model {
-  ModelOffer, draw_module, draw_workshop, model_choices, model_grade, model_offers, model_state,
-  model_types, model_remeasured, draw_remeasured, model_warnings,
+  ModelOffer, model_choices, model_grade, model_offers, model_remeasured, model_state, model_types,
+  model_warnings,
 }
 import ./samples { cell, drained, leaf, leaf_module, type_allowing, with_cells, zoe_module }
 import ./spelling { draw_spelling }
@@ -327,9 +330,7 @@ test "what the command prints agrees with the model, in mixed workshops" with sc
   with_demo(() => {
     var rng = random.new(2), offer_count = 0
     for _ in 0..60 {
-      var in_pack = List<Module>(), in_stock = List<Module>()
-      for n in 0..=rng.below(3) { in_pack.push(draw_module(edit rng, "P{n}")) }
-      for n in 0..24 { in_stock.push(draw_module(edit rng, "S{n}")) }
+      var in_pack = draw_pack(edit rng, max_size: 3), in_stock = draw_stock(edit rng, 24)
       for edit module in in_pack { module.type_name = ["leaf", "zoe"][rng.below(2)] }
       for edit module in in_stock { module.type_name = ["leaf", "zoe"][rng.below(2)] }
       write_workshop(model_types, in_pack, in_stock)
@@ -355,10 +356,9 @@ test "it agrees with the model when the stock lists the pack's modules too" with
   with_demo(() => {
     var rng = random.new(3), offer_count = 0, unsafe_count = 0
     for _ in 0..100 {
-      var in_pack = List<Module>(), in_stock = List<Module>()
-      for n in 0..=rng.below(3) { in_pack.push(draw_module(edit rng, "P{n}")) }
-      for each in in_pack { in_stock.push(draw_module(edit rng, each.id)) }
-      for n in 0..8 { in_stock.push(draw_module(edit rng, "S{n}")) }
+      in_pack = draw_pack(edit rng, max_size: 3)
+      second_records = draw_records(edit rng, in_pack.map(each => "{each.id}"))
+      in_stock = second_records + draw_stock(edit rng, 8)
       write_workshop(model_types, in_pack, in_stock)
 
       slot = rng.below(in_pack.size)
@@ -387,8 +387,7 @@ test "in any worn pack, the warnings are of just the recycle modules that stay" 
   with_demo(() => {
     var rng = random.new(5), warning_count = 0, blocked_count = 0
     for _ in 0..100 {
-      var in_pack = List<Module>(), in_stock = List<Module>()
-      for n in 0..=rng.below(4) { in_pack.push(draw_module(edit rng, "P{n}")) }
+      var in_pack = draw_pack(edit rng, max_size: 4), in_stock = List<Module>()
       for edit module in in_pack { module.capacity_ah = capacities[rng.below(2)] }
       for each in in_pack {
         in_stock.push(Module { ..each, capacity_ah: capacities[rng.below(2)] })
@@ -1042,7 +1041,7 @@ test "below its warnings, a report is as if the new records had been pasted into
     var rng = random.new(9), changed_count = 0
     for _ in 0..60 {
       workshop = draw_workshop(edit rng)
-      remeasured = draw_remeasured(edit rng, workshop.stock)
+      remeasured = draw_remeasured(edit rng, workshop.stock, draw_spare)
       write_workshop(model_types, workshop.pack, workshop.stock)
       without = run_command(command)
       ran = run_remeasured(command, remeasured)
@@ -1076,8 +1075,8 @@ test "every kind of report begins with just the warnings that the model gives" w
   with_demo(() => {
     var rng = random.new(10), warned = List<Text>()
     for _ in 0..150 {
-      var in_pack = List<Module>(), in_stock = List<Module>(), remeasured = List<Module>()
-      for n in 0..=rng.below(3) { in_pack.push(draw_module(edit rng, "P{n}")) }
+      in_pack = draw_pack(edit rng, max_size: 3)
+      var in_stock = List<Module>(), remeasured = List<Module>()
       for n in 0..8 {
         id = if n < 2 { "P{n}" } else { "S{n}" }
         if rng.below(4) == 0 { continue }

@@ -1,15 +1,11 @@
-// Compares the library with a slow, plain model, from the bench results to the offers and the
-// plans. The model calls none of the library, and has the limits of `model_types` written into it.
+// A slow, plain model of the program, from the bench results to the offers, the warnings and the
+// plans. It calls none of the library, and has the limits of `model_types` written into it.
 
-import random
-import ./batch
-import ./bench { Cell, Module }
+import ./bench { Module }
 import ./grading { Grade }
-import ./matching
-import ./repair
-import ./samples { leaf, leaf_module, type_allowing }
+import ./samples { leaf, type_allowing }
 import ./standards { AllowedSpread, ModuleType }
-import ./units { AmpHours, Capacity, Milliohms, Resistance, Temperature, Voltage, Volts }
+import ./units { AmpHours, Milliohms, Volts }
 
 // The two differ only in their spread, where each is the stricter about something.
 pub const model_types: List<ModuleType> = [
@@ -18,19 +14,19 @@ pub const model_types: List<ModuleType> = [
 ]
 
 // From 0 °C to 25 °C, the capacity factor falls by 0.01 a degree, from 1.25.
-fn capacity(module: Module) -> Int {
+pub fn capacity(module: Module) -> Int {
   module.capacity_ah.units * (12_500 - module.temperature_c.units) / 10_000
 }
 
 // The resistance factor rises by 0.02 a degree, from 0.5.
-fn resistances(module: Module) -> List<Int> {
+pub fn resistances(module: Module) -> List<Int> {
   factor = 5000 + 2 * module.temperature_c.units
   module.cells.map(cell => (cell.resistance_mohm.units * factor).ceil_div(10_000))
 }
 
 fn is_in_table(module: Module) -> Bool { 0 <= module.temperature_c <= 25 }
 
-fn is_unsafe(module: Module) -> Bool {
+pub fn is_unsafe(module: Module) -> Bool {
   module.cells.any(cell => cell.voltage_v < 3 or cell.voltage_v > 4.2)
     or (is_in_table(module) and resistances(module).any(each => each > 50_000))
 }
@@ -62,7 +58,7 @@ fn is_even_for(type_name: Str, pack: [Module]) -> Bool {
     and are_within(pack.flat_map(each => each.cells.map(cell => cell.voltage_v.units)), volts)
 }
 
-fn has_unsafe_record(id: Str, records: [Module]) -> Bool {
+pub fn has_unsafe_record(id: Str, records: [Module]) -> Bool {
   records.any(record => record.id == id and is_unsafe(record))
 }
 
@@ -111,73 +107,45 @@ pub fn model_offers(pack: [Module], slot: Int, stock: [Module]) -> List<ModelOff
   offers.sorted_by(offer => (-offer.capacity, offer.spread))
 }
 
-// Returns how many offers there were.
-fn compare_with_model(pack: [Module], slot: Int, stock: [Module]) -> Int {
-  graded_pack = batch.grade_all(pack, model_types)
-  graded_stock = batch.grade_all(stock, model_types)
-  expect graded_pack.modules.map(each => each.grade) == pack.map(model_grade)
-  expect graded_stock.modules.map(each => each.grade) == stock.map(model_grade)
-
-  expected = model_offers(pack, slot, stock)
-  matches = matching.find_replacements(graded_pack, slot, graded_stock) catch _ {
-    expect expected.is_empty()
-    return 0
+// Pastes each new record over the old one, as the technician did by hand, but never a passing one
+// over a safety failure.
+pub fn model_remeasured(stock: [Module], remeasured: [Module]) -> List<Module> {
+  var pasted = copy stock
+  for record in remeasured {
+    for edit module in pasted {
+      if module.id == record.id and (is_unsafe(record) or not is_unsafe(module)) { module = record }
+    }
   }
 
-  actual = matches.offers.map(offer => ModelOffer {
-    id: offer.id,
-    limiting_id: offer.limiting_id,
-    capacity: offer.capacity_ah.units,
-    spread: offer.spread.capacity_ah.units,
-  })
-
-  expect actual == expected
-  actual.size
+  pasted
 }
 
-// Most readings are ordinary, so that packs can be repaired. The rest are on or just past a limit.
-fn draw<T: Copy>(edit rng: random.Rng, ordinary: [T], odd: [T]) -> T {
-  choices = if rng.below(12) == 0 { odd } else { ordinary }
-  choices[rng.below(choices.size)]
-}
+// The lines that a report of `replace` or `repair` should begin with.
+pub fn model_warnings(pack: [Module], stock: [Module], remeasured: [Module] = []) -> List<Text> {
+  var lines = List<Text>()
+  for used in model_remeasured(stock, remeasured) {
+    records = (stock + remeasured).filter(each => each.id == used.id)
+    if records.size == 2 and records.count(is_unsafe) == 1 {
+      lines.push(
+        if is_unsafe(records[0]) {
+          "Warning: {used.id} is unsafe in the stock file, so its new readings are ignored."
+        } else {
+          "Warning: {used.id} is unsafe by its new readings. Copy them into the stock file."
+        }
+      )
+    }
 
-pub fn draw_module(edit rng: random.Rng, id: Text) -> Module {
-  cell_count = draw<Int>(edit rng, [2], [1, 3])
-  var cells = List<Cell>()
-  for _ in 0..draw<Int>(edit rng, [cell_count], [0, 2, 3]) {
-    cells.push(Cell {
-      resistance_mohm: draw<Resistance>(edit rng, [1.6, 1.7, 2], [1.4999, 2.0001, 3, 5, 5.0001]),
-      voltage_v: draw<Voltage>(edit rng, [3.8, 3.82, 3.85], [2.99999, 3, 3.79999, 4.2, 4.20001]),
-    })
+    listed = pack.first_where(each => each.id == used.id) else continue
+    (in_pack, in_stock) = (model_grade(listed).name, model_grade(used).name)
+    if in_pack != in_stock and not is_unsafe(listed) and not is_unsafe(used) {
+      lines.push("Warning: {used.id} is graded {in_pack} in the pack, but {in_stock} in the stock.")
+    }
   }
 
-  Module {
-    id,
-    type_name: draw<Text>(edit rng, ["leaf"], ["zoe"]),
-    cell_count,
-    temperature_c: draw<Temperature>(edit rng, [25, 25, 23.33], [-0.01, 0, 7.77, 25.01]),
-    capacity_ah: draw<Capacity>(edit rng, [45, 46.5, 47, 49], [0, 29.999, 30, 44.999, 49.001]),
-    cells,
-  }
+  lines
 }
 
-test "grades and offers agree with the model in a thousand workshops" {
-  var rng = random.new(1), offer_count = 0
-  for _ in 0..1000 {
-    var pack = List<Module>(), stock = List<Module>()
-    for n in 0..=rng.below(4) { pack.push(draw_module(edit rng, "P{n}")) }
-    for n in 0..rng.below(9) { stock.push(draw_module(edit rng, "S{n}")) }
-    offer_count += compare_with_model(pack, rng.below(pack.size), stock)
-  }
-
-  expect offer_count > 500  // Otherwise the two could agree just by refusing everything.
-}
-
-test "they agree on any readings at all" (first: Module, second: Module) {
-  pack = [Module { ..first, id: "P", type_name: "leaf" }]
-  _ = compare_with_model(pack, 0, [Module { ..second, id: "S", type_name: "leaf" }])
-}
-
+// What `repair` is given.
 pub data Workshop { pack: List<Module>, stock: List<Module>, named: List<Text>, max_swaps: Int }
 
 // The modules are given by their ids.
@@ -325,218 +293,4 @@ fn ends(modules: [Module]) -> ((AmpHours, AmpHours), (Milliohms, Milliohms), (Vo
 
 fn from_to<T: Decimal>(pair: (T, T)) -> Text {
   "{pair.0.text().without_trailing_zeros()} to {pair.1.text().without_trailing_zeros()}"
-}
-
-fn Workshop.library_answer(self) -> ModelAnswer {
-  pack = batch.grade_all(@pack, model_types)
-  stock = batch.grade_all(@stock, model_types)
-  plan = repair.plan(pack, stock, @named, @max_swaps) catch why {
-    return match why {
-      :needs_retest(ids) => :retest(ids.map(id => "{id}"))
-      :no_repair(shortage) => :no_repair(shortage.taken_out.map(slot => @pack[slot].id))
-      :empty_pack | :not_in_pack(_) => panic("the request is a valid one")
-    }
-  }
-
-  repaired = plan.repaired.map(each => "{each.module.id}")
-  :plan(plan.taken_out.map(slot => @pack[slot].id), repaired)
-}
-
-// Its readings come from a few steps that span a little more than is allowed, so there are many
-// ties, and modules that suit some of the others. It may have one or two weak cells.
-fn draw_near_module(edit rng: random.Rng, id: Text, weak_odds: Int) -> Module {
-  if rng.below(20) == 0 { return draw_module(edit rng, id) }
-
-  resistance_mohm = draw<Resistance>(edit rng, [1, 1.2, 1.2, 1.3, 1.6], [0.9999, 1.7])
-  voltage_v = draw<Voltage>(edit rng, [3.8, 3.82, 3.83, 3.85, 3.86], [3.79999, 3.88])
-  var cells = List.filled(3, Cell { resistance_mohm, voltage_v })
-  for edit cell in cells[1..] {
-    if rng.below(weak_odds) == 0 { cell.resistance_mohm += 0.35 }
-    if rng.below(8) == 0 { cell.voltage_v += 0.01 }
-  }
-
-  Module {
-    id,
-    type_name: draw<Text>(edit rng, ["leaf"], ["zoe"]),
-    cell_count: 3,
-    temperature_c: 25,
-    capacity_ah: draw<Capacity>(edit rng, [45, 46, 47, 47, 48, 49, 50], [44, 36, 51.001]),
-    cells,
-  }
-}
-
-pub fn draw_workshop(edit rng: random.Rng) -> Workshop {
-  var pack = List<Module>(), stock = List<Module>(), named = List<Text>()
-  for n in 0..=rng.below(5) { pack.push(draw_near_module(edit rng, "P{n}", 4)) }
-  for n in 0..rng.below(9) { stock.push(draw_near_module(edit rng, "S{n}", 20)) }
-  for each in pack {
-    if rng.below(8) == 0 { named.push(each.id) }
-    if rng.below(8) == 0 { stock.push(draw_module(edit rng, each.id)) }
-  }
-
-  Workshop { pack, stock, named, max_swaps: draw<Int>(edit rng, [2, 6, 6], [0, 1]) }
-}
-
-test "plans agree with trying every repair, in five thousand workshops" {
-  var rng = random.new(6), retest_count = 0, several_count = 0, no_repair_count = 0
-  for _ in 0..5000 {
-    workshop = draw_workshop(edit rng)
-    expected = workshop.model_answer()
-    expect workshop.library_answer() == expected
-    match expected {
-      :retest(_) => retest_count += 1
-      :plan(taken_out, _) => if taken_out.size >= 2 { several_count += 1 }
-      :no_repair(_) => no_repair_count += 1
-    }
-  }
-
-  expect retest_count > 10 and several_count > 300 and no_repair_count > 300
-}
-
-test "they agree from any seed" (seed: u64) {
-  var rng = random.new(seed)
-  workshop = draw_workshop(edit rng)
-  expect workshop.library_answer() == workshop.model_answer()
-}
-
-test "plans agree on any readings at all" (first: Module, second: Module, third: Module) {
-  [a, b, c] = [first, second, third].map(each => Module { ..each, type_name: "leaf" }) else never
-  pack: List<Module> = [Module { ..a, id: "P1" }, Module { ..b, id: "P2" }]
-  workshop = Workshop { pack, stock: [Module { ..c, id: "S" }], named: [], max_swaps: 6 }
-  expect workshop.library_answer() == workshop.model_answer()
-}
-
-// A pack whose modules are around the most worn that a vehicle-grade one could suit.
-fn draw_worn_pack(edit rng: random.Rng) -> List<Module> {
-  var pack = List<Module>()
-  for n in 0..=rng.below(5) {
-    capacity_ah = draw<Capacity>(edit rng, [38, 40.999, 41, 42.5, 44, 46], [42.499, 29])
-    resistance_mohm = draw<Resistance>(edit rng, [1.9, 2.1, 2.2, 2.5, 2.5001], [1.4, 2.6, 2.6001])
-    voltage_v = draw<Voltage>(edit rng, [3.8, 3.85], [2.1, 3.86])
-    var module = leaf_module("P{n}", capacity_ah, resistance_mohm, voltage_v)
-    if rng.below(4) == 0 { module.cells[rng.below(2)].resistance_mohm = 2.1 }
-    if rng.below(4) == 0 { module.temperature_c = 23.33 }
-    pack.push(module)
-  }
-
-  pack
-}
-
-test "plans and advice agree with the model in worn packs, of one type or two" {
-  var rng = random.new(12), no_repair_count = 0
-  for _ in 0..1000 {
-    var pack = draw_worn_pack(edit rng)
-    for edit module in pack { module.type_name = draw<Text>(edit rng, ["leaf"], ["zoe"]) }
-    if rng.below(4) == 0 {
-      for edit module in pack { module.type_name = "zoe" }
-    }
-
-    workshop = Workshop { pack, stock: [leaf_module("S1", 45, 2, 3.8)], named: [], max_swaps: 6 }
-    expected = workshop.model_answer()
-    expect workshop.library_answer() == expected
-    if expected is :no_repair(_) { no_repair_count += 1 }
-  }
-
-  expect 300 < no_repair_count < 900
-}
-
-// Whether vehicle-grade modules that are all alike can go in for just the modules that are named.
-fn can_buy_for(pack: [Module], named: [Text]) -> Bool {
-  for capacity_ah in [45] + pack.map(each => AmpHours.units(capacity(each))) {
-    for resistance_mohm in [2] + pack.flat_map(resistances).map(each => Milliohms.units(each)) {
-      for voltage_v in pack.map(each => each.cells[0].voltage_v) + [3.8] {
-        stock = named.map(id => leaf_module("for {id}", capacity_ah, resistance_mohm, voltage_v))
-        bought = Workshop { pack, stock, named, max_swaps: named.size }
-        if bought.library_answer() is :plan(_, _) { return true }
-      }
-    }
-  }
-
-  false
-}
-
-test "in a pack of one type, the advice can be followed by buying vehicle-grade modules" {
-  var rng = random.new(11), followed_count = 0
-  for _ in 0..500 {
-    pack = draw_worn_pack(edit rng)
-    workshop = Workshop { pack, stock: [], named: [], max_swaps: 6 }
-    :no_repair(taken_out) = workshop.library_answer() else continue
-    expect can_buy_for(pack, taken_out)
-    if taken_out.size < pack.size { followed_count += 1 }
-  }
-
-  expect followed_count > 100  // Otherwise it could pass just by taking everything out.
-}
-
-// Pastes each new record over the old one, as the technician did by hand, but never a passing one
-// over a safety failure.
-pub fn model_remeasured(stock: [Module], remeasured: [Module]) -> List<Module> {
-  var pasted = copy stock
-  for record in remeasured {
-    for edit module in pasted {
-      if module.id == record.id and (is_unsafe(record) or not is_unsafe(module)) { module = record }
-    }
-  }
-
-  pasted
-}
-
-// New records for about half of the stock, in any order.
-pub fn draw_remeasured(edit rng: random.Rng, stock: [Module]) -> List<Module> {
-  var records = List<Module>()
-  for each in stock {
-    if rng.below(2) == 0 { records.push(draw_near_module(edit rng, each.id, 20)) }
-  }
-
-  rng.shuffle(edit records)
-  records
-}
-
-test "new readings are applied as the model does it, in a thousand stocks" {
-  var rng = random.new(8), ignored_count = 0, failed_twice_count = 0
-  for _ in 0..1000 {
-    var stock = List<Module>(), remeasured = List<Module>()
-    for n in 0..rng.below(9) {
-      stock.push(draw_module(edit rng, "S{n}"))
-      if rng.below(2) == 0 { remeasured.push(draw_module(edit rng, "S{n}")) }
-    }
-
-    rng.shuffle(edit remeasured)
-    applied = batch.apply_remeasured(
-      batch.grade_all(stock, model_types),
-      batch.grade_all(remeasured, model_types),
-    )
-
-    expect applied.modules.map(each => each.module) == model_remeasured(stock, remeasured)
-    for record in remeasured.filter(each => has_unsafe_record(each.id, stock)) {
-      if is_unsafe(record) { failed_twice_count += 1 } else { ignored_count += 1 }
-    }
-  }
-
-  expect ignored_count > 50 and failed_twice_count > 5
-}
-
-// The lines that a report of `replace` or `repair` should begin with.
-pub fn model_warnings(pack: [Module], stock: [Module], remeasured: [Module] = []) -> List<Text> {
-  var lines = List<Text>()
-  for used in model_remeasured(stock, remeasured) {
-    records = (stock + remeasured).filter(each => each.id == used.id)
-    if records.size == 2 and records.count(is_unsafe) == 1 {
-      lines.push(
-        if is_unsafe(records[0]) {
-          "Warning: {used.id} is unsafe in the stock file, so its new readings are ignored."
-        } else {
-          "Warning: {used.id} is unsafe by its new readings. Copy them into the stock file."
-        }
-      )
-    }
-
-    listed = pack.first_where(each => each.id == used.id) else continue
-    (in_pack, in_stock) = (model_grade(listed).name, model_grade(used).name)
-    if in_pack != in_stock and not is_unsafe(listed) and not is_unsafe(used) {
-      lines.push("Warning: {used.id} is graded {in_pack} in the pack, but {in_stock} in the stock.")
-    }
-  }
-
-  lines
 }
