@@ -15,21 +15,71 @@ import ./spelling { draw_spelling }
 import ./standards { Acceptance, AllowedSpread, Limits }
 import ./units { AmpHours, Capacity }
 
-const limits: Str = embed "../demo/limits.json"
-const stock: Str = embed "../demo/stock.json"
-const pack: Str = embed "../demo/pack.json"
+const demo_limits: Str = embed "../demo/limits.json"
+const demo_stock: Str = embed "../demo/stock.json"
+const demo_pack: Str = embed "../demo/pack.json"
+
+const grade_stock = "grade stock --limits limits"
+const replace_in_pack = "replace pack --stock stock --limits limits"
+const repair_pack = "repair pack --stock stock --limits limits"
+
+// Both types have the demo's table and limits, except that a zoe may only spread by 2 Ah.
+fn shop_types() -> List<ModuleType> {
+  correction = json.decode_strict<List<ModuleType>>(demo_limits)[0].correction
+  zoe = type_allowing("zoe", AllowedSpread { ..leaf.limits.pack_spread, capacity_ah: 2 })
+  [ModuleType { ..leaf, correction }, ModuleType { ..zoe, correction }]
+}
 
 fn with_demo(scene: fn()) {
   scenarios.run(
     main,
     autostart: false,
-    files: [("limits", limits), ("stock", stock), ("pack", pack)],
+    files: [("limits", demo_limits), ("stock", demo_stock), ("pack", demo_pack)],
     scene,
   )
 }
 
+// For a test that writes one workshop after another.
+fn with_no_files(scene: fn()) { scenarios.run(main, autostart: false, scene) }
+
+fn write_workshop(pack: List<Module>, stock: List<Module>, types: List<ModuleType> = shop_types()) {
+  write_file("limits", json.encode(types))
+  write_file("pack", json.encode(pack))
+  write_file("stock", json.encode(stock))
+}
+
+fn with_workshop(
+  pack: List<Module>,
+  stock: List<Module>,
+  types: List<ModuleType> = shop_types(),
+  scene: fn(),
+) {
+  with_no_files(() => {
+    write_workshop(pack, stock, types)
+    scene()
+  })
+}
+
+fn run_remeasured(command: Str, records: List<Module>) -> CommandResult {
+  write_file("new", json.encode(records))
+  run_command("{command} --remeasured new")
+}
+
 fn expect_refusal(arguments: Str, message: Str) {
   expect run_command(arguments) == CommandResult { exit_code: 2, stderr: "battery: {message}\n" }
+}
+
+// The warnings that a report begins with, and what follows the blank line after them.
+fn split_warnings(printed: Str) -> (List<Text>, Text) {
+  if not printed.starts_with("Warning") { return ([], printed) }
+  (warnings, some(rest)) = printed.cut_text("\n\n") else panic("a blank line follows them")
+  (warnings.lines().map(line => "{line}"), rest)
+}
+
+// The first three columns of each row of the report's table that's about a module in stock.
+fn stock_rows(printed: Str) -> List<Text> {
+  rows = printed.lines().filter(line => line.starts_with("S") and not line.contains(":"))
+  rows.map(row => row.words().list()[..3].join(" "))
 }
 
 test "the demo's stock is graded" with scenarios {
@@ -54,11 +104,9 @@ test "the demo's stock is graded" with scenarios {
     """
 
   with_demo(() => {
-    expect run_command("grade stock --limits limits") == CommandResult { stdout: expected }
+    expect run_command(grade_stock) == CommandResult { stdout: expected }
   })
 }
-
-const replace_in_pack = "replace pack --stock stock --limits limits"
 
 test "the demo's pack is offered two replacements for its worst module" with scenarios {
   expected = """
@@ -112,16 +160,10 @@ test "there has to be a module to take out" with scenarios {
   })
 }
 
-fn write_workshop(types: List<ModuleType>, in_pack: List<Module>, in_stock: List<Module>) {
-  write_file("limits", json.encode(types))
-  write_file("pack", json.encode(in_pack))
-  write_file("stock", json.encode(in_stock))
-}
-
 test "in a mixed pack, the module that's taken out sets the type and the cells" with scenarios {
   zoe = type_allowing("zoe", AllowedSpread { ..leaf.limits.pack_spread, capacity_ah: 6 })
-  in_pack = [leaf_module("P1", 50), zoe_module("P2", 46, cell_count: 1), leaf_module("P3", 49)]
-  in_stock = [
+  pack = [leaf_module("P1", 50), zoe_module("P2", 46, cell_count: 1), leaf_module("P3", 49)]
+  stock = [
     leaf_module("L1", 50),
     zoe_module("Z1", 53, cell_count: 1),
     leaf_module("L2", 51),
@@ -157,8 +199,7 @@ test "in a mixed pack, the module that's taken out sets the type and the cells" 
 
     """
 
-  with_demo(() => {
-    write_workshop([leaf, zoe], in_pack, in_stock)
+  with_workshop(pack, stock, [leaf, zoe], () => {
     expect run_command(replace_in_pack) == CommandResult { stdout: for_zoe }
     expect run_command("{replace_in_pack} --module P3") == CommandResult { stdout: for_leaf }
   })
@@ -171,8 +212,8 @@ test "a mixed pack is held to the lowest of each limit that its types have" with
     type_allowing("egolf", AllowedSpread { capacity_ah: 1, resistance_mohm: 0.1, voltage_v: 0.01 }),
   ]
 
-  in_pack = [leaf_module("P1", 36), zoe_module("P2", 47, cell_count: 1), leaf_module("P3", 48)]
-  in_stock = [leaf_module("S1", 49), leaf_module("S2", 49.001), leaf_module("S3", 48, 1.85)]
+  pack = [leaf_module("P1", 36), zoe_module("P2", 47, cell_count: 1), leaf_module("P3", 48)]
+  stock = [leaf_module("S1", 49), leaf_module("S2", 49.001), leaf_module("S3", 48, 1.85)]
   offered = """
     Replacing P1 (leaf, 2 cells, stationary)
 
@@ -192,11 +233,10 @@ test "a mixed pack is held to the lowest of each limit that its types have" with
 
     """
 
-  with_demo(() => {
-    write_workshop(types, in_pack, in_stock)
+  with_workshop(pack, stock, types, () => {
     expect run_command(replace_in_pack) == CommandResult { stdout: offered }
 
-    write_workshop(types, in_pack + [leaf_module("P4", 49.001)], in_stock)
+    write_workshop(pack + [leaf_module("P4", 49.001)], stock, types)
     expect run_command(replace_in_pack) == CommandResult { exit_code: 1, stdout: blocked }
   })
 }
@@ -206,7 +246,7 @@ test "a module in the pack that the stock shows to be unsafe stops the repair" w
     + "Nothing can be offered: P1 would stay in the pack, and its readings in the stock are unsafe.\n"
 
   with_demo(() => {
-    write_file("stock", stock.replace("S5", "P1"))
+    write_file("stock", demo_stock.replace("S5", "P1"))
     expect run_command("{replace_in_pack} --module P3")
       == CommandResult { exit_code: 1, stdout: expected }
   })
@@ -214,9 +254,8 @@ test "a module in the pack that the stock shows to be unsafe stops the repair" w
 
 test "a module that's taken out isn't called fit for a car if the stock shows it's unsafe"
     with scenarios {
-  in_pack = [leaf_module("P1", 49), leaf_module("P2")]
-  with_demo(() => {
-    write_workshop([leaf], in_pack, [leaf_module("P1", voltage_v: 1), leaf_module("S1")])
+  pack = [leaf_module("P1", 49), leaf_module("P2")]
+  with_workshop(pack, [leaf_module("P1", voltage_v: 1), leaf_module("S1")], () => {
     replaced = run_command(replace_in_pack)
     expect replaced.exit_code == 0
     expect replaced.stdout.lines()[0]
@@ -232,7 +271,7 @@ const healthy_pack: List<Module> = [
 
 test "a module with an unsafe record in stock is taken out before a healthy one" with scenarios {
   (removed, record, spread_ah) = each(("P3", "P3", "1.500"), ("P1", "p1", "2.000"))
-  in_stock = [leaf_module(record, voltage_v: 2.1), leaf_module("S1", 47.5)]
+  stock = [leaf_module(record, voltage_v: 2.1), leaf_module("S1", 47.5)]
   expected = """
     Replacing {removed} (leaf, 2 cells, unsafe by the stock's readings)
 
@@ -244,14 +283,13 @@ test "a module with an unsafe record in stock is taken out before a healthy one"
 
     """
 
-  with_demo(() => {
-    write_workshop([leaf], healthy_pack, in_stock)
+  with_workshop(healthy_pack, stock, () => {
     expect run_command(replace_in_pack) == CommandResult { stdout: expected }
   })
 }
 
 test "of two with unsafe records in stock, the first in the pack is taken out" with scenarios {
-  in_stock = [
+  stock = [
     leaf_module("P3", voltage_v: 2.1),
     leaf_module("P1", voltage_v: 2.1),
     leaf_module("S1", 47.5),
@@ -259,8 +297,7 @@ test "of two with unsafe records in stock, the first in the pack is taken out" w
   expected = "Replacing P1 (leaf, 2 cells, unsafe by the stock's readings)\n\n"
     + "Nothing can be offered: P3 would stay in the pack, and its readings in the stock are unsafe.\n"
 
-  with_demo(() => {
-    write_workshop([leaf], healthy_pack, in_stock)
+  with_workshop(healthy_pack, stock, () => {
     expect run_command(replace_in_pack) == CommandResult { exit_code: 1, stdout: expected }
   })
 }
@@ -272,7 +309,7 @@ fn with_weak_cells(id: Text, capacity_ah: Capacity, weak_count: Int) -> Module {
 }
 
 test "each module graded recycle that would stay in the pack gets a warning" with scenarios {
-  in_pack = [
+  pack = [
     with_weak_cells("P1", 47, 2),
     with_weak_cells("P2", 28, 0),
     with_weak_cells("P3", 46, 1),
@@ -290,14 +327,13 @@ test "each module graded recycle that would stay in the pack gets a warning" wit
 
     """
 
-  with_demo(() => {
-    write_workshop([leaf], in_pack, [with_weak_cells("S1", 47.5, 0)])
+  with_workshop(pack, [with_weak_cells("S1", 47.5, 0)], () => {
     expect run_command(replace_in_pack) == CommandResult { stdout: expected }
   })
 }
 
 test "the warning is given even if nothing in stock is compatible" with scenarios {
-  in_pack = [with_weak_cells("P1", 47, 2), with_weak_cells("P2", 46, 2)]
+  pack = [with_weak_cells("P1", 47, 2), with_weak_cells("P2", 46, 2)]
   expected = """
     Replacing P2 (leaf, 4 cells, recycle)
 
@@ -310,16 +346,9 @@ test "the warning is given even if nothing in stock is compatible" with scenario
 
     """
 
-  with_demo(() => {
-    write_workshop([leaf], in_pack, [with_weak_cells("S1", 58, 0)])
+  with_workshop(pack, [with_weak_cells("S1", 58, 0)], () => {
     expect run_command(replace_in_pack) == CommandResult { exit_code: 1, stdout: expected }
   })
-}
-
-// The first three columns of each row of the report's table that's about a module in stock.
-fn stock_rows(printed: Str) -> List<Text> {
-  rows = printed.lines().filter(line => line.starts_with("S") and not line.contains(":"))
-  rows.map(row => row.words().list()[..3].join(" "))
 }
 
 fn offer_columns(offer: ModelOffer) -> Text {
@@ -327,21 +356,21 @@ fn offer_columns(offer: ModelOffer) -> Text {
 }
 
 test "what the command prints agrees with the model, in mixed workshops" with scenarios {
-  with_demo(() => {
+  with_no_files(() => {
     var rng = random.new(2), offer_count = 0
     for _ in 0..60 {
-      var in_pack = draw_pack(edit rng, max_size: 3), in_stock = draw_stock(edit rng, 24)
-      for edit module in in_pack { module.type_name = ["leaf", "zoe"][rng.below(2)] }
-      for edit module in in_stock { module.type_name = ["leaf", "zoe"][rng.below(2)] }
-      write_workshop(model_types, in_pack, in_stock)
+      var pack = draw_pack(edit rng, max_size: 3), stock = draw_stock(edit rng, 24)
+      for edit module in pack { module.type_name = ["leaf", "zoe"][rng.below(2)] }
+      for edit module in stock { module.type_name = ["leaf", "zoe"][rng.below(2)] }
+      write_workshop(pack, stock, model_types)
 
-      graded = run_command("grade stock --limits limits")
+      graded = run_command(grade_stock)
       expect graded.exit_code == 0
       expect stock_rows(graded.stdout)
-        == in_stock.map(each => "{each.id} {each.type_name} {model_grade(each).name}")
+        == stock.map(each => "{each.id} {each.type_name} {model_grade(each).name}")
 
-      slot = rng.below(in_pack.size)
-      offers = model_offers(in_pack, slot, in_stock)
+      slot = rng.below(pack.size)
+      offers = model_offers(pack, slot, stock)
       replaced = run_command("{replace_in_pack} --module P{slot}")
       expect replaced.exit_code == if offers.is_empty() { 1 } else { 0 }
       expect stock_rows(replaced.stdout) == offers.map(offer_columns)
@@ -353,20 +382,20 @@ test "what the command prints agrees with the model, in mixed workshops" with sc
 }
 
 test "it agrees with the model when the stock lists the pack's modules too" with scenarios {
-  with_demo(() => {
+  with_no_files(() => {
     var rng = random.new(3), offer_count = 0, unsafe_count = 0
     for _ in 0..100 {
-      in_pack = draw_pack(edit rng, max_size: 3)
-      second_records = draw_records(edit rng, in_pack.map(each => "{each.id}"))
-      in_stock = second_records + draw_stock(edit rng, 8)
-      write_workshop(model_types, in_pack, in_stock)
+      pack = draw_pack(edit rng, max_size: 3)
+      second_records = draw_records(edit rng, pack.map(each => "{each.id}"))
+      stock = second_records + draw_stock(edit rng, 8)
+      write_workshop(pack, stock, model_types)
 
-      slot = rng.below(in_pack.size)
-      offers = model_offers(in_pack, slot, in_stock)
-      state = model_state(in_pack[slot], in_stock)
+      slot = rng.below(pack.size)
+      offers = model_offers(pack, slot, stock)
+      state = model_state(pack[slot], stock)
       replaced = run_command("{replace_in_pack} --module P{slot}")
       (warnings, rest) = split_warnings(replaced.stdout)
-      expect warnings == model_warnings(in_pack, in_stock)
+      expect warnings == model_warnings(pack, stock)
       expect rest.lines()[0].contains(", {state}")
       expect replaced.exit_code == if offers.is_empty() { 1 } else { 0 }
       expect stock_rows(replaced.stdout) == offers.map(offer_columns)
@@ -374,8 +403,7 @@ test "it agrees with the model when the stock lists the pack's modules too" with
       if state == "unsafe" { unsafe_count += 1 }
 
       (_, unnamed) = split_warnings(run_command(replace_in_pack).stdout)
-      expect model_choices(in_pack, in_stock)
-        .any(each => unnamed.starts_with("Replacing {each.id} "))
+      expect model_choices(pack, stock).any(each => unnamed.starts_with("Replacing {each.id} "))
     }
 
     expect offer_count > 50 and unsafe_count > 10
@@ -384,25 +412,25 @@ test "it agrees with the model when the stock lists the pack's modules too" with
 
 test "in any worn pack, the warnings are of just the recycle modules that stay" with scenarios {
   capacities: List<Capacity> = [29.999, 30]  // One is just too low for stationary use.
-  with_demo(() => {
+  with_no_files(() => {
     var rng = random.new(5), warning_count = 0, blocked_count = 0
     for _ in 0..100 {
-      var in_pack = draw_pack(edit rng, max_size: 4), in_stock = List<Module>()
-      for edit module in in_pack { module.capacity_ah = capacities[rng.below(2)] }
-      for each in in_pack {
-        in_stock.push(Module { ..each, capacity_ah: capacities[rng.below(2)] })
+      var pack = draw_pack(edit rng, max_size: 4), stock = List<Module>()
+      for edit module in pack { module.capacity_ah = capacities[rng.below(2)] }
+      for each in pack {
+        stock.push(Module { ..each, capacity_ah: capacities[rng.below(2)] })
       }
 
-      write_workshop(model_types, in_pack, in_stock)
+      write_workshop(pack, stock, model_types)
 
-      slot = rng.below(in_pack.size)
-      kept = in_pack[..slot] + in_pack[slot + 1..]
+      slot = rng.below(pack.size)
+      kept = pack[..slot] + pack[slot + 1..]
       warnings = kept
         .filter(each => model_grade(each) == :recycle)
         .map(each => "Warning: {each.id} would stay in the pack, and it's graded recycle.")
       (first_warnings, printed) =
         split_warnings(run_command("{replace_in_pack} --module P{slot}").stdout)
-      expect first_warnings == model_warnings(in_pack, in_stock)
+      expect first_warnings == model_warnings(pack, stock)
       warned = printed.lines().filter(line => line.starts_with("Warning"))
       if printed.contains("Nothing can be offered") {
         expect warned.is_empty()
@@ -417,37 +445,15 @@ test "in any worn pack, the warnings are of just the recycle modules that stay" 
   })
 }
 
-const repair_pack = "repair pack --stock stock --limits limits"
-
-// Both types have the demo's table and limits, except that a zoe may only spread by 2 Ah.
-fn write_usual_workshop(in_pack: List<Module>, in_stock: List<Module>) {
-  correction = json.decode_strict<List<ModuleType>>(limits)[0].correction
-  zoe = type_allowing("zoe", AllowedSpread { ..leaf.limits.pack_spread, capacity_ah: 2 })
-  write_workshop(
-    [leaf, zoe].map(each => ModuleType { ..each, correction }).list(),
-    in_pack,
-    in_stock,
-  )
-}
-
-fn run_repair_of(
-  in_pack: List<Module>,
-  in_stock: List<Module>,
-  options: Str = "",
-) -> CommandResult {
-  write_usual_workshop(in_pack, in_stock)
-  run_command("{repair_pack} {options}")
-}
-
 test "a plan has replacements that suit each other" with scenarios {
-  in_pack = [
+  pack = [
     leaf_module("P1", 49),
     leaf_module("P2", 36),
     leaf_module("P3", 48.5),
     leaf_module("P4", 38),
     leaf_module("P5", 50),
   ]
-  in_stock = [
+  stock = [
     leaf_module("S1", 49, voltage_v: 3.81),
     leaf_module("S2", 49.5, voltage_v: 3.89),
     leaf_module("S3", 45, 2.1, 3.86, temperature_c: 10),
@@ -467,13 +473,13 @@ test "a plan has replacements that suit each other" with scenarios {
 
     """
 
-  with_demo(() => {
-    expect run_repair_of(in_pack, in_stock) == CommandResult { stdout: expected }
+  with_workshop(pack, stock, () => {
+    expect run_command(repair_pack) == CommandResult { stdout: expected }
   })
 }
 
 test "a plan takes out the unsafe and the named, and warns of what stays" with scenarios {
-  in_pack = [
+  pack = [
     with_cells("P1", 47, [cell(1.5), cell(1.9), cell(1.9)]),
     drained("P2", 47),
     leaf_module("P3", 47),
@@ -481,7 +487,7 @@ test "a plan takes out the unsafe and the named, and warns of what stays" with s
     leaf_module("P5", 48),
   ]
 
-  in_stock = [
+  stock = [
     leaf_module("p3", 47, voltage_v: 2.5),
     leaf_module("P5", 48),
     leaf_module("S1", 47),
@@ -506,21 +512,21 @@ test "a plan takes out the unsafe and the named, and warns of what stays" with s
 
     """
 
-  with_demo(() => {
-    expect run_repair_of(in_pack, in_stock, "--module å4 --module Å4")
+  with_workshop(pack, stock, () => {
+    expect run_command("{repair_pack} --module å4 --module Å4")
       == CommandResult { stdout: expected }
   })
 }
 
 test "a sound module comes out to suit the stock, if enough swaps are allowed" with scenarios {
-  in_pack = [
+  pack = [
     leaf_module("P1", 46),
     with_cells("P2", 48, [cell(1.4, 3.84), cell(1.54, 3.86)]),
     leaf_module("P3", 36),
     leaf_module("P4", 49),
   ]
 
-  in_stock = [leaf_module("S1", 51), leaf_module("S2", 50.5), leaf_module("S3", 47, voltage_v: 3.7)]
+  stock = [leaf_module("S1", 51), leaf_module("S2", 50.5), leaf_module("S3", 47, voltage_v: 3.7)]
   planned = """
     Swaps: 2
 
@@ -543,9 +549,9 @@ test "a sound module comes out to suit the stock, if enough swaps are allowed" w
 
     """
 
-  with_demo(() => {
-    expect run_repair_of(in_pack, in_stock) == CommandResult { stdout: planned }
-    expect run_repair_of(in_pack, in_stock, "--max-swaps 1")
+  with_workshop(pack, stock, () => {
+    expect run_command(repair_pack) == CommandResult { stdout: planned }
+    expect run_command("{repair_pack} --max-swaps 1")
       == CommandResult { exit_code: 1, stdout: refused }
   })
 }
@@ -561,41 +567,34 @@ test "an evenly worn pack needs no swaps" with scenarios {
 
     """
 
-  with_demo(() => {
-    expect run_repair_of(
-      [leaf_module("P1", 29), leaf_module("P2", 31), leaf_module("P3", 33)],
-      [],
-      "--max-swaps 0",
-    ) == CommandResult { stdout: expected }
+  with_workshop([leaf_module("P1", 29), leaf_module("P2", 31), leaf_module("P3", 33)], [], () => {
+    expect run_command("{repair_pack} --max-swaps 0") == CommandResult { stdout: expected }
   })
 }
 
 test "only the retests are printed if any are called for" with scenarios {
-  in_pack = [
+  pack = [
     leaf_module("P1", 47, temperature_c: -4),
     leaf_module("P2", 47, voltage_v: 2.1, temperature_c: -4),
     leaf_module("P3", 47),
     leaf_module("P4", 47, temperature_c: 26),
   ]
 
-  with_demo(() => {
-    expect run_repair_of(in_pack, [
-      leaf_module("S1", 47),
-      leaf_module("S2", 47),
-      leaf_module("S3", 47),
-    ]) == CommandResult { exit_code: 1, stdout: "P1 needs a retest.\nP4 needs a retest.\n" }
+  with_workshop(pack, [leaf_module("S1", 47), leaf_module("S2", 47), leaf_module("S3", 47)], () => {
+    expect run_command(repair_pack)
+      == CommandResult { exit_code: 1, stdout: "P1 needs a retest.\nP4 needs a retest.\n" }
   })
 }
 
 test "in a mixed pack, each replacement matches its own module" with scenarios {
-  in_pack = [
+  pack = [
     leaf_module("P1", 47),
     zoe_module("P2", 35),
     leaf_module("P3", 36, cell_count: 4),
     leaf_module("P4", 37),
   ]
 
-  in_stock = [
+  stock = [
     leaf_module("S1", 49.001, cell_count: 4),
     leaf_module("S2", 48),
     leaf_module("S3", 49, cell_count: 4),
@@ -616,14 +615,14 @@ test "in a mixed pack, each replacement matches its own module" with scenarios {
 
     """
 
-  with_demo(() => {
-    expect run_repair_of(in_pack, in_stock) == CommandResult { stdout: expected }
+  with_workshop(pack, stock, () => {
+    expect run_command(repair_pack) == CommandResult { stdout: expected }
   })
 }
 
 test "a stationary module comes out, though another swap would leave more capacity" with scenarios {
-  in_pack = [leaf_module("P1", 46), leaf_module("P2", 48, 1.8), leaf_module("P3", 48, 2.1)]
-  in_stock = [leaf_module("S1", 49, 1.8), leaf_module("S2", 47.5, 1.9), leaf_module("S3", 48, 1.8)]
+  pack = [leaf_module("P1", 46), leaf_module("P2", 48, 1.8), leaf_module("P3", 48, 2.1)]
+  stock = [leaf_module("S1", 49, 1.8), leaf_module("S2", 47.5, 1.9), leaf_module("S3", 48, 1.8)]
   expected = """
     Swaps: 1
 
@@ -635,21 +634,22 @@ test "a stationary module comes out, though another swap would leave more capaci
 
     """
 
-  with_demo(() => {
-    expect run_repair_of(in_pack, in_stock) == CommandResult { stdout: expected }
+  with_workshop(pack, stock, () => {
+    expect run_command(repair_pack) == CommandResult { stdout: expected }
   })
 }
 
 test "six swaps are allowed unless another number is given" with scenarios {
-  in_pack = List.filled_by(7, n => leaf_module("P{n}", 50, voltage_v: 2))
-  in_stock = List.filled_by(7, n => leaf_module("S{n}", 50))
-  with_demo(() => {
-    expect run_repair_of(in_pack[..6], in_stock).stdout.starts_with("Swaps: 6\n")
-    expect run_repair_of(in_pack, in_stock).stdout
+  pack = List.filled_by(7, n => leaf_module("P{n}", 50, voltage_v: 2))
+  stock = List.filled_by(7, n => leaf_module("S{n}", 50))
+  with_workshop(pack[..6], stock, () => {
+    expect run_command(repair_pack).stdout.starts_with("Swaps: 6\n")
+
+    write_workshop(pack, stock)
+    expect run_command(repair_pack).stdout
       .starts_with("No repair is possible from this stock (swaps allowed: 6).\n")
     for count in [7, Int.max_value()] {
-      expect run_repair_of(in_pack, in_stock, "--max-swaps {count}").stdout
-        .starts_with("Swaps: 7\n")
+      expect run_command("{repair_pack} --max-swaps {count}").stdout.starts_with("Swaps: 7\n")
     }
   })
 }
@@ -659,10 +659,10 @@ test "the rest's readings are given even if they're equal, but not if there's no
   start = "No repair is possible from this stock (swaps allowed: 6).\n\nTake out  State\n"
     + "P1        unsafe\n"
   rest = "\nThe rest has 50 to 50 Ah, 1.5 to 1.5 mΩ and 3.85 to 3.85 V.\n"
-  in_pack = [leaf_module("P1", voltage_v: 2), leaf_module("P2")]
-  with_demo(() => {
-    expect run_repair_of(in_pack, []) == CommandResult { exit_code: 1, stdout: start + rest }
-    expect run_repair_of(in_pack, [], "--module P2")
+  pack = [leaf_module("P1", voltage_v: 2), leaf_module("P2")]
+  with_workshop(pack, [], () => {
+    expect run_command(repair_pack) == CommandResult { exit_code: 1, stdout: start + rest }
+    expect run_command("{repair_pack} --module P2")
       == CommandResult { exit_code: 1, stdout: "{start}P2        vehicle\n" }
   })
 }
@@ -671,7 +671,7 @@ const no_repair_heading = "No repair is possible from this stock (swaps allowed:
 
 test "with no plan, modules that are too worn to match come out, and a good one stays"
     with scenarios {
-  in_pack = [
+  pack = [
     leaf_module("P1", 38),
     leaf_module("P2", 38),
     leaf_module("P3", 38),
@@ -689,14 +689,14 @@ test "with no plan, modules that are too worn to match come out, and a good one 
 
     """
 
-  with_demo(() => {
-    expect run_repair_of(in_pack, [])
+  with_workshop(pack, [], () => {
+    expect run_command(repair_pack)
       == CommandResult { exit_code: 1, stdout: no_repair_heading + advice }
   })
 }
 
 test "a module that's just the allowed spread from vehicle grade isn't too worn" with scenarios {
-  in_pack = [
+  pack = [
     leaf_module("P1", 41, 2.5),
     leaf_module("P2", 40.999, 2.4),
     with_cells("P3", 43, [cell(2.4), cell(2.5001)]),
@@ -714,17 +714,17 @@ test "a module that's just the allowed spread from vehicle grade isn't too worn"
 
     """
 
-  with_demo(() => {
-    expect run_repair_of(in_pack, [])
+  with_workshop(pack, [], () => {
+    expect run_command(repair_pack)
       == CommandResult { exit_code: 1, stdout: no_repair_heading + advice }
   })
 }
 
 test "if all are too worn, there's no rest" with scenarios {
-  in_pack = [leaf_module("P1", 38), drained("P2", 39), leaf_module("P3", 40)]
+  pack = [leaf_module("P1", 38), drained("P2", 39), leaf_module("P3", 40)]
   advice = "Take out  State\nP1        stationary\nP2        unsafe\nP3        stationary\n"
-  with_demo(() => {
-    expect run_repair_of(in_pack, [leaf_module("S1", 45)])
+  with_workshop(pack, [leaf_module("S1", 45)], () => {
+    expect run_command(repair_pack)
       == CommandResult { exit_code: 1, stdout: no_repair_heading + advice }
   })
 }
@@ -732,7 +732,7 @@ test "if all are too worn, there's no rest" with scenarios {
 test "in a mixed pack, a module has to be too worn for every type" with scenarios {
   vehicle = Acceptance { ..leaf.limits.vehicle, min_capacity_ah: 40 }
   zoe = ModuleType { ..leaf, name: "zoe", limits: Limits { ..leaf.limits, vehicle } }
-  in_pack = [
+  pack = [
     leaf_module("P1", 38),
     leaf_module("P2", 37),
     Module { ..drained("P3", 41), type_name: "zoe" },
@@ -747,8 +747,7 @@ test "in a mixed pack, a module has to be too worn for every type" with scenario
 
     """
 
-  with_demo(() => {
-    write_workshop([leaf, zoe], in_pack, [])
+  with_workshop(pack, [], [leaf, zoe], () => {
     expect run_command(repair_pack)
       == CommandResult { exit_code: 1, stdout: no_repair_heading + advice }
   })
@@ -771,11 +770,11 @@ test "repair refuses a bad number of swaps, and a module that isn't there" with 
 }
 
 test "what repair prints agrees with the model" with scenarios {
-  with_demo(() => {
+  with_no_files(() => {
     var rng = random.new(7), codes = List<Int>()
     for _ in 0..200 {
       workshop = draw_workshop(edit rng)
-      write_workshop(model_types, workshop.pack, workshop.stock)
+      write_workshop(workshop.pack, workshop.stock, model_types)
       named = workshop.named.map(id => " --module {id}").join("")
       ran = run_command("{repair_pack}{named} --max-swaps {workshop.max_swaps}")
       printed = ran.stdout.lines().map(line => line.words().list().join(" "))
@@ -786,11 +785,6 @@ test "what repair prints agrees with the model" with scenarios {
 
     expect codes.count(code => code == 0) > 50 and codes.count(code => code == 1) > 50
   })
-}
-
-fn run_remeasured(command: Str, records: List<Module>) -> CommandResult {
-  write_file("new", json.encode(records))
-  run_command("{command} --remeasured new")
 }
 
 const one_worn: List<Module> = [leaf_module("P1", 48), leaf_module("P2", 36), leaf_module("P3", 49)]
@@ -815,8 +809,7 @@ test "a module is offered once it's charged and measured again, and no file chan
 
     """
 
-  with_demo(() => {
-    write_usual_workshop(one_worn, at_storage_charge)
+  with_workshop(one_worn, at_storage_charge, () => {
     charged = [leaf_module("S2", 48.5, 1.6, 3.86)]
     expect run_remeasured(replace_in_pack, charged) == CommandResult { stdout: expected }
     expect read_file("stock") == json.encode(at_storage_charge)
@@ -826,7 +819,7 @@ test "a module is offered once it's charged and measured again, and no file chan
 
 test "new records are used in the stock's order and their own spelling, even if they're worse"
     with scenarios {
-  in_stock = [
+  stock = [
     leaf_module("S1", 44, temperature_c: -4),
     leaf_module("S2", 49),
     leaf_module("Å3", 49, voltage_v: 3.7),
@@ -846,8 +839,7 @@ test "new records are used in the stock's order and their own spelling, even if 
 
     """
 
-  with_demo(() => {
-    write_usual_workshop(one_worn, in_stock)
+  with_workshop(one_worn, stock, () => {
     expect run_remeasured(replace_in_pack, [
       leaf_module("å3", 49),
       leaf_module("S2", 40),
@@ -881,8 +873,7 @@ test "a plan uses the new readings, and an empty list changes nothing" with scen
     """
 
   charged = [leaf_module("S3", 50, voltage_v: 3.84), leaf_module("S1", 48, voltage_v: 3.87)]
-  with_demo(() => {
-    write_usual_workshop(one_worn + [leaf_module("P4", 38)], at_storage_charge)
+  with_workshop(one_worn + [leaf_module("P4", 38)], at_storage_charge, () => {
     expect run_remeasured(repair_pack, []) == CommandResult { exit_code: 1, stdout: refused }
     expect run_remeasured(repair_pack, charged) == CommandResult { stdout: planned }
   })
@@ -892,8 +883,7 @@ test "a module that failed on safety isn't put in or left in, however well it re
     with scenarios {
   command = each(replace_in_pack, "{replace_in_pack} --module P2", repair_pack)
   id = each("S1", "P1")
-  with_demo(() => {
-    write_usual_workshop(one_worn, [leaf_module(id, 48, voltage_v: 2.1)])
+  with_workshop(one_worn, [leaf_module(id, 48, voltage_v: 2.1)], () => {
     without = run_command(command)
     expect without.exit_code == 1
     warning = "Warning: {id} is unsafe in the stock file, so its new readings are ignored.\n\n"
@@ -905,8 +895,7 @@ test "a module that failed on safety isn't put in or left in, however well it re
 test "a safety failure in the new readings counts against the pack's module" with scenarios {
   expected = "Warning: p1 is unsafe by its new readings. Copy them into the stock file.\n\n"
     + "Replacing P1 (leaf, 2 cells, unsafe by the stock's readings)\n"
-  with_demo(() => {
-    write_usual_workshop(one_worn, [leaf_module("P1", 48)])
+  with_workshop(one_worn, [leaf_module("P1", 48)], () => {
     expect run_remeasured(replace_in_pack, [leaf_module("p1", 48, voltage_v: 2.1)]).stdout
       .starts_with(expected)
   })
@@ -926,15 +915,14 @@ test "a safety failure that's only in the new readings gets a warning" with scen
 
     """
 
-  with_demo(() => {
-    write_usual_workshop(one_worn, [leaf_module("S1", 49), leaf_module("S2", 47)])
+  with_workshop(one_worn, [leaf_module("S1", 49), leaf_module("S2", 47)], () => {
     expect run_remeasured(repair_pack, [drained("S1", 49)]) == CommandResult { stdout: expected }
   })
 }
 
 test "warnings on safety are in the stock's order, and spelled as in the record that's used"
     with scenarios {
-  in_stock = [drained("S1", 49), leaf_module("S2", 49), drained("S3", 49), leaf_module("S4", 48)]
+  stock = [drained("S1", 49), leaf_module("S2", 49), drained("S3", 49), leaf_module("S4", 48)]
   expected = """
     Warning: S1 is unsafe in the stock file, so its new readings are ignored.
     Warning: s2 is unsafe by its new readings. Copy them into the stock file.
@@ -951,8 +939,7 @@ test "warnings on safety are in the stock's order, and spelled as in the record 
 
     """
 
-  with_demo(() => {
-    write_usual_workshop(one_worn, in_stock)
+  with_workshop(one_worn, stock, () => {
     expect run_remeasured(replace_in_pack, [
       drained("S3", 48),
       leaf_module("s2", 49, 6),
@@ -963,12 +950,7 @@ test "warnings on safety are in the stock's order, and spelled as in the record 
 
 test "a module that gets another grade in the stock, after new readings, gets a warning"
     with scenarios {
-  in_stock = [
-    leaf_module("P1", 48),
-    drained("P2", 36),
-    leaf_module("P3", 40),
-    leaf_module("S1", 49),
-  ]
+  stock = [leaf_module("P1", 48), drained("P2", 36), leaf_module("P3", 40), leaf_module("S1", 49)]
   expected = """
     Warning: P1 is graded vehicle in the pack, but recycle in the stock.
 
@@ -982,15 +964,14 @@ test "a module that gets another grade in the stock, after new readings, gets a 
 
     """
 
-  with_demo(() => {
-    write_usual_workshop(one_worn, in_stock)
+  with_workshop(one_worn, stock, () => {
     expect run_remeasured(repair_pack, [leaf_module("P1", 20), leaf_module("P3", 46)])
       == CommandResult { stdout: expected }
   })
 }
 
 test "it gets one without new readings too, in the stock's order and spelling" with scenarios {
-  in_pack = [leaf_module("P1", 48), leaf_module("P2", 44, temperature_c: -4), leaf_module("P3", 49)]
+  pack = [leaf_module("P1", 48), leaf_module("P2", 44, temperature_c: -4), leaf_module("P3", 49)]
   expected = """
     Warning: p3 is graded vehicle in the pack, but retest in the stock.
     Warning: P2 is graded retest in the pack, but vehicle in the stock.
@@ -999,9 +980,8 @@ test "it gets one without new readings too, in the stock's order and spelling" w
 
     """
 
-  with_demo(() => {
-    expect run_repair_of(in_pack, [leaf_module("p3", 49, temperature_c: 30), leaf_module("P2", 48)])
-      == CommandResult { exit_code: 1, stdout: expected }
+  with_workshop(pack, [leaf_module("p3", 49, temperature_c: 30), leaf_module("P2", 48)], () => {
+    expect run_command(repair_pack) == CommandResult { exit_code: 1, stdout: expected }
   })
 }
 
@@ -1017,8 +997,7 @@ test "new readings that can't be used are refused, and the error names their fil
     ),
   )
 
-  with_demo(() => {
-    write_usual_workshop(one_worn + [leaf_module("P4", 38)], at_storage_charge)
+  with_workshop(one_worn + [leaf_module("P4", 38)], at_storage_charge, () => {
     expect run_remeasured(command, [leaf_module("S1", 48), second])
       == CommandResult { exit_code: 2, stderr: "battery: new: {message}\n" }
   })
@@ -1027,8 +1006,7 @@ test "new readings that can't be used are refused, and the error names their fil
 test "a bad record in stock is refused even if it has been measured again" with scenarios {
   command = each(replace_in_pack, repair_pack)
   message = "battery: stock: module S1 is of type lef, which has no limits\n"
-  with_demo(() => {
-    write_usual_workshop(one_worn, [Module { ..leaf_module("S1", 48), type_name: "lef" }])
+  with_workshop(one_worn, [Module { ..leaf_module("S1", 48), type_name: "lef" }], () => {
     expect run_remeasured(command, [leaf_module("S1", 48)])
       == CommandResult { exit_code: 2, stderr: message }
   })
@@ -1037,12 +1015,12 @@ test "a bad record in stock is refused even if it has been measured again" with 
 test "below its warnings, a report is as if the new records had been pasted into the stock"
     with scenarios {
   command = each(replace_in_pack, repair_pack)
-  with_demo(() => {
+  with_no_files(() => {
     var rng = random.new(9), changed_count = 0
     for _ in 0..60 {
       workshop = draw_workshop(edit rng)
       remeasured = draw_remeasured(edit rng, workshop.stock, draw_spare)
-      write_workshop(model_types, workshop.pack, workshop.stock)
+      write_workshop(workshop.pack, workshop.stock, model_types)
       without = run_command(command)
       ran = run_remeasured(command, remeasured)
       (warnings, rest) = split_warnings(ran.stdout)
@@ -1059,35 +1037,28 @@ test "below its warnings, a report is as if the new records had been pasted into
   })
 }
 
-// The warnings that a report begins with, and what follows the blank line after them.
-fn split_warnings(printed: Str) -> (List<Text>, Text) {
-  if not printed.starts_with("Warning") { return ([], printed) }
-  (warnings, some(rest)) = printed.cut_text("\n\n") else panic("a blank line follows them")
-  (warnings.lines().map(line => "{line}"), rest)
-}
-
 test "every kind of report begins with just the warnings that the model gives" with scenarios {
   (command, outcomes) = each(
     (replace_in_pack, ["Limited by", "Nothing in stock", "Nothing can be offered"]),
     (repair_pack, ["Limited by", "No repair is possible", "needs a retest"]),
   )
 
-  with_demo(() => {
+  with_no_files(() => {
     var rng = random.new(10), warned = List<Text>()
     for _ in 0..150 {
-      in_pack = draw_pack(edit rng, max_size: 3)
-      var in_stock = List<Module>(), remeasured = List<Module>()
+      pack = draw_pack(edit rng, max_size: 3)
+      var stock = List<Module>(), remeasured = List<Module>()
       for n in 0..8 {
         id = if n < 2 { "P{n}" } else { "S{n}" }
         if rng.below(4) == 0 { continue }
-        in_stock.push(draw_module(edit rng, id))
+        stock.push(draw_module(edit rng, id))
         if rng.below(3) > 0 { remeasured.push(draw_module(edit rng, id)) }
       }
 
-      rng.shuffle(edit in_stock)
-      write_workshop(model_types, in_pack, in_stock)
+      rng.shuffle(edit stock)
+      write_workshop(pack, stock, model_types)
       (warnings, rest) = split_warnings(run_remeasured(command, remeasured).stdout)
-      expect warnings == model_warnings(in_pack, in_stock, remeasured)
+      expect warnings == model_warnings(pack, stock, remeasured)
       if not warnings.is_empty() { warned.push(rest) }
     }
 
@@ -1097,8 +1068,7 @@ test "every kind of report begins with just the warnings that the model gives" w
 
 test "a run that's refused prints no warning" with scenarios {
   command = each(replace_in_pack, repair_pack)
-  with_demo(() => {
-    write_usual_workshop(one_worn, [leaf_module("S1", 49)])
+  with_workshop(one_worn, [leaf_module("S1", 49)], () => {
     expect run_remeasured("{command} --module P9", [drained("S1", 49)])
       == CommandResult { exit_code: 2, stderr: "battery: pack: the pack has no module P9\n" }
   })
@@ -1106,18 +1076,15 @@ test "a run that's refused prints no warning" with scenarios {
 
 test "grade takes no new readings" with scenarios {
   with_demo(() => {
-    expect_refusal(
-      "grade stock --limits limits --remeasured stock",
-      "unknown option --remeasured (see --help)",
-    )
+    expect_refusal("{grade_stock} --remeasured stock", "unknown option --remeasured (see --help)")
   })
 }
 
 // Makes one edit to a file of the demo, and expects it to be refused with this message.
 fn expect_bad_edit(file: Str, from: Str, to: Str, message: Str) {
   with_demo(() => {
-    write_file(file, (if file == "stock" { stock } else { limits }).replace(from, to))
-    expect_refusal("grade stock --limits limits", message)
+    write_file(file, (if file == "stock" { demo_stock } else { demo_limits }).replace(from, to))
+    expect_refusal(grade_stock, message)
   })
 }
 
@@ -1193,11 +1160,10 @@ test "no reading or limit is filled in if it's left out" with scenarios {
     each(("stock", json.encode([leaf_module()]), 7), ("limits", json.encode([leaf]), 20))
   variants = without_one_number(complete)
   expect variants.size == count
-  with_demo(() => {
-    write_workshop([leaf], [], [leaf_module()])
+  with_workshop([], [leaf_module()], () => {
     for variant in variants {
       write_file(file, variant)
-      refused = run_command("grade stock --limits limits")
+      refused = run_command(grade_stock)
       expect refused.exit_code == 2 and refused.stderr.ends_with("is needed\n")
     }
   })
@@ -1220,42 +1186,37 @@ test "a number with too many places is refused, and not rounded into a limit" wi
 
 test "the lowest safe voltage may equal the highest" with scenarios {
   with_demo(() => {
-    write_file("limits", limits.replace("4.2", "3.0"))
-    expect run_command("grade stock --limits limits").exit_code == 0
+    write_file("limits", demo_limits.replace("4.2", "3.0"))
+    expect run_command(grade_stock).exit_code == 0
   })
 }
 
 test "a type that has two sets of limits is refused" with scenarios {
-  with_demo(() => {
-    write_workshop([leaf, leaf], [], [])
-    expect_refusal(
-      "grade stock --limits limits",
-      "limits: the limits list the type leaf more than once",
-    )
+  with_workshop([], [], [leaf, leaf], () => {
+    expect_refusal(grade_stock, "limits: the limits list the type leaf more than once")
   })
 }
 
 test "a space after an id doesn't hide that the module failed on safety" with scenarios {
   with_demo(() => {
-    write_file("stock", stock.replace("S5", "S1 "))
+    write_file("stock", demo_stock.replace("S5", "S1 "))
     expect_refusal(replace_in_pack, "stock: module S1  is listed more than once")
 
-    write_file("stock", stock.replace("S5", "P1 "))
+    write_file("stock", demo_stock.replace("S5", "P1 "))
     replaced = run_command("{replace_in_pack} --module P3")
     expect replaced.stdout.contains("its readings in the stock are unsafe")
   })
 }
 
 test "a capital letter doesn't hide that the module failed on safety" with scenarios {
-  in_pack = [leaf_module("P1", 47), leaf_module("P2", 36)]
-  with_demo(() => {
-    write_workshop([leaf], in_pack, [leaf_module("s1", 48, voltage_v: 2.1), leaf_module("S1", 48)])
+  pack = [leaf_module("P1", 47), leaf_module("P2", 36)]
+  with_workshop(pack, [leaf_module("s1", 48, voltage_v: 2.1), leaf_module("S1", 48)], () => {
     expect_refusal(replace_in_pack, "stock: module S1 is listed more than once")
   })
 }
 
 test "an id is found in either case, and is printed as its own file spells it" with scenarios {
-  in_pack = [leaf_module("Å1", 47), leaf_module("Å2", 46), leaf_module("Å3", 48)]
+  pack = [leaf_module("Å1", 47), leaf_module("Å2", 46), leaf_module("Å3", 48)]
   expected = """
     Replacing Å1 (leaf, 2 cells, vehicle)
 
@@ -1267,18 +1228,17 @@ test "an id is found in either case, and is printed as its own file spells it" w
 
     """
 
-  with_demo(() => {
-    write_workshop([leaf], in_pack, [leaf_module("å2", 47), leaf_module("A1", 47.5)])
+  with_workshop(pack, [leaf_module("å2", 47), leaf_module("A1", 47.5)], () => {
     expect run_command("{replace_in_pack} --module å1") == CommandResult { stdout: expected }
   })
 }
 
 test "--module finds an id however the pack spells it" with scenarios {
-  with_demo(() => {
+  with_no_files(() => {
     var rng = random.new(4)
     for _ in 0..20 {
-      in_pack = [leaf_module("P1", 49), leaf_module(draw_spelling(edit rng))]
-      write_workshop([leaf], in_pack, [leaf_module("S1")])
+      pack = [leaf_module("P1", 49), leaf_module(draw_spelling(edit rng))]
+      write_workshop(pack, [leaf_module("S1")])
       replaced = run_command("{replace_in_pack} --module 'Blå 7'")
       expect stock_rows(replaced.stdout) == ["S1 P1 49.000"]
     }
@@ -1303,8 +1263,7 @@ test "--module is refused if its bytes aren't UTF-8, whichever they are" with sc
 test "--module tells apart ids that differ by one character, even one that's used as an escape"
     with scenarios {
   ids: List<Text> = ["H1", "HØ1", "H\u{fffd}1", "H\u{10fed8}1"]
-  with_demo(() => {
-    write_workshop([leaf], ids.map(id => leaf_module(id)), [leaf_module("S1")])
+  with_workshop(ids.map(id => leaf_module(id)), [leaf_module("S1")], () => {
     for id in ids {
       named = "--module '{system.decode_file_name(id)}'"
       printed = printf.replace_control_chars(id)
@@ -1315,16 +1274,16 @@ test "--module tells apart ids that differ by one character, even one that's use
 
 test "a refusal begins with the file that needs mending" with scenarios {
   (arguments, file, contents) = each(
-    ("grade stock --limits limits", "stock", stock),
-    ("grade stock --limits limits", "limits", limits),
-    ("{replace_in_pack}", "pack", pack),
-    ("{replace_in_pack}", "stock", stock),
-    ("{replace_in_pack}", "limits", limits),
-    (repair_pack, "pack", pack),
-    (repair_pack, "stock", stock),
-    (repair_pack, "limits", limits),
-    ("{replace_in_pack} --remeasured new", "new", stock),
-    ("{repair_pack} --remeasured new", "new", stock),
+    (grade_stock, "stock", demo_stock),
+    (grade_stock, "limits", demo_limits),
+    (replace_in_pack, "pack", demo_pack),
+    (replace_in_pack, "stock", demo_stock),
+    (replace_in_pack, "limits", demo_limits),
+    (repair_pack, "pack", demo_pack),
+    (repair_pack, "stock", demo_stock),
+    (repair_pack, "limits", demo_limits),
+    ("{replace_in_pack} --remeasured new", "new", demo_stock),
+    ("{repair_pack} --remeasured new", "new", demo_stock),
   )
 
   entries = contents.trim().trim_prefix("[").trim_suffix("]")
@@ -1343,8 +1302,10 @@ test "a refusal begins with the file that needs mending" with scenarios {
 }
 
 test "replace refuses a repeated id in the pack or in the stock" with scenarios {
-  (file, contents, id) =
-    each(("pack", pack.replace("P4", "P1"), "P1"), ("stock", stock.replace("S5", "S1"), "S1"))
+  (file, contents, id) = each(
+    ("pack", demo_pack.replace("P4", "P1"), "P1"),
+    ("stock", demo_stock.replace("S5", "S1"), "S1"),
+  )
   with_demo(() => {
     write_file(file, contents)
     expect_refusal(replace_in_pack, "{file}: module {id} is listed more than once")
@@ -1374,7 +1335,7 @@ test "a missing file is named" with scenarios {
 
 test "a reader that goes away ends the command with 141" with scenarios {
   with_demo(() => {
-    process = start_command("grade stock --limits limits")
+    process = start_command(grade_stock)
     process.close_output()
     expect process.wait_for_exit(1m) == 141
   })
