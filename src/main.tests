@@ -1,6 +1,5 @@
 // These tests run the real main on a simulated machine.
 
-import printf
 import random
 import server/scenarios { CommandResult, read_file, run_command, start_command, write_file }
 import ./draws {
@@ -10,18 +9,20 @@ import ./model {
   ModelOffer, model_choices, model_grade, model_offers, model_remeasured, model_state, model_types,
   model_warnings,
 }
-import ./samples { cell, drained, leaf, leaf_module, type_allowing, with_cells, zoe_module }
-import ./spelling { draw_spelling }
+import ./samples {
+  at_storage_charge, cell, drained, leaf, leaf_module, one_worn, type_allowing, with_cells,
+  zoe_module,
+}
 import ./standards { Acceptance, AllowedSpread, Limits }
 import ./units { AmpHours, Capacity }
 
-const demo_limits: Str = embed "../demo/limits.json"
-const demo_stock: Str = embed "../demo/stock.json"
-const demo_pack: Str = embed "../demo/pack.json"
+pub const demo_limits: Str = embed "../demo/limits.json"
+pub const demo_stock: Str = embed "../demo/stock.json"
+pub const demo_pack: Str = embed "../demo/pack.json"
 
-const grade_stock = "grade stock --limits limits"
-const replace_in_pack = "replace pack --stock stock --limits limits"
-const repair_pack = "repair pack --stock stock --limits limits"
+pub const grade_stock = "grade stock --limits limits"
+pub const replace_in_pack = "replace pack --stock stock --limits limits"
+pub const repair_pack = "repair pack --stock stock --limits limits"
 
 // Both types have the demo's table and limits, except that a zoe may only spread by 2 Ah.
 fn shop_types() -> List<ModuleType> {
@@ -30,7 +31,7 @@ fn shop_types() -> List<ModuleType> {
   [ModuleType { ..leaf, correction }, ModuleType { ..zoe, correction }]
 }
 
-fn with_demo(scene: fn()) {
+pub fn with_demo(scene: fn()) {
   scenarios.run(
     main,
     autostart: false,
@@ -40,15 +41,19 @@ fn with_demo(scene: fn()) {
 }
 
 // For a test that writes one workshop after another.
-fn with_no_files(scene: fn()) { scenarios.run(main, autostart: false, scene) }
+pub fn with_no_files(scene: fn()) { scenarios.run(main, autostart: false, scene) }
 
-fn write_workshop(pack: List<Module>, stock: List<Module>, types: List<ModuleType> = shop_types()) {
+pub fn write_workshop(
+  pack: List<Module>,
+  stock: List<Module>,
+  types: List<ModuleType> = shop_types(),
+) {
   write_file("limits", json.encode(types))
   write_file("pack", json.encode(pack))
   write_file("stock", json.encode(stock))
 }
 
-fn with_workshop(
+pub fn with_workshop(
   pack: List<Module>,
   stock: List<Module>,
   types: List<ModuleType> = shop_types(),
@@ -60,24 +65,24 @@ fn with_workshop(
   })
 }
 
-fn run_remeasured(command: Str, records: List<Module>) -> CommandResult {
+pub fn run_remeasured(command: Str, records: List<Module>) -> CommandResult {
   write_file("new", json.encode(records))
   run_command("{command} --remeasured new")
 }
 
-fn expect_refusal(arguments: Str, message: Str) {
+pub fn expect_refusal(arguments: Str, message: Str) {
   expect run_command(arguments) == CommandResult { exit_code: 2, stderr: "battery: {message}\n" }
 }
 
 // The warnings that a report begins with, and what follows the blank line after them.
-fn split_warnings(printed: Str) -> (List<Text>, Text) {
+pub fn split_warnings(printed: Str) -> (List<Text>, Text) {
   if not printed.starts_with("Warning") { return ([], printed) }
   (warnings, some(rest)) = printed.cut_text("\n\n") else panic("a blank line follows them")
   (warnings.lines().map(line => "{line}"), rest)
 }
 
 // The first three columns of each row of the report's table that's about a module in stock.
-fn stock_rows(printed: Str) -> List<Text> {
+pub fn stock_rows(printed: Str) -> List<Text> {
   rows = printed.lines().filter(line => line.starts_with("S") and not line.contains(":"))
   rows.map(row => row.words().list()[..3].join(" "))
 }
@@ -147,16 +152,6 @@ test "an empty stock exits with 1" with scenarios {
   with_demo(() => {
     write_file("stock", "[]")
     expect run_command(replace_in_pack) == CommandResult { exit_code: 1, stdout: expected }
-  })
-}
-
-test "there has to be a module to take out" with scenarios {
-  with_demo(() => {
-    expect_refusal("{replace_in_pack} --module S1", "pack: the pack has no module S1")
-    expect_refusal("{replace_in_pack} --module P", "pack: the pack has no module P")
-    expect_refusal("{replace_in_pack} --module p03", "pack: the pack has no module p03")
-    write_file("pack", "[]")
-    expect_refusal(replace_in_pack, "pack: the pack is empty")
   })
 }
 
@@ -753,22 +748,6 @@ test "in a mixed pack, a module has to be too worn for every type" with scenario
   })
 }
 
-test "repair refuses a bad number of swaps, and a module that isn't there" with scenarios {
-  with_demo(() => {
-    expect_refusal("{repair_pack} --max-swaps -1", "--max-swaps: must be at least 0 (see --help)")
-    for count in ["1.5", "two", "''"] {
-      expect_refusal(
-        "{repair_pack} --max-swaps {count}",
-        "--max-swaps has to be an integer (see --help)",
-      )
-    }
-
-    expect_refusal("{repair_pack} --module P1 --module S1", "pack: the pack has no module S1")
-    write_file("pack", "[]")
-    expect_refusal(repair_pack, "pack: the pack is empty")
-  })
-}
-
 test "what repair prints agrees with the model" with scenarios {
   with_no_files(() => {
     var rng = random.new(7), codes = List<Int>()
@@ -786,14 +765,6 @@ test "what repair prints agrees with the model" with scenarios {
     expect codes.count(code => code == 0) > 50 and codes.count(code => code == 1) > 50
   })
 }
-
-const one_worn: List<Module> = [leaf_module("P1", 48), leaf_module("P2", 36), leaf_module("P3", 49)]
-
-const at_storage_charge: List<Module> = [
-  leaf_module("S1", 48, voltage_v: 3.7),
-  leaf_module("S2", 48, voltage_v: 3.7),
-  leaf_module("S3", 50, voltage_v: 3.7),
-]
 
 test "a module is offered once it's charged and measured again, and no file changes"
     with scenarios {
@@ -985,33 +956,6 @@ test "it gets one without new readings too, in the stock's order and spelling" w
   })
 }
 
-test "new readings that can't be used are refused, and the error names their file" with scenarios {
-  command = each(replace_in_pack, repair_pack)
-  (second, message) = each(
-    (leaf_module("P2", 48), "the stock has no module P2"),
-    (leaf_module("S\n1", 48), `the stock has no module S\x0a1`),
-    (leaf_module("s1", 49), "module s1 is listed more than once"),
-    (
-      Module { ..leaf_module("S2", 48), type_name: "lef" },
-      "module S2 is of type lef, which has no limits",
-    ),
-  )
-
-  with_workshop(one_worn + [leaf_module("P4", 38)], at_storage_charge, () => {
-    expect run_remeasured(command, [leaf_module("S1", 48), second])
-      == CommandResult { exit_code: 2, stderr: "battery: new: {message}\n" }
-  })
-}
-
-test "a bad record in stock is refused even if it has been measured again" with scenarios {
-  command = each(replace_in_pack, repair_pack)
-  message = "battery: stock: module S1 is of type lef, which has no limits\n"
-  with_workshop(one_worn, [Module { ..leaf_module("S1", 48), type_name: "lef" }], () => {
-    expect run_remeasured(command, [leaf_module("S1", 48)])
-      == CommandResult { exit_code: 2, stderr: message }
-  })
-}
-
 test "below its warnings, a report is as if the new records had been pasted into the stock"
     with scenarios {
   command = each(replace_in_pack, repair_pack)
@@ -1064,273 +1008,6 @@ test "every kind of report begins with just the warnings that the model gives" w
 
     for outcome in outcomes { expect warned.count(rest => rest.contains(outcome)) >= 3 }
   })
-}
-
-test "a run that's refused prints no warning" with scenarios {
-  command = each(replace_in_pack, repair_pack)
-  with_workshop(one_worn, [leaf_module("S1", 49)], () => {
-    expect run_remeasured("{command} --module P9", [drained("S1", 49)])
-      == CommandResult { exit_code: 2, stderr: "battery: pack: the pack has no module P9\n" }
-  })
-}
-
-test "grade takes no new readings" with scenarios {
-  with_demo(() => {
-    expect_refusal("{grade_stock} --remeasured stock", "unknown option --remeasured (see --help)")
-  })
-}
-
-// Makes one edit to a file of the demo, and expects it to be refused with this message.
-fn expect_bad_edit(file: Str, from: Str, to: Str, message: Str) {
-  with_demo(() => {
-    write_file(file, (if file == "stock" { demo_stock } else { demo_limits }).replace(from, to))
-    expect_refusal(grade_stock, message)
-  })
-}
-
-test "bench results that can't be trusted are refused" with scenarios {
-  (from, to, message) = each(
-    (`"capacity_ah": 47.5,`, "", `stock:2: "[0].capacity_ah": is needed`),
-    (`"id"`, `"ohm": 0, "id"`, `stock:3: "[0]": line 3: the name at column 5 isn't allowed here`),
-    ("47.5", "-1", `stock:3: "[0].capacity_ah": must be 0 to 1000000`),
-    ("47.5", "1e30", `stock:3: "[0].capacity_ah": is out of range`),
-    ("47.5", "47.5001", `stock:3: "[0].capacity_ah": must have at most 3 digits after the point`),
-    (
-      "1.9",
-      "0",
-      `stock:4: "[0].cells[0].resistance_mohm": must be more than 0 and at most 1000000`,
-    ),
-    ("1.9", "1,9", "stock:4: must be JSON, but has a syntax error at line 4, column 37"),
-    ("S1", " ", `stock:3: "[0].id": can't be blank`),
-    ("S2", "S1", "stock: module S1 is listed more than once"),
-    (`"S1"`, `"S1", "id": "S7"`, `stock:3: "[0].id": appears twice`),
-    (`"cell_count": 2`, `"cell_count": 0`, `stock:3: "[0].cell_count": must be at least 1`),
-    (
-      `"S1", "type_name": "leaf-24"`,
-      `"A\nB", "type_name": "zoe"`,
-      `stock: module A\x0aB is of type zoe, which has no limits`,
-    ),
-    ("leaf-24", "zoe", "stock: module S1 is of type zoe, which has no limits"),
-  )
-
-  expect_bad_edit("stock", from, to, message)
-}
-
-test "limits that make no sense are refused" with scenarios {
-  looser = `9: "[0].limits": a vehicle limit is looser than the stationary one`
-  (from, to, message) = each(
-    (
-      ": 10,",
-      ": 30,",
-      `4: "[0].correction": must go from cold to warm, with one row for each temperature`,
-    ),
-    ("1.15", "0", `5: "[0].correction[0].capacity_factor": must be more than 0 and at most 1000`),
-    ("4.2", "2.9", `10: "[0].limits.safety": the lowest voltage is above the highest`),
-    ("45", "29", looser),
-    (`ohm": 2,`, `ohm": 3.0001,`, looser),
-    (`cells": 0`, `cells": 2`, looser),
-  )
-
-  expect_bad_edit("limits", from, to, "limits:{message}")
-}
-
-// Every way to leave one number out of a JSON object in this text.
-fn without_one_number(text: Str) -> List<Text> {
-  var variants = List<Text>()
-  for colon in 0..text.size - 1 {
-    if text[colon] != ':' or not text[colon + 1].is_digit() { continue }
-    start = text[..colon - 1].find_last('"') else panic("a name comes before a colon")
-    end = text.bytes.skip(colon + 1, number_bytes)
-    variants.push(
-      if text[end] == ',' {
-        text[..start] + text[end + 1..]
-      } else {
-        text[..start - 1] + text[end..]
-      }
-    )
-  }
-
-  variants
-}
-
-const number_bytes = ascii_set("0123456789.")
-
-test "no reading or limit is filled in if it's left out" with scenarios {
-  (file, complete, count) =
-    each(("stock", json.encode([leaf_module()]), 7), ("limits", json.encode([leaf]), 20))
-  variants = without_one_number(complete)
-  expect variants.size == count
-  with_workshop([], [leaf_module()], () => {
-    for variant in variants {
-      write_file(file, variant)
-      refused = run_command(grade_stock)
-      expect refused.exit_code == 2 and refused.stderr.ends_with("is needed\n")
-    }
-  })
-}
-
-test "a number with too many places is refused, and not rounded into a limit" with scenarios {
-  (from, to, field, places) = each(
-    (": 10,", ": -0.001,", `3: "[0].temperature_c"`, 2),
-    ("1.9", "1.90001", `4: "[0].cells[0].resistance_mohm"`, 4),
-    ("3.85", "2.999999", `4: "[0].cells[0].voltage_v"`, 5),
-  )
-
-  expect_bad_edit(
-    "stock",
-    from,
-    to,
-    "stock:{field}: must have at most {places} digits after the point",
-  )
-}
-
-test "the lowest safe voltage may equal the highest" with scenarios {
-  with_demo(() => {
-    write_file("limits", demo_limits.replace("4.2", "3.0"))
-    expect run_command(grade_stock).exit_code == 0
-  })
-}
-
-test "a type that has two sets of limits is refused" with scenarios {
-  with_workshop([], [], [leaf, leaf], () => {
-    expect_refusal(grade_stock, "limits: the limits list the type leaf more than once")
-  })
-}
-
-test "a space after an id doesn't hide that the module failed on safety" with scenarios {
-  with_demo(() => {
-    write_file("stock", demo_stock.replace("S5", "S1 "))
-    expect_refusal(replace_in_pack, "stock: module S1  is listed more than once")
-
-    write_file("stock", demo_stock.replace("S5", "P1 "))
-    replaced = run_command("{replace_in_pack} --module P3")
-    expect replaced.stdout.contains("its readings in the stock are unsafe")
-  })
-}
-
-test "a capital letter doesn't hide that the module failed on safety" with scenarios {
-  pack = [leaf_module("P1", 47), leaf_module("P2", 36)]
-  with_workshop(pack, [leaf_module("s1", 48, voltage_v: 2.1), leaf_module("S1", 48)], () => {
-    expect_refusal(replace_in_pack, "stock: module S1 is listed more than once")
-  })
-}
-
-test "an id is found in either case, and is printed as its own file spells it" with scenarios {
-  pack = [leaf_module("Å1", 47), leaf_module("Å2", 46), leaf_module("Å3", 48)]
-  expected = """
-    Replacing Å1 (leaf, 2 cells, vehicle)
-
-    Replacement  Limited by  Pack Ah  Spread Ah  Spread mΩ  Spread V
-    A1           Å2           46.000      2.000     0.0000   0.00000
-
-    Not offered:
-      å2: it's listed in this pack too
-
-    """
-
-  with_workshop(pack, [leaf_module("å2", 47), leaf_module("A1", 47.5)], () => {
-    expect run_command("{replace_in_pack} --module å1") == CommandResult { stdout: expected }
-  })
-}
-
-test "--module finds an id however the pack spells it" with scenarios {
-  with_no_files(() => {
-    var rng = random.new(4)
-    for _ in 0..20 {
-      pack = [leaf_module("P1", 49), leaf_module(draw_spelling(edit rng))]
-      write_workshop(pack, [leaf_module("S1")])
-      replaced = run_command("{replace_in_pack} --module 'Blå 7'")
-      expect stock_rows(replaced.stdout) == ["S1 P1 49.000"]
-    }
-  })
-}
-
-test "--module is refused if its bytes aren't UTF-8, whichever they are" with scenarios {
-  command = each(replace_in_pack, repair_pack)
-  message = "--module must be UTF-8 (see --help)"
-  with_demo(() => {
-    var rng = random.new(13)
-    for _ in 0..100 {
-      var id = copy "P3".bytes
-      at = rng.below(3)
-      for _ in 0..=rng.below(3) { id.insert(at, u8(0x80 + rng.below(0x80))) }
-      arguments = "{command} --module '{system.decode_file_name(id)}'"
-      if id.utf8() is none { expect_refusal(arguments, message) }
-    }
-  })
-}
-
-test "--module tells apart ids that differ by one character, even one that's used as an escape"
-    with scenarios {
-  ids: List<Text> = ["H1", "HØ1", "H\u{fffd}1", "H\u{10fed8}1"]
-  with_workshop(ids.map(id => leaf_module(id)), [leaf_module("S1")], () => {
-    for id in ids {
-      named = "--module '{system.decode_file_name(id)}'"
-      printed = printf.replace_control_chars(id)
-      expect run_command("{replace_in_pack} {named}").stdout.starts_with("Replacing {printed} (")
-    }
-  })
-}
-
-test "a refusal begins with the file that needs mending" with scenarios {
-  (arguments, file, contents) = each(
-    (grade_stock, "stock", demo_stock),
-    (grade_stock, "limits", demo_limits),
-    (replace_in_pack, "pack", demo_pack),
-    (replace_in_pack, "stock", demo_stock),
-    (replace_in_pack, "limits", demo_limits),
-    (repair_pack, "pack", demo_pack),
-    (repair_pack, "stock", demo_stock),
-    (repair_pack, "limits", demo_limits),
-    ("{replace_in_pack} --remeasured new", "new", demo_stock),
-    ("{repair_pack} --remeasured new", "new", demo_stock),
-  )
-
-  entries = contents.trim().trim_prefix("[").trim_suffix("]")
-  spoiled = each(
-    "[{entries}, {entries}]",
-    "[{entries}",
-    "[{entries}, \{}]",
-    contents.replace(": 10,", ": -300,"),
-  )
-
-  with_demo(() => {
-    write_file(file, spoiled)
-    refused = run_command(arguments)
-    expect refused.exit_code == 2 and refused.stderr.starts_with("battery: {file}:")
-  })
-}
-
-test "replace refuses a repeated id in the pack or in the stock" with scenarios {
-  (file, contents, id) = each(
-    ("pack", demo_pack.replace("P4", "P1"), "P1"),
-    ("stock", demo_stock.replace("S5", "S1"), "S1"),
-  )
-  with_demo(() => {
-    write_file(file, contents)
-    expect_refusal(replace_in_pack, "{file}: module {id} is listed more than once")
-  })
-}
-
-test "an option that's given twice is refused, and its first value isn't dropped" with scenarios {
-  (arguments, option) = each(
-    ("{replace_in_pack} --module P1 --module P3", "--module"),
-    ("{replace_in_pack} --stock pack", "--stock"),
-    ("{replace_in_pack} --limits limits", "--limits"),
-    ("{repair_pack} --stock pack", "--stock"),
-    ("{repair_pack} --limits limits", "--limits"),
-    ("{repair_pack} --max-swaps 1 --max-swaps 2", "--max-swaps"),
-    ("{replace_in_pack} --remeasured stock --remeasured stock", "--remeasured"),
-    ("{repair_pack} --remeasured stock --remeasured stock", "--remeasured"),
-    ("grade stock --limits lost --limits limits", "--limits"),
-  )
-
-  with_demo(() => expect_refusal(arguments, "{option} was given twice (see --help)"))
-}
-
-test "a missing file is named" with scenarios {
-  arguments = each("grade lost --limits limits", "{repair_pack} --remeasured lost")
-  with_demo(() => expect_refusal(arguments, "lost: no such file or folder"))
 }
 
 test "a reader that goes away ends the command with 141" with scenarios {

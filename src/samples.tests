@@ -55,3 +55,17 @@ pub fn with_cells(id: Name, capacity_ah: Capacity, cells: List<Cell>) -> Module 
 pub fn drained(id: Name, capacity_ah: Capacity) -> Module {
   with_cells(id, capacity_ah, [cell(), cell(voltage_v: 2.1)])
 }
+
+// A pack that needs P2 replaced.
+pub const one_worn: List<Module> = [
+  leaf_module("P1", 48),
+  leaf_module("P2", 36),
+  leaf_module("P3", 49),
+]
+
+// A stock that would suit that pack once it's charged.
+pub const at_storage_charge: List<Module> = [
+  leaf_module("S1", 48, voltage_v: 3.7),
+  leaf_module("S2", 48, voltage_v: 3.7),
+  leaf_module("S3", 50, voltage_v: 3.7),
+]
