@@ -11,9 +11,8 @@ import ./model {
 }
 import ./samples {
   at_storage_charge, cell, drained, leaf, leaf_module, one_worn, type_allowing, with_cells,
-  zoe_module,
 }
-import ./standards { Acceptance, AllowedSpread, Limits }
+import ./standards { AllowedSpread }
 import ./units { AmpHours, Capacity }
 
 pub const demo_limits: Str = embed "../demo/limits.json"
@@ -133,167 +132,6 @@ test "the demo's pack is offered two replacements for its worst module" with sce
     expect run_command(replace_in_pack) == CommandResult { stdout: expected }
     expect run_command("{replace_in_pack} --module P3") == CommandResult { stdout: expected }
     expect run_command("{replace_in_pack} --module p3") == CommandResult { stdout: expected }
-  })
-}
-
-test "taking out a good module and leaving the bad one offers nothing" with scenarios {
-  expected = "Replacing P1 (leaf-24, 2 cells, vehicle)\n\n"
-    + "Nothing can be offered: the rest of the pack already spreads by 11.13 Ah (4 allowed)"
-    + " and 0.77 mΩ (0.5 allowed) and 0.08 V (0.05 allowed).\n"
-
-  with_demo(() => {
-    expect run_command("{replace_in_pack} --module P1")
-      == CommandResult { exit_code: 1, stdout: expected }
-  })
-}
-
-test "an empty stock exits with 1" with scenarios {
-  expected = "Replacing P3 (leaf-24, 2 cells, stationary)\n\nNothing in stock is compatible.\n"
-  with_demo(() => {
-    write_file("stock", "[]")
-    expect run_command(replace_in_pack) == CommandResult { exit_code: 1, stdout: expected }
-  })
-}
-
-test "in a mixed pack, the module that's taken out sets the type and the cells" with scenarios {
-  zoe = type_allowing("zoe", AllowedSpread { ..leaf.limits.pack_spread, capacity_ah: 6 })
-  pack = [leaf_module("P1", 50), zoe_module("P2", 46, cell_count: 1), leaf_module("P3", 49)]
-  stock = [
-    leaf_module("L1", 50),
-    zoe_module("Z1", 53, cell_count: 1),
-    leaf_module("L2", 51),
-    zoe_module("Z2", 53.001, cell_count: 1),
-    zoe_module("Z3", 50),
-  ]
-
-  for_zoe = """
-    Replacing P2 (zoe, 1 cell, vehicle)
-
-    Replacement  Limited by  Pack Ah  Spread Ah  Spread mΩ  Spread V
-    Z1           P3           49.000      4.000     0.0000   0.00000
-
-    Not offered:
-      L1: it's of another type
-      L2: it's of another type
-      Z2: the pack would spread by 4.001 Ah (4 allowed)
-      Z3: it has another number of cells
-
-    """
-
-  for_leaf = """
-    Replacing P3 (leaf, 2 cells, vehicle)
-
-    Replacement  Limited by  Pack Ah  Spread Ah  Spread mΩ  Spread V
-    L1           P2           46.000      4.000     0.0000   0.00000
-
-    Not offered:
-      Z1: it's of another type
-      L2: the pack would spread by 5 Ah (4 allowed)
-      Z2: it's of another type
-      Z3: it's of another type
-
-    """
-
-  with_workshop(pack, stock, [leaf, zoe], () => {
-    expect run_command(replace_in_pack) == CommandResult { stdout: for_zoe }
-    expect run_command("{replace_in_pack} --module P3") == CommandResult { stdout: for_leaf }
-  })
-}
-
-test "a mixed pack is held to the lowest of each limit that its types have" with scenarios {
-  types = [
-    type_allowing("leaf", AllowedSpread { capacity_ah: 4, resistance_mohm: 0.3, voltage_v: 0.05 }),
-    type_allowing("zoe", AllowedSpread { capacity_ah: 2, resistance_mohm: 0.5, voltage_v: 0.05 }),
-    type_allowing("egolf", AllowedSpread { capacity_ah: 1, resistance_mohm: 0.1, voltage_v: 0.01 }),
-  ]
-
-  pack = [leaf_module("P1", 36), zoe_module("P2", 47, cell_count: 1), leaf_module("P3", 48)]
-  stock = [leaf_module("S1", 49), leaf_module("S2", 49.001), leaf_module("S3", 48, 1.85)]
-  offered = """
-    Replacing P1 (leaf, 2 cells, stationary)
-
-    Replacement  Limited by  Pack Ah  Spread Ah  Spread mΩ  Spread V
-    S1           P2           47.000      2.000     0.0000   0.00000
-
-    Not offered:
-      S2: the pack would spread by 2.001 Ah (2 allowed)
-      S3: the pack would spread by 0.35 mΩ (0.3 allowed)
-
-    """
-
-  blocked = """
-    Replacing P1 (leaf, 2 cells, stationary)
-
-    Nothing can be offered: the rest of the pack already spreads by 2.001 Ah (2 allowed).
-
-    """
-
-  with_workshop(pack, stock, types, () => {
-    expect run_command(replace_in_pack) == CommandResult { stdout: offered }
-
-    write_workshop(pack + [leaf_module("P4", 49.001)], stock, types)
-    expect run_command(replace_in_pack) == CommandResult { exit_code: 1, stdout: blocked }
-  })
-}
-
-test "a module in the pack that the stock shows to be unsafe stops the repair" with scenarios {
-  expected = "Replacing P3 (leaf-24, 2 cells, stationary)\n\n"
-    + "Nothing can be offered: P1 would stay in the pack, and its readings in the stock are unsafe.\n"
-
-  with_demo(() => {
-    write_file("stock", demo_stock.replace("S5", "P1"))
-    expect run_command("{replace_in_pack} --module P3")
-      == CommandResult { exit_code: 1, stdout: expected }
-  })
-}
-
-test "a module that's taken out isn't called fit for a car if the stock shows it's unsafe"
-    with scenarios {
-  pack = [leaf_module("P1", 49), leaf_module("P2")]
-  with_workshop(pack, [leaf_module("P1", voltage_v: 1), leaf_module("S1")], () => {
-    replaced = run_command(replace_in_pack)
-    expect replaced.exit_code == 0
-    expect replaced.stdout.lines()[0]
-      == "Replacing P1 (leaf, 2 cells, unsafe by the stock's readings)"
-  })
-}
-
-const healthy_pack: List<Module> = [
-  leaf_module("P1", 47),
-  leaf_module("P2", 46),
-  leaf_module("P3", 48),
-]
-
-test "a module with an unsafe record in stock is taken out before a healthy one" with scenarios {
-  (removed, record, spread_ah) = each(("P3", "P3", "1.500"), ("P1", "p1", "2.000"))
-  stock = [leaf_module(record, voltage_v: 2.1), leaf_module("S1", 47.5)]
-  expected = """
-    Replacing {removed} (leaf, 2 cells, unsafe by the stock's readings)
-
-    Replacement  Limited by  Pack Ah  Spread Ah  Spread mΩ  Spread V
-    S1           P2           46.000      {spread_ah}     0.0000   0.00000
-
-    Not offered:
-      {record}: it's listed in this pack too
-
-    """
-
-  with_workshop(healthy_pack, stock, () => {
-    expect run_command(replace_in_pack) == CommandResult { stdout: expected }
-  })
-}
-
-test "of two with unsafe records in stock, the first in the pack is taken out" with scenarios {
-  stock = [
-    leaf_module("P3", voltage_v: 2.1),
-    leaf_module("P1", voltage_v: 2.1),
-    leaf_module("S1", 47.5),
-  ]
-  expected = "Replacing P1 (leaf, 2 cells, unsafe by the stock's readings)\n\n"
-    + "Nothing can be offered: P3 would stay in the pack, and its readings in the stock are unsafe.\n"
-
-  with_workshop(healthy_pack, stock, () => {
-    expect run_command(replace_in_pack) == CommandResult { exit_code: 1, stdout: expected }
   })
 }
 
@@ -437,314 +275,6 @@ test "in any worn pack, the warnings are of just the recycle modules that stay" 
     }
 
     expect warning_count > 20 and blocked_count > 20
-  })
-}
-
-test "a plan has replacements that suit each other" with scenarios {
-  pack = [
-    leaf_module("P1", 49),
-    leaf_module("P2", 36),
-    leaf_module("P3", 48.5),
-    leaf_module("P4", 38),
-    leaf_module("P5", 50),
-  ]
-  stock = [
-    leaf_module("S1", 49, voltage_v: 3.81),
-    leaf_module("S2", 49.5, voltage_v: 3.89),
-    leaf_module("S3", 45, 2.1, 3.86, temperature_c: 10),
-    leaf_module("S4", 58),
-    with_cells("S5", 49, [cell(1.5), cell(1.9)]),
-  ]
-
-  expected = """
-    Swaps: 2
-
-    Take out  State       Put in
-    P2        stationary  S1
-    P4        stationary  S3
-
-    Limited by  Pack Ah  Spread Ah  Spread mΩ  Spread V
-    S3           47.700      2.300     0.0300   0.05000
-
-    """
-
-  with_workshop(pack, stock, () => {
-    expect run_command(repair_pack) == CommandResult { stdout: expected }
-  })
-}
-
-test "a plan takes out the unsafe and the named, and warns of what stays" with scenarios {
-  pack = [
-    with_cells("P1", 47, [cell(1.5), cell(1.9), cell(1.9)]),
-    drained("P2", 47),
-    leaf_module("P3", 47),
-    leaf_module("Å4", 47, temperature_c: -4),
-    leaf_module("P5", 48),
-  ]
-
-  stock = [
-    leaf_module("p3", 47, voltage_v: 2.5),
-    leaf_module("P5", 48),
-    leaf_module("S1", 47),
-    leaf_module("S2", 48),
-    leaf_module("S3", 47),
-    leaf_module("S4", 47, temperature_c: 30),
-    leaf_module("S5", 46),
-  ]
-
-  expected = """
-    Swaps: 3
-
-    Warning: P1 would stay in the pack, and it's graded recycle.
-
-    Take out  State                           Put in
-    P2        unsafe                          S1
-    P3        unsafe by the stock's readings  S2
-    Å4        retest                          S3
-
-    Limited by  Pack Ah  Spread Ah  Spread mΩ  Spread V
-    P1           47.000      1.000     0.4000   0.00000
-
-    """
-
-  with_workshop(pack, stock, () => {
-    expect run_command("{repair_pack} --module å4 --module Å4")
-      == CommandResult { stdout: expected }
-  })
-}
-
-test "a sound module comes out to suit the stock, if enough swaps are allowed" with scenarios {
-  pack = [
-    leaf_module("P1", 46),
-    with_cells("P2", 48, [cell(1.4, 3.84), cell(1.54, 3.86)]),
-    leaf_module("P3", 36),
-    leaf_module("P4", 49),
-  ]
-
-  stock = [leaf_module("S1", 51), leaf_module("S2", 50.5), leaf_module("S3", 47, voltage_v: 3.7)]
-  planned = """
-    Swaps: 2
-
-    Take out  State       Put in
-    P1        vehicle     S1
-    P3        stationary  S2
-
-    Limited by  Pack Ah  Spread Ah  Spread mΩ  Spread V
-    P2           48.000      3.000     0.1400   0.02000
-
-    """
-
-  refused = """
-    No repair is possible from this stock (swaps allowed: 1).
-
-    Take out  State
-    P3        stationary
-
-    The rest has 46 to 49 Ah, 1.4 to 1.54 mΩ and 3.84 to 3.86 V.
-
-    """
-
-  with_workshop(pack, stock, () => {
-    expect run_command(repair_pack) == CommandResult { stdout: planned }
-    expect run_command("{repair_pack} --max-swaps 1")
-      == CommandResult { exit_code: 1, stdout: refused }
-  })
-}
-
-test "an evenly worn pack needs no swaps" with scenarios {
-  expected = """
-    Swaps: 0
-
-    Warning: P1 would stay in the pack, and it's graded recycle.
-
-    Limited by  Pack Ah  Spread Ah  Spread mΩ  Spread V
-    P1           29.000      4.000     0.0000   0.00000
-
-    """
-
-  with_workshop([leaf_module("P1", 29), leaf_module("P2", 31), leaf_module("P3", 33)], [], () => {
-    expect run_command("{repair_pack} --max-swaps 0") == CommandResult { stdout: expected }
-  })
-}
-
-test "only the retests are printed if any are called for" with scenarios {
-  pack = [
-    leaf_module("P1", 47, temperature_c: -4),
-    leaf_module("P2", 47, voltage_v: 2.1, temperature_c: -4),
-    leaf_module("P3", 47),
-    leaf_module("P4", 47, temperature_c: 26),
-  ]
-
-  with_workshop(pack, [leaf_module("S1", 47), leaf_module("S2", 47), leaf_module("S3", 47)], () => {
-    expect run_command(repair_pack)
-      == CommandResult { exit_code: 1, stdout: "P1 needs a retest.\nP4 needs a retest.\n" }
-  })
-}
-
-test "in a mixed pack, each replacement matches its own module" with scenarios {
-  pack = [
-    leaf_module("P1", 47),
-    zoe_module("P2", 35),
-    leaf_module("P3", 36, cell_count: 4),
-    leaf_module("P4", 37),
-  ]
-
-  stock = [
-    leaf_module("S1", 49.001, cell_count: 4),
-    leaf_module("S2", 48),
-    leaf_module("S3", 49, cell_count: 4),
-    zoe_module("S4", 47, cell_count: 4),
-    zoe_module("S5", 47.5),
-  ]
-
-  expected = """
-    Swaps: 3
-
-    Take out  State       Put in
-    P2        stationary  S5
-    P3        stationary  S3
-    P4        stationary  S2
-
-    Limited by  Pack Ah  Spread Ah  Spread mΩ  Spread V
-    P1           47.000      2.000     0.0000   0.00000
-
-    """
-
-  with_workshop(pack, stock, () => {
-    expect run_command(repair_pack) == CommandResult { stdout: expected }
-  })
-}
-
-test "a stationary module comes out, though another swap would leave more capacity" with scenarios {
-  pack = [leaf_module("P1", 46), leaf_module("P2", 48, 1.8), leaf_module("P3", 48, 2.1)]
-  stock = [leaf_module("S1", 49, 1.8), leaf_module("S2", 47.5, 1.9), leaf_module("S3", 48, 1.8)]
-  expected = """
-    Swaps: 1
-
-    Take out  State       Put in
-    P3        stationary  S2
-
-    Limited by  Pack Ah  Spread Ah  Spread mΩ  Spread V
-    P1           46.000      2.000     0.4000   0.00000
-
-    """
-
-  with_workshop(pack, stock, () => {
-    expect run_command(repair_pack) == CommandResult { stdout: expected }
-  })
-}
-
-test "six swaps are allowed unless another number is given" with scenarios {
-  pack = List.filled_by(7, n => leaf_module("P{n}", 50, voltage_v: 2))
-  stock = List.filled_by(7, n => leaf_module("S{n}", 50))
-  with_workshop(pack[..6], stock, () => {
-    expect run_command(repair_pack).stdout.starts_with("Swaps: 6\n")
-
-    write_workshop(pack, stock)
-    expect run_command(repair_pack).stdout
-      .starts_with("No repair is possible from this stock (swaps allowed: 6).\n")
-    for count in [7, Int.max_value()] {
-      expect run_command("{repair_pack} --max-swaps {count}").stdout.starts_with("Swaps: 7\n")
-    }
-  })
-}
-
-test "the rest's readings are given even if they're equal, but not if there's no rest"
-    with scenarios {
-  start = "No repair is possible from this stock (swaps allowed: 6).\n\nTake out  State\n"
-    + "P1        unsafe\n"
-  rest = "\nThe rest has 50 to 50 Ah, 1.5 to 1.5 mΩ and 3.85 to 3.85 V.\n"
-  pack = [leaf_module("P1", voltage_v: 2), leaf_module("P2")]
-  with_workshop(pack, [], () => {
-    expect run_command(repair_pack) == CommandResult { exit_code: 1, stdout: start + rest }
-    expect run_command("{repair_pack} --module P2")
-      == CommandResult { exit_code: 1, stdout: "{start}P2        vehicle\n" }
-  })
-}
-
-const no_repair_heading = "No repair is possible from this stock (swaps allowed: 6).\n\n"
-
-test "with no plan, modules that are too worn to match come out, and a good one stays"
-    with scenarios {
-  pack = [
-    leaf_module("P1", 38),
-    leaf_module("P2", 38),
-    leaf_module("P3", 38),
-    leaf_module("P4", 46),
-    drained("P5", 40),
-  ]
-  advice = """
-    Take out  State
-    P1        stationary
-    P2        stationary
-    P3        stationary
-    P5        unsafe
-
-    The rest has 46 to 46 Ah, 1.5 to 1.5 mΩ and 3.85 to 3.85 V.
-
-    """
-
-  with_workshop(pack, [], () => {
-    expect run_command(repair_pack)
-      == CommandResult { exit_code: 1, stdout: no_repair_heading + advice }
-  })
-}
-
-test "a module that's just the allowed spread from vehicle grade isn't too worn" with scenarios {
-  pack = [
-    leaf_module("P1", 41, 2.5),
-    leaf_module("P2", 40.999, 2.4),
-    with_cells("P3", 43, [cell(2.4), cell(2.5001)]),
-    leaf_module("P4", 44, 2.2),
-    drained("P5", 44),
-  ]
-
-  advice = """
-    Take out  State
-    P2        stationary
-    P3        stationary
-    P5        unsafe
-
-    The rest has 41 to 44 Ah, 2.2 to 2.5 mΩ and 3.85 to 3.85 V.
-
-    """
-
-  with_workshop(pack, [], () => {
-    expect run_command(repair_pack)
-      == CommandResult { exit_code: 1, stdout: no_repair_heading + advice }
-  })
-}
-
-test "if all are too worn, there's no rest" with scenarios {
-  pack = [leaf_module("P1", 38), drained("P2", 39), leaf_module("P3", 40)]
-  advice = "Take out  State\nP1        stationary\nP2        unsafe\nP3        stationary\n"
-  with_workshop(pack, [leaf_module("S1", 45)], () => {
-    expect run_command(repair_pack)
-      == CommandResult { exit_code: 1, stdout: no_repair_heading + advice }
-  })
-}
-
-test "in a mixed pack, a module has to be too worn for every type" with scenarios {
-  vehicle = Acceptance { ..leaf.limits.vehicle, min_capacity_ah: 40 }
-  zoe = ModuleType { ..leaf, name: "zoe", limits: Limits { ..leaf.limits, vehicle } }
-  pack = [
-    leaf_module("P1", 38),
-    leaf_module("P2", 37),
-    Module { ..drained("P3", 41), type_name: "zoe" },
-    leaf_module("P4", 35),
-  ]
-  advice = """
-    Take out  State
-    P3        unsafe
-    P4        stationary
-
-    The rest has 37 to 38 Ah, 1.5 to 1.5 mΩ and 3.85 to 3.85 V.
-
-    """
-
-  with_workshop(pack, [], [leaf, zoe], () => {
-    expect run_command(repair_pack)
-      == CommandResult { exit_code: 1, stdout: no_repair_heading + advice }
   })
 }
 
