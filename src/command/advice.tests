@@ -104,3 +104,30 @@ test "in a mixed pack, a module has to be too worn for every type" with scenario
       == CommandResult { exit_code: 1, stdout: no_repair_heading + advice }
   })
 }
+
+test "a named module doesn't count for the rest, and of two rests the fuller stays" with scenarios {
+  pack = [
+    leaf_module("P1", 46),
+    leaf_module("P2", 47),
+    leaf_module("P3", 52),
+    leaf_module("P4", 54),
+    leaf_module("P5", 53),
+  ]
+
+  expected = """
+    No repair is possible from this stock (swaps allowed: 0).
+
+    Take out  State
+    P1        vehicle
+    P2        vehicle
+    P5        vehicle
+
+    The rest has 52 to 54 Ah, 1.5 to 1.5 mΩ and 3.85 to 3.85 V.
+
+    """
+
+  with_workshop(pack, [leaf_module("S1", 53)], () => {
+    expect run_command("{repair_pack} --module p5 --max-swaps 0")
+      == CommandResult { exit_code: 1, stdout: expected }
+  })
+}

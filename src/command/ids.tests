@@ -22,6 +22,13 @@ test "replace refuses a repeated id in the pack or in the stock" with scenarios 
   })
 }
 
+test "if both files repeat an id, repair names the pack" with scenarios {
+  pack = [leaf_module("P1", 48), leaf_module("p1", 48)]
+  with_workshop(pack, [leaf_module("S1", 48), leaf_module("s1", 48)], () => {
+    expect_refusal(repair_pack, "pack: module p1 is listed more than once")
+  })
+}
+
 test "a space after an id doesn't hide that the module failed on safety" with scenarios {
   with_demo(() => {
     write_file("stock", demo_stock.replace("S5", "S1 "))

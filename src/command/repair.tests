@@ -212,3 +212,26 @@ test "six swaps are allowed unless another number is given" with scenarios {
     }
   })
 }
+
+test "a recycle module comes out before a stationary one, though it holds more" with scenarios {
+  pack = [
+    with_cells("P1", 51, [cell(1.5), cell(1.9), cell(1.9)]),
+    with_cells("P2", 46, [cell(1.5), cell(1.9)]),
+  ]
+
+  stock = [leaf_module("S1", 51), leaf_module("S2", 46, cell_count: 3)]
+  expected = """
+    Swaps: 1
+
+    Take out  State    Put in
+    P1        recycle  S2
+
+    Limited by  Pack Ah  Spread Ah  Spread mΩ  Spread V
+    S2           46.000      0.000     0.4000   0.00000
+
+    """
+
+  with_workshop(pack, stock, () => {
+    expect run_command(repair_pack) == CommandResult { stdout: expected }
+  })
+}

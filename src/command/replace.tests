@@ -3,7 +3,7 @@
 import server/scenarios { CommandResult, run_command, write_file }
 import ../bench { Module }
 import ../main { demo_stock, replace_in_pack, with_demo, with_workshop, write_workshop }
-import ../samples { leaf, leaf_module, type_allowing, zoe_module }
+import ../samples { drained, leaf, leaf_module, type_allowing, zoe_module }
 import ../standards { AllowedSpread }
 
 const healthy_pack: List<Module> = [
@@ -164,5 +164,72 @@ test "of two with unsafe records in stock, the first in the pack is taken out" w
 
   with_workshop(healthy_pack, stock, () => {
     expect run_command(replace_in_pack) == CommandResult { exit_code: 1, stdout: expected }
+  })
+}
+
+test "the stock's first unsafe record is named as it's spelled there, ahead of a retest"
+    with scenarios {
+  pack = [
+    leaf_module("P1", 48, temperature_c: -4),
+    leaf_module("P2", 48),
+    leaf_module("P3", 48),
+    leaf_module("P4", 36),
+  ]
+
+  stock = [leaf_module("S1", 48), drained("p3", 48), drained("P2", 48)]
+  expected = """
+    Replacing P4 (leaf, 2 cells, stationary)
+
+    Nothing can be offered: p3 would stay in the pack, and its readings in the stock are unsafe.
+
+    """
+
+  with_workshop(pack, stock, () => {
+    expect run_command("{replace_in_pack} --module P4")
+      == CommandResult { exit_code: 1, stdout: expected }
+  })
+}
+
+test "nothing is offered if the rest is just over each limit on its spread" with scenarios {
+  pack = [
+    leaf_module("P1", 36),
+    leaf_module("P2", 45, 1.4, 3.8),
+    leaf_module("P3", 49.001, 1.9001, 3.85001),
+  ]
+  expected = "Replacing P1 (leaf, 2 cells, stationary)\n\n"
+    + "Nothing can be offered: the rest of the pack already spreads by 4.001 Ah (4 allowed)"
+    + " and 0.5001 mΩ (0.5 allowed) and 0.05001 V (0.05 allowed).\n"
+
+  with_workshop(pack, [leaf_module("S1", 47)], () => {
+    expect run_command(replace_in_pack) == CommandResult { exit_code: 1, stdout: expected }
+  })
+}
+
+test "of offers that leave the same capacity, the closest comes first" with scenarios {
+  pack = [leaf_module("P1", 49), leaf_module("P2", 36), leaf_module("P3", 47)]
+  stock = [
+    leaf_module("S1", 50),
+    leaf_module("S2", 47),
+    zoe_module("S3", 48),
+    leaf_module("S4", 48, cell_count: 3),
+    leaf_module("S5", 48, temperature_c: 30),
+  ]
+
+  expected = """
+    Replacing P2 (leaf, 2 cells, stationary)
+
+    Replacement  Limited by  Pack Ah  Spread Ah  Spread mΩ  Spread V
+    S2           S2           47.000      2.000     0.0000   0.00000
+    S1           P3           47.000      3.000     0.0000   0.00000
+
+    Not offered:
+      S3: it's of another type
+      S4: it has another number of cells
+      S5: it's graded retest
+
+    """
+
+  with_workshop(pack, stock, () => {
+    expect run_command(replace_in_pack) == CommandResult { stdout: expected }
   })
 }
