@@ -10,22 +10,8 @@ import ./group {
   Axis, Group, Piece, can_fill, extent, is_even, is_even_on, swap_count, vacancies_bound_swaps,
   vacancies_need_spares,
 }
+import ./ranking { Rank, rank }
 import ./standards { AllowedSpread }
-
-// Choices are compared by these fields in turn, and lower is better.
-data Rank {
-  cost: Cost,
-  negated_capacity: Int,
-  highest_capacity: Int,  // Of two packs with the same capacity, this decides which spreads less.
-  taken_out: List<Size>,
-  put_in: List<Size>,
-}
-
-// The part of a rank that only depends on which modules stay.
-data Cost { swaps: Int, recycle: Int, stationary: Int }
-
-Rank is Ordered
-Cost is Ordered
 
 // Returns the best repaired pack, or none if no repair takes at most `max_swaps`.
 pub fn find_repair(whole: Group, allowed: AllowedSpread, max_swaps: Int) -> List<Piece>? {
@@ -174,11 +160,11 @@ pub fn find_culprits(whole: Group, allowed: AllowedSpread) -> List<Size> {
   var best = rank(Group { ..pack, seats: pack.seats.map(seat => seat.vacated()) }, [])
   for resistance in pack.floors(:resistance, allowed) {
     by_resistance = pack.within(:resistance, resistance, allowed)
-    if by_resistance.vacancy_count() > best.cost.swaps { continue }
+    if by_resistance.vacancy_count() > best.swaps { continue }
 
     for voltage in by_resistance.floors(:voltage, allowed) {
       by_voltage = by_resistance.within(:voltage, voltage, allowed)
-      if by_voltage.vacancy_count() > best.cost.swaps { continue }
+      if by_voltage.vacancy_count() > best.swaps { continue }
 
       for capacity in by_voltage.floors(:capacity, allowed) {
         rest = by_voltage.within(:capacity, capacity, allowed)
@@ -193,26 +179,6 @@ pub fn find_culprits(whole: Group, allowed: AllowedSpread) -> List<Size> {
   best.taken_out
 }
 
-// `pieces` has the modules that stay, and any that go in, in the pack's order.
-fn rank(chosen: Group, pieces: [Piece]) -> Rank {
-  capacities = pieces.map(piece => piece.capacity)
-  Rank {
-    cost: cost(chosen),
-    negated_capacity: -(capacities.min() else 0),
-    highest_capacity: capacities.max() else 0,
-    taken_out: chosen.vacancies(),
-    put_in: pieces.filter(piece => piece.in_stock).map(piece => piece.at),
-  }
-}
-
-fn cost(chosen: Group) -> Cost {
-  Cost {
-    swaps: chosen.vacancy_count(),
-    recycle: chosen.seats.count(seat => seat.holder?.grade == :recycle),
-    stationary: chosen.seats.count(seat => seat.holder?.grade == :stationary),
-  }
-}
-
 // The rest of this file has terms for the proofs above.
 
 spec fn Choice.is_sound(self, whole: Group, max_swaps: Int) -> Bool {
@@ -220,13 +186,13 @@ spec fn Choice.is_sound(self, whole: Group, max_swaps: Int) -> Bool {
     and @group.narrows(whole)
     and @group.admits(@lineup)
     and swap_count(@lineup) == @group.vacancy_count()
-    and @rank.cost.swaps == @group.vacancy_count()
-    and @rank.cost.swaps <= max_swaps
+    and @rank.swaps == @group.vacancy_count()
+    and @rank.swaps <= max_swaps
 }
 
 // The search would have to have found any repair that takes fewer swaps than this.
 spec fn to_beat(best: Choice?, max_swaps: Int) -> Int {
-  if best is some(choice) { choice.rank.cost.swaps } else { max_swaps + 1 }
+  if best is some(choice) { choice.rank.swaps } else { max_swaps + 1 }
 }
 
 // A group of this many modules takes one step, and then those of two smaller groups.
