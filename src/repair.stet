@@ -7,9 +7,13 @@ part proofs/repair
 import ./batch { Batch }
 import ./bench { Name }
 import ./grading { Graded }
-import ./group { Group, Kind, Piece, Seat, is_even, swap_count }
+import ./group { Group, Piece, is_even, swap_count }
 import ./matching
 import ./search
+import ./seating {
+  are_alike, are_modules_of, are_spares, is_listed, is_seat, is_usable, modules_of, seats_of,
+  spares_for, stands_for,
+}
 import ./spelling
 import ./spread { Extremes, Readings, Spread }
 import ./standards { AllowedSpread, Limits }
@@ -131,80 +135,6 @@ fn find_untested(pack: [Graded], forced: [Bool]) -> List<Name> {
   ids
 }
 
-fn seats_of(pack: [Graded], forced: [Bool]) -> List<Seat> {
-  proved require forced.size == pack.size
-  proved require every at, each in pack { forced[at] or each.is_known_safe() }
-
-  claim result.size == pack.size
-  claim every at, seat in result {
-    is_seat(seat, at, pack) and (seat.holder is none) == forced[at]
-  }
-
-  var seats = List<Seat>()
-  for at, each in pack {
-    kind = kind_of(each, pack) else never
-    holder: Piece? = if forced[at] { none } else { piece_of(each, kind, false, at) }
-    seats.push(Seat { kind, holder })
-  }
-
-  seats
-}
-
-fn spares_for(pack: [Graded], stock: Batch) -> List<Piece> {
-  claim are_spares(result, pack, stock.modules)
-
-  var spares = List<Piece>()
-  for at, each in stock.modules {
-    invariant spares.all(spare => spare.at < at and is_spare(spare, pack, stock.modules))
-
-    if each.grade != :vehicle or pack.any(listed => listed.key == each.key) { continue }
-    if kind_of(each, pack) is some(kind) { spares.push(piece_of(each, kind, true, at)) }
-  }
-
-  spares
-}
-
-// Returns none if the pack has no module of this type and cell count.
-fn kind_of(graded: Graded, pack: [Graded]) -> Kind? {
-  claim if result is some(kind) {
-    is_kind(kind, graded, pack)
-  } else {
-    not pack.any(each => are_alike(each, graded))
-  }
-
-  pack.find_where(each => {
-    each.module.type_name == graded.module.type_name
-      and each.module.cell_count == graded.module.cell_count
-  })
-}
-
-fn piece_of(graded: Graded, kind: Kind, in_stock: Bool, at: Size) -> Piece {
-  proved require graded.is_known_safe()
-
-  claim stands_for(result, graded)
-  claim result.kind == kind and result.in_stock == in_stock and result.at == at
-
-  Extremes { lowest, highest } = spread.extremes([graded]) else never
-  Piece {
-    in_stock,
-    at,
-    kind,
-    grade: graded.grade,
-    capacity: lowest.capacity_ah.units,
-    resistance: Span { low: lowest.resistance_mohm.units, high: highest.resistance_mohm.units },
-    voltage: Span { low: lowest.voltage_v.units, high: highest.voltage_v.units },
-  }
-}
-
-fn modules_of(lineup: [Piece], pack: [Graded], stock: [Graded]) -> List<Graded> {
-  proved require lineup.size == pack.size
-  proved require every at, piece in lineup { is_placed(piece, at, pack, stock) }
-
-  claim are_modules_of(result, lineup, pack, stock)
-
-  lineup.map(piece => if piece.in_stock { stock[piece.at] } else { pack[piece.at] })
-}
-
 fn describe(take repaired: List<Graded>, pack: [Graded]) -> Plan {
   proved require repaired.size == pack.size and not pack.is_empty()
   proved require repaired.all(each => each.is_known_safe())
@@ -313,12 +243,6 @@ spec fn can_replace(new: Graded, removed: Graded, pack: [Graded], stock: [Graded
     and are_alike(new, removed)
     and not is_listed(new.key, pack)
 }
-
-spec fn are_alike(a: Graded, b: Graded) -> Bool {
-  a.module.type_name == b.module.type_name and a.module.cell_count == b.module.cell_count
-}
-
-spec fn is_listed(key: Text, pack: [Graded]) -> Bool { pack.any(each => each.key == key) }
 
 spec fn changed_places(repaired: [Graded], pack: [Graded]) -> [Int] {
   range_list(0, pack.size).filter(at => repaired.get(at)?.key != pack.get(at)?.key)

@@ -1,55 +1,6 @@
-// Shows that the search's pieces are a true picture of the modules, so that what's proved about
-// lineups holds for repairs.
+// Shows that what's proved about the search's lineups holds for repairs.
 
 part of repair
-
-// The piece has the module's capacity, and the lowest and highest readings of its cells.
-spec fn stands_for(piece: Piece, graded: Graded) -> Bool {
-  x = graded.corrected else return false
-  cells = graded.module.cells
-  piece.capacity == x.capacity_ah.units
-    and x.resistances_mohm.all(each => piece.resistance.low <= each.units <= piece.resistance.high)
-    and x.resistances_mohm.any(each => each.units == piece.resistance.low)
-    and x.resistances_mohm.any(each => each.units == piece.resistance.high)
-    and cells.all(cell => piece.voltage.low <= cell.voltage_v.units <= piece.voltage.high)
-    and cells.any(cell => cell.voltage_v.units == piece.voltage.low)
-    and cells.any(cell => cell.voltage_v.units == piece.voltage.high)
-}
-
-spec fn is_kind(kind: Kind, graded: Graded, pack: [Graded]) -> Bool {
-  kind < pack.size
-    and are_alike(pack[kind], graded)
-    and every i in 0..kind { not are_alike(pack[i], graded) }
-}
-
-spec fn is_seat(seat: Seat, at: Int, pack: [Graded]) -> Bool {
-  0 <= at < pack.size
-    and is_kind(seat.kind, pack[at], pack)
-    and (seat.holder is not some(held)
-      or (not held.in_stock and held.at == at and stands_for(held, pack[at])))
-}
-
-spec fn is_usable(graded: Graded, pack: [Graded]) -> Bool {
-  graded.grade == :vehicle
-    and not is_listed(graded.key, pack)
-    and pack.any(each => are_alike(each, graded))
-}
-
-spec fn is_spare(spare: Piece, pack: [Graded], stock: [Graded]) -> Bool {
-  spare.in_stock
-    and spare.at < stock.size
-    and is_usable(stock[spare.at], pack)
-    and is_kind(spare.kind, stock[spare.at], pack)
-    and stands_for(spare, stock[spare.at])
-}
-
-spec fn are_spares(spares: [Piece], pack: [Graded], stock: [Graded]) -> Bool {
-  spares.all(spare => is_spare(spare, pack, stock))
-    and spares.all_distinct(spare => spare.at)
-    and every at, each in stock {
-      if is_usable(each, pack) { spares.any(spare => spare.at == at) }
-    }
-}
 
 spec fn stands_for_workshop(whole: Group, pack: [Graded], stock: [Graded], named: [Text]) -> Bool {
   not pack.is_empty()
@@ -58,21 +9,6 @@ spec fn stands_for_workshop(whole: Group, pack: [Graded], stock: [Graded], named
     and every at, seat in whole.seats {
       is_seat(seat, at, pack) and (seat.holder is not none) == may_stay(pack[at], stock, named)
     }
-}
-
-spec fn is_placed(piece: Piece, at: Int, pack: [Graded], stock: [Graded]) -> Bool {
-  if piece.in_stock { piece.at < stock.size } else { piece.at == at and at < pack.size }
-}
-
-spec fn are_modules_of(
-  modules: [Graded],
-  lineup: [Piece],
-  pack: [Graded],
-  stock: [Graded],
-) -> Bool {
-  modules.size == lineup.size and every at, piece in lineup {
-    (if piece.in_stock { stock.get(piece.at) } else { pack.get(at) }) == modules[at]
-  }
 }
 
 proof fn same_evenness(lineup: [Piece], modules: [Graded], allowed: AllowedSpread) {
