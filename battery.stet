@@ -3,6 +3,7 @@
 
 pub module
 
+import ./src/advice
 import ./src/batch
 import ./src/bench
 import ./src/conflicts
@@ -98,7 +99,7 @@ pub type Spread = spread.Spread
 // Repairs.
 pub type Plan = repair.Plan
 pub type NoPlan = repair.NoPlan
-pub type Shortage = repair.Shortage
+pub type Shortage = advice.Shortage
 pub type Extremes = spread.Extremes
 pub type Readings = spread.Readings
 

@@ -6,7 +6,18 @@ part proofs/group
 
 import ./grading { Grade }
 import ./standards { AllowedSpread }
-import ./windows { Span, Units }
+
+// A capacity, a resistance or a voltage, counted in its last decimal place.
+pub type Units = Int where -10_000_000_000_000 <= it <= 10_000_000_000_000
+
+// The lowest and the highest of one module's readings.
+pub data Span { low: Units, high: Units }
+
+pub fn Span.size(self) -> Int { @high - @low }
+
+pub fn Span.is_between(self, low: Int, high: Int) -> Bool { low <= @low and @high <= high }
+
+pub fn Span.fits(self, floor: Units, width: Units) -> Bool { @is_between(floor, floor + width) }
 
 // The three readings whose spread is limited.
 pub type Axis = capacity | resistance | voltage
@@ -133,25 +144,6 @@ pub fn Group.line_up(self) -> List<Piece> {
   lineup
 }
 
-// Where it's worth putting a window on this axis, from low to high.
-pub fn Group.floors(self, axis: Axis, allowed: AllowedSpread) -> List<Units> {
-  windows.floors(@pieces().map(piece => piece.span(axis)), axis.width(allowed))
-}
-
-// Leaves out the modules that don't fit in a window.
-pub fn Group.within(self, axis: Axis, floor: Units, allowed: AllowedSpread) -> Group {
-  proved require @is_well_formed()
-
-  claim result.is_well_formed() and result.seats.size == @seats.size
-  claim every at, seat in result.seats {
-    if seat.holder is some(held) {
-      @seats[at].holder == held and held.span(axis).fits(floor, axis.width(allowed))
-    }
-  }
-
-  @between(axis, floor, floor + axis.width(allowed))
-}
-
 // Returns the modules that are low on an axis, and those that are high. The two overlap by just
 // enough that any pack that's within the allowed spread is in one of them.
 pub fn Group.split(self, axis: Axis, allowed: AllowedSpread) -> [Group; 2] {
@@ -170,7 +162,7 @@ pub fn Group.split(self, axis: Axis, allowed: AllowedSpread) -> [Group; 2] {
 }
 
 // Leaves out the modules that have a reading outside these two.
-fn Group.between(self, axis: Axis, low: Int, high: Int) -> Group {
+pub fn Group.between(self, axis: Axis, low: Int, high: Int) -> Group {
   proved require @is_well_formed()
 
   claim result.is_well_formed() and result.seats.size == @seats.size

@@ -4,10 +4,11 @@ must not panic
 
 part proofs/repair
 
+import ./advice { Shortage }
 import ./batch { Batch }
 import ./bench { Name }
 import ./grading { Graded }
-import ./group { Group, Piece, is_even, swap_count }
+import ./group { Group, Piece, Span, is_even, swap_count }
 import ./matching
 import ./search
 import ./seating {
@@ -15,10 +16,9 @@ import ./seating {
   spares_for, stands_for,
 }
 import ./spelling
-import ./spread { Extremes, Readings, Spread }
-import ./standards { AllowedSpread, Limits }
+import ./spread { Spread }
+import ./standards { AllowedSpread }
 import ./units { CorrectedCapacity }
-import ./windows { Span }
 
 pub const default_max_swaps = 6
 
@@ -35,12 +35,6 @@ pub type NoPlan =
   | not_in_pack(id: Text)
   | needs_retest(ids: List<Name>)
   | no_repair(Shortage)
-
-// What to take out when there's no repair, and the readings that replacements would have to suit.
-pub data Shortage {
-  taken_out: List<Size>,
-  rest: Extremes?,  // This is none if no module is left.
-}
 
 // Takes out the modules that are `named`, those that either batch shows to be unsafe, and as few
 // others as it can. NOTES.md says which of several such repairs is chosen.
@@ -77,7 +71,9 @@ pub fn plan(pack: Batch, stock: Batch, named: [Text], max_swaps: Int) -> Plan fa
   claim if fails NoPlan(why) { applies(why, pack.modules, stock.modules, named) }
 
   // If there's no repair, the advice is about the modules that stay, and can be followed.
-  claim if fails NoPlan(why) and why is :no_repair(short) { is_good_advice(short, pack.modules) }
+  claim if fails NoPlan(why) and why is :no_repair(short) {
+    advice.is_good_advice(short, pack.modules)
+  }
 
   claim if succeeds {
     not pack.modules.any(each => calls_for_retest(each, stock.modules, named))
@@ -99,7 +95,7 @@ pub fn plan(pack: Batch, stock: Batch, named: [Text], max_swaps: Int) -> Plan fa
   allowed = spread.allowed_in(pack.modules)
   lineup = search.find_repair(whole, allowed, max_swaps) else {
     proof bound_holds_for_repairs(whole, pack, stock, named, max_swaps + 1)
-    fail :no_repair(find_shortage(pack.modules, forced))
+    fail :no_repair(advice.find_shortage(pack.modules, forced))
   }
 
   proof bound_holds_for_repairs(whole, pack, stock, named, swap_count(lineup))
@@ -156,59 +152,6 @@ fn describe(take repaired: List<Graded>, pack: [Graded]) -> Plan {
     spread: spread.measure(repaired),
     repaired,
   }
-}
-
-// Takes out the modules that are forced out or too worn, and as few others as leave the rest even.
-fn find_shortage(pack: [Graded], forced: [Bool]) -> Shortage {
-  proved require forced.size == pack.size and not pack.is_empty()
-  proved require every at, each in pack { forced[at] or each.is_known_safe() }
-
-  claim result.taken_out.all(at => at < pack.size) and is_good_advice(result, pack)
-  claim every at, each in pack {
-    if forced[at] or is_too_worn(each, pack) { result.taken_out.has(at) }
-  }
-
-  var leaving = List<Bool>()
-  for at, each in pack {
-    invariant leaving.size == at
-    invariant every i in 0..at { leaving[i] == (forced[i] or is_too_worn(pack[i], pack)) }
-
-    leaving.push(forced[at] or is_too_worn(each, pack))
-  }
-
-  whole = Group { seats: seats_of(pack, leaving), spares: [] }
-  taken_out = search.find_culprits(whole, spread.allowed_in(pack))
-
-  var rest = List<Graded>()
-  for at, each in pack {
-    invariant rest
-      == range_list(0, at).filter_map(i => if taken_out.has(i) { none } else { pack.get(i) })
-
-    if not taken_out.has(at) { rest.push(each) }
-  }
-
-  proof rest_is_even(rest, taken_out, whole, pack)
-  extremes = spread.extremes(rest)
-  if extremes is some(found) {
-    proof rest_can_be_completed(found, rest, pack)
-  }
-
-  Shortage { taken_out, rest: extremes }
-}
-
-// Whether no vehicle-grade module, of any type in the pack, could be within the spread of this one.
-fn is_too_worn(graded: Graded, pack: [Graded]) -> Bool {
-  proved require not pack.is_empty()
-
-  readings = graded.corrected else return false
-  allowed = spread.allowed_in(pack)
-  pack.all(each => {
-    needed = each.limits.vehicle
-    needed.min_capacity_ah - readings.capacity_ah > allowed.capacity_ah
-      or readings.resistances_mohm.any(
-        cell => cell - needed.max_cell_resistance_mohm > allowed.resistance_mohm
-      )
-  })
 }
 
 // The rest of this file states the rules for the claims on `plan`.
@@ -273,37 +216,4 @@ spec fn applies(why: NoPlan, pack: [Graded], stock: [Graded], named: [Text]) -> 
       and every at, each in pack { may_stay(each, stock, named) or short.taken_out.has(at) }
       and not pack.any(each => calls_for_retest(each, stock, named))
   }
-}
-
-// It gives the readings of the modules that stay. If the whole pack has the same limits, as one of
-// a single type does, there are readings that would complete it.
-spec fn is_good_advice(short: Shortage, pack: [Graded]) -> Bool {
-  kept = kept_by(short.taken_out, pack)
-  rest = short.rest else return kept.is_empty()
-  rest.are_extremes_of(kept) and every first in pack {
-    if pack.all(each => each.limits == first.limits) {
-      any new: Readings { completes(new, rest, first.limits) }
-    }
-  }
-}
-
-spec fn kept_by(taken_out: [Size], pack: [Graded]) -> [Graded] {
-  range_list(0, pack.size).filter_map(at => if taken_out.has(at) { none } else { pack.get(at) })
-}
-
-// A module whose cells all read like this is safe and vehicle grade, and any number of them would
-// be within the allowed spread together with the rest.
-spec fn completes(new: Readings, rest: Extremes, limits: Limits) -> Bool {
-  all = [new, rest.lowest, rest.highest]
-  new.capacity_ah >= limits.vehicle.min_capacity_ah
-    and new.resistance_mohm <= limits.vehicle.max_cell_resistance_mohm
-    and new.resistance_mohm <= limits.safety.max_cell_resistance_mohm
-    and limits.safety.min_cell_voltage_v <= new.voltage_v <= limits.safety.max_cell_voltage_v
-    and all.all(a => all.all(b => are_close(a, b, limits.pack_spread)))
-}
-
-spec fn are_close(a: Readings, b: Readings, allowed: AllowedSpread) -> Bool {
-  a.capacity_ah - b.capacity_ah <= allowed.capacity_ah
-    and a.resistance_mohm - b.resistance_mohm <= allowed.resistance_mohm
-    and a.voltage_v - b.voltage_v <= allowed.voltage_v
 }

@@ -1,7 +1,7 @@
 import ./bench { Module }
 import ./samples { leaf, leaf_module, type_allowing, zoe_module }
-import ./spread { Readings }
-import ./standards { Acceptance, AllowedSpread, ModuleType }
+import ./spread { Extremes, Readings }
+import ./standards { AllowedSpread }
 
 fn plan_for(pack: [Module], stock: [Module], named: [Text] = []) -> Plan {
   zoe = type_allowing("zoe", AllowedSpread { ..leaf.limits.pack_spread, capacity_ah: 2 })
@@ -65,19 +65,6 @@ test "the rest is held to the spread of a type that's taken out, since that type
   }
 
   panic("there's nothing to put in")
-}
-
-test "a module can be too worn for one type by capacity, and for another by resistance" {
-  vehicle = Acceptance { min_capacity_ah: 40, max_cell_resistance_mohm: 1, max_weak_cells: 0 }
-  zoe = ModuleType { ..leaf, name: "zoe", limits: Limits { ..leaf.limits, vehicle } }
-  modules = [
-    leaf_module("P1", 40, 1.6),
-    leaf_module("P2", 41, 1.6),
-    Module { ..leaf_module("P3", 40, 1.5), type_name: "zoe" },
-  ]
-
-  pack = batch.grade_all(modules, [leaf, zoe]).modules
-  expect pack.map(each => is_too_worn(each, pack)) == [true, false, false]
 }
 
 test "the pack has to have modules, and all of those that are named" {

@@ -4,12 +4,13 @@ must only panic explicitly
 
 import printf
 import unicode
+import ./advice { Shortage }
 import ./batch { Batch }
 import ./bench { Name }
 import ./conflicts { Conflict }
 import ./grading { Graded, Reason }
 import ./matching { Blocked, Matches, Objection, Offer }
-import ./repair { Plan, Shortage }
+import ./repair { Plan }
 import ./spread { Extremes, Spread }
 import ./standards { AllowedSpread }
 

@@ -142,43 +142,6 @@ fn line_up_best(group: Group) -> List<Piece> {
   between.line_up()
 }
 
-// Returns the positions of the vacant seats, and of as few others as leave the rest within the
-// allowed spread, whatever could go in. Modules are within it just when they fit in one window on
-// each of the three axes, so this tries windows, and not sets of modules, of which there are far
-// too many.
-pub fn find_culprits(whole: Group, allowed: AllowedSpread) -> List<Size> {
-  proved require whole.is_well_formed()
-
-  claim result.all(at => at < whole.seats.size)
-  claim every at, seat in whole.seats {
-    if seat.holder is none { result.has(at) }
-  }
-
-  claim leaves_even(result, whole, allowed)
-
-  pack = Group { ..whole, spares: [] }
-  var best = rank(Group { ..pack, seats: pack.seats.map(seat => seat.vacated()) }, [])
-  for resistance in pack.floors(:resistance, allowed) {
-    by_resistance = pack.within(:resistance, resistance, allowed)
-    if by_resistance.vacancy_count() > best.swaps { continue }
-
-    for voltage in by_resistance.floors(:voltage, allowed) {
-      by_voltage = by_resistance.within(:voltage, voltage, allowed)
-      if by_voltage.vacancy_count() > best.swaps { continue }
-
-      for capacity in by_voltage.floors(:capacity, allowed) {
-        rest = by_voltage.within(:capacity, capacity, allowed)
-        found = rank(rest, rest.holders())
-        prove has_the_vacancies(found.taken_out, whole)
-        prove leaves_even(found.taken_out, whole, allowed)
-        if found < best { best = found }
-      }
-    }
-  }
-
-  best.taken_out
-}
-
 // The rest of this file has terms for the proofs above.
 
 spec fn Choice.is_sound(self, whole: Group, max_swaps: Int) -> Bool {
@@ -201,20 +164,4 @@ spec fn most_steps(size: Int) -> Int {
   claim every smaller in 0..size { 2 * most_steps(smaller) < result }
 
   if size <= 0 { 1 } else { 1 + 2 * most_steps(size - 1) }
-}
-
-spec fn has_the_vacancies(taken_out: [Size], whole: Group) -> Bool {
-  taken_out.all(at => at < whole.seats.size) and every at, seat in whole.seats {
-    if seat.holder is none { taken_out.has(at) }
-  }
-}
-
-pub spec fn leaves_even(taken_out: [Size], whole: Group, allowed: AllowedSpread) -> Bool {
-  every i, first in whole.seats {
-    every j, second in whole.seats {
-      taken_out.has(i)
-        or taken_out.has(j)
-        or (first.holder is some(a) and second.holder is some(b) and a.is_near(b, allowed))
-    }
-  }
 }

@@ -4,9 +4,8 @@ must not panic
 
 import ./batch { Batch }
 import ./grading { Graded }
-import ./group { Kind, Piece, Seat }
+import ./group { Kind, Piece, Seat, Span }
 import ./spread { Extremes }
-import ./windows { Span }
 
 // A seat is vacant if its module is `leaving`.
 pub fn seats_of(pack: [Graded], leaving: [Bool]) -> List<Seat> {

@@ -173,39 +173,3 @@ proof fn bound_holds_for_repairs(
     bound_holds_for_repair(other, whole, pack, stock, named, swaps)
   }
 }
-
-proof fn rest_is_even(rest: [Graded], taken_out: [Size], whole: Group, pack: [Graded]) {
-  require not pack.is_empty() and whole.seats.size == pack.size
-  require every at, seat in whole.seats { is_seat(seat, at, pack) }
-  require search.leaves_even(taken_out, whole, spread.allowed_in(pack))
-  require rest.all(kept => any at, each in pack { not taken_out.has(at) and each == kept })
-
-  claim spread.is_even(rest, spread.allowed_in(pack))
-}
-
-// A module would do that has the rest's best readings, or the vehicle limits where those are
-// better.
-proof fn rest_can_be_completed(ends: Extremes, rest: [Graded], pack: [Graded]) {
-  require not pack.is_empty() and ends.are_extremes_of(rest)
-  require rest.all(each => pack.has(each) and each.is_known_safe() and not is_too_worn(each, pack))
-  require spread.is_even(rest, spread.allowed_in(pack))
-
-  claim every first in pack {
-    if pack.all(each => each.limits == first.limits) {
-      any new: Readings { completes(new, ends, first.limits) }
-    }
-  }
-
-  limits = pack[0].limits
-  if pack.all(each => each.limits == limits) {
-    prove spread.allowed_in(pack) == limits.pack_spread
-    prove are_close(ends.highest, ends.lowest, limits.pack_spread)
-    new = Readings {
-      capacity_ah: max(ends.highest.capacity_ah, limits.vehicle.min_capacity_ah),
-      resistance_mohm: min(ends.lowest.resistance_mohm, limits.vehicle.max_cell_resistance_mohm),
-      voltage_v: ends.lowest.voltage_v,
-    }
-
-    prove completes(new, ends, limits)
-  }
-}
