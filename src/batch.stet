@@ -31,31 +31,42 @@ NotInStock is Shown {
 }
 
 // A whole pack or a whole stock. Only this module makes one, so two can't be joined unchecked.
-pub type Batch { pub readonly modules: List<Graded> }
+pub type Batch { pub readonly modules: List<Graded>, failed_keys: Set<Text> }
   // A module has only one record, so one that passes can't hide one that fails.
-  claim every i, a in @modules {
-    every j, b in @modules { i == j or a.key != b.key }
+  claim have_distinct_keys(@modules)
+
+  claim every key: Text { @failed_keys.has(key) == has_unsafe_record(@modules, key) }
+
+pub Batch is Equal
+
+pub const empty = batch_of([])
+
+fn batch_of(take modules: List<Graded>) -> Batch {
+  proved require have_distinct_keys(modules)
+
+  claim result.modules == old modules
+
+  var failed_keys = Set<Text>()
+  for record in modules {
+    if record.is_unsafe() { _ = failed_keys.add(record.key) }
   }
 
-pub const empty = Batch { modules: [] }
-
-// Whether this batch has a record of a module from another one, which failed on safety.
-pub fn Batch.shows_unsafe(self, other: Graded) -> Bool {
-  @modules.any(record => record.key == other.key and record.is_unsafe())
+  Batch { modules, failed_keys }
 }
 
-// The keys of the records that failed on safety, for looking up many modules in a large batch.
+// Whether this batch has a record of the module that failed on safety. Matching, planning and the
+// report all ask this, so that they can't disagree.
+pub fn Batch.shows_unsafe(self, module: Graded) -> Bool {
+  claim result == has_unsafe_record(@modules, module.key)
+
+  @failed_keys.has(module.key)
+}
+
+// The keys of all the modules that it shows to be unsafe, for the library's users.
 pub fn Batch.unsafe_keys(self) -> Set<Text> {
-  claim every key: Text {
-    result.has(key) == @modules.any(record => record.key == key and record.failed_safety())
-  }
+  claim every key: Text { result.has(key) == has_unsafe_record(@modules, key) }
 
-  var keys = Set<Text>()
-  for record in @modules {
-    if record.is_unsafe() { _ = keys.add(record.key) }
-  }
-
-  keys
+  @failed_keys
 }
 
 // Returns the modules' grades in the same order.
@@ -85,7 +96,7 @@ pub fn grade_all(modules: [Module], types: [ModuleType]) -> Batch fails Problem 
     graded.push(grading.grade(module, module_type))
   }
 
-  Batch { modules: graded }
+  batch_of(graded)
 }
 
 // Puts each new record in the place of the stock's record of that module. But a module that failed
@@ -120,9 +131,7 @@ pub fn apply_remeasured(stock: Batch, remeasured: Batch) -> Batch fails NotInSto
   // No safety failure, old or new, is hidden from matching and planning.
   claim if succeeds {
     every record in stock.modules + remeasured.modules {
-      if record.failed_safety() {
-        result.modules.any(each => each.key == record.key and each.failed_safety())
-      }
+      if record.failed_safety() { has_unsafe_record(result.modules, record.key) }
     }
   }
 
@@ -144,7 +153,7 @@ pub fn apply_remeasured(stock: Batch, remeasured: Batch) -> Batch fails NotInSto
     if earlier.is_unsafe() and not later.is_unsafe() { earlier } else { later }
   })
 
-  Batch { modules }
+  batch_of(modules)
 }
 
 fn first_repeat(names: [Text]) -> Text? {
@@ -163,6 +172,23 @@ fn first_repeat(names: [Text]) -> Text? {
   }
 
   none
+}
+
+// The rest of this file states the rules for the claims here, and for those in other modules.
+
+pub spec fn has_unsafe_record(records: [Graded], key: Text) -> Bool {
+  records.any(record => record.key == key and record.failed_safety())
+}
+
+// The module of a pack failed on safety, by its own record or by the stock's.
+pub spec fn is_unsafe_anywhere(graded: Graded, stock: [Graded]) -> Bool {
+  graded.failed_safety() or has_unsafe_record(stock, graded.key)
+}
+
+spec fn have_distinct_keys(records: [Graded]) -> Bool {
+  every i, a in records {
+    every j, b in records { i == j or a.key != b.key }
+  }
 }
 
 pub spec fn Batch.lists(self, other: Graded) -> Bool { @modules.any(each => each.key == other.key) }

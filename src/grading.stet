@@ -41,8 +41,7 @@ pub type Graded {
   claim if @grade is :vehicle | :stationary { @is_known_safe() }
 
   // Whatever its wear, a module is known to be safe unless it needs a retest or failed on safety.
-  claim @is_known_safe()
-    == (@grade != :retest and not fails_safety(@module, @corrected, @limits.safety))
+  claim @is_known_safe() == (@grade != :retest and not @failed_safety())
 
   // The reasons are all of those that apply, and no others.
   claim every reason: Reason { @reasons.has(reason) == @is_explained_by(reason) }
@@ -78,7 +77,7 @@ pub fn grade(module: Module, module_type: ModuleType) -> Graded {
 }
 
 pub fn Graded.is_unsafe(self) -> Bool {
-  claim result == fails_safety(@module, @corrected, @limits.safety)
+  claim result == @failed_safety()
 
   not find_hazards(@module, @corrected, @limits.safety).is_empty()
 }
@@ -132,7 +131,7 @@ fn decide(
 }
 
 fn find_hazards(module: Module, corrected: Corrected?, safety: Safety) -> List<Reason> {
-  claim result.is_empty() == not fails_safety(module, corrected, safety)
+  claim result.is_empty() == not has_hazard(module, corrected, safety)
   claim every reason: Reason {
     result.has(reason) == is_hazard(reason, module, corrected, safety)
   }
@@ -178,10 +177,8 @@ pub spec fn Graded.is_known_safe(self) -> Bool {
     and readings.resistances_mohm.all(each => each <= @limits.safety.max_cell_resistance_mohm)
 }
 
-pub spec fn Graded.failed_safety(self) -> Bool { fails_safety(@module, @corrected, @limits.safety) }
-
 spec fn deserved_grade(graded: Graded) -> Grade {
-  if fails_safety(graded.module, graded.corrected, graded.limits.safety) { return :recycle }
+  if graded.failed_safety() { return :recycle }
   readings = graded.corrected else return :retest
   if graded.module.cells.size != graded.module.cell_count { return :retest }
   if meets(readings, graded.weak_cells.size, graded.limits.vehicle) { return :vehicle }
@@ -189,7 +186,11 @@ spec fn deserved_grade(graded: Graded) -> Grade {
   :recycle
 }
 
-spec fn fails_safety(module: Module, corrected: Corrected?, safety: Safety) -> Bool {
+// Every claim on a graded module says this, and not `is_unsafe`, which is the code that it checks.
+pub spec fn Graded.failed_safety(self) -> Bool { has_hazard(@module, @corrected, @limits.safety) }
+
+// The same, for a module that's still being graded.
+spec fn has_hazard(module: Module, corrected: Corrected?, safety: Safety) -> Bool {
   not has_safe_voltages(module, safety)
     or (corrected is some(readings)
       and readings.resistances_mohm.any(each => each > safety.max_cell_resistance_mohm))
@@ -207,7 +208,7 @@ spec fn meets(readings: Corrected, weak_count: Int, needed: Acceptance) -> Bool 
 
 // A shortfall is measured against the grade above the one that the module got.
 spec fn Graded.is_explained_by(self, reason: Reason) -> Bool {
-  if fails_safety(@module, @corrected, @limits.safety) {
+  if @failed_safety() {
     return is_hazard(reason, @module, @corrected, @limits.safety)
   }
 

@@ -189,9 +189,8 @@ fn run_replace(file: cli.File, options: Replacing) -> Outcome {
   // Unless one is named, a safe module isn't taken out while either file shows another is unsafe.
   claim before matching.find_replacements(given, at, records) {
     if options.module is none
-        and given.modules.any(each => matching.is_unsafe_anywhere(each, records.modules)) {
-      given.modules.get(at) is some(removed)
-        and matching.is_unsafe_anywhere(removed, records.modules)
+        and given.modules.any(each => batch.is_unsafe_anywhere(each, records.modules)) {
+      given.modules.get(at) is some(removed) and batch.is_unsafe_anywhere(removed, records.modules)
     }
   }
 

@@ -2,7 +2,7 @@
 
 must not panic
 
-import ./batch { Batch }
+import ./batch { Batch, has_unsafe_record, is_unsafe_anywhere }
 import ./bench { Name }
 import ./grading { Grade, Graded }
 import ./spelling
@@ -55,7 +55,7 @@ pub fn find_replacements(pack: Batch, slot: Size, stock: Batch) -> Matches fails
 
   claim every candidate in stock.modules {
     if is_compatible(pack.modules, slot, candidate)
-        and not keeps_condemned(pack.modules, slot, stock.modules) {
+        and not keeps_one_unsafe_in_stock(pack.modules, slot, stock.modules) {
       succeeds and result.offers.any(offer => offer.id == candidate.module.id)
     }
   }
@@ -63,15 +63,14 @@ pub fn find_replacements(pack: Batch, slot: Size, stock: Batch) -> Matches fails
   // No module goes into the pack if any record of it, there or in stock, failed on safety.
   claim if succeeds {
     every offer in result.offers {
-      not is_condemned(offer.id, pack.modules) and not is_condemned(offer.id, stock.modules)
+      not has_unsafe_record(pack.modules, spelling.key(offer.id))
+        and not has_unsafe_record(stock.modules, spelling.key(offer.id))
     }
   }
 
   // No module stays in the pack if any record of it, there or in stock, failed on safety.
   claim if succeeds {
-    every at, kept in pack.modules {
-      at == slot or (not kept.is_unsafe() and not is_condemned(kept.module.id, stock.modules))
-    }
+    every at, kept in pack.modules { at == slot or not is_unsafe_anywhere(kept, stock.modules) }
   }
 
   // A repaired pack is within the spread that each of the pack's modules allows.
@@ -110,7 +109,7 @@ pub fn find_replacements(pack: Batch, slot: Size, stock: Batch) -> Matches fails
     }
   }
 
-  check_kept_modules(pack.modules, slot, stock.modules)
+  check_kept_modules(pack.modules, slot, stock)
 
   allowed = spread.allowed_in(pack.modules)
   var offers = List<Offer>(), rejections = List<Rejection>()
@@ -149,8 +148,8 @@ pub fn find_worst(pack: [Graded], stock: Batch) -> Size? {
   claim if result is some(worst) { worst < pack.size }
   claim if result is some(worst) {
     if is_only_unsafe_in_stock(pack, stock.modules) {
-      is_condemned(pack[worst].module.id, stock.modules)
-        and not pack[..worst].any(each => is_condemned(each.module.id, stock.modules))
+      has_unsafe_record(stock.modules, pack[worst].key)
+        and not pack[..worst].any(each => has_unsafe_record(stock.modules, each.key))
     } else {
       not pack.any(each => is_worse(each, pack[worst]))
         and pack[..worst].all(each => is_worse(pack[worst], each))
@@ -158,14 +157,16 @@ pub fn find_worst(pack: [Graded], stock: Batch) -> Size? {
   }
 
   // A module is never left in the pack, unsafe, while a safe one is taken out.
-  claim if result is some(worst) and pack.any(each => each.is_unsafe()) { pack[worst].is_unsafe() }
+  claim if result is some(worst) and pack.any(each => each.failed_safety()) {
+    pack[worst].failed_safety()
+  }
+
   claim if result is some(worst) and pack.any(each => is_unsafe_anywhere(each, stock.modules)) {
     is_unsafe_anywhere(pack[worst], stock.modules)
   }
 
   if not pack.any(each => each.is_unsafe()) {
-    condemned = stock.unsafe_keys()
-    if pack.find_where(each => condemned.has(each.key)) is some(first) { return first }
+    if pack.find_where(each => stock.shows_unsafe(each)) is some(first) { return first }
   }
 
   pack.find_min_by(each => {
@@ -181,12 +182,15 @@ table rank(grade: Grade) -> Int {
   :retest     => 3
 }
 
-fn check_kept_modules(pack: [Graded], slot: Size, stock: [Graded]) fails Blocked {
+fn check_kept_modules(pack: [Graded], slot: Size, stock: Batch) fails Blocked {
   require slot < pack.size
 
   claim succeeds
-    == (is_sound(pack[..slot] + pack[slot + 1..], pack) and not keeps_condemned(pack, slot, stock))
-  claim if fails Blocked(why) { blocks(why, pack[..slot] + pack[slot + 1..], pack, stock) }
+    == (is_sound(pack[..slot] + pack[slot + 1..], pack)
+      and not keeps_one_unsafe_in_stock(pack, slot, stock.modules))
+  claim if fails Blocked(why) {
+    blocks(why, pack[..slot] + pack[slot + 1..], pack, stock.modules)
+  }
 
   kept = pack[..slot] + pack[slot + 1..]
   if kept.first_where(each => each.is_unsafe()) is some(found) {
@@ -194,8 +198,9 @@ fn check_kept_modules(pack: [Graded], slot: Size, stock: [Graded]) fails Blocked
   }
 
   // A module may be listed in both, and then a pass in the pack mustn't hide a failure in stock.
-  for record in stock {
-    if kept.any(each => each.key == record.key) and record.is_unsafe() {
+  // The one that's named is the first in the stock, as it's spelled there.
+  for record in stock.modules {
+    if stock.shows_unsafe(record) and kept.any(each => each.key == record.key) {
       fail :keeps_unsafe_in_stock(record.module.id)
     }
   }
@@ -261,20 +266,13 @@ spec fn is_even_for_every_type(modules: [Graded], pack: [Graded]) -> Bool {
   pack.all(each => spread.is_even(modules, each.limits.pack_spread))
 }
 
-spec fn keeps_condemned(pack: [Graded], slot: Size, stock: [Graded]) -> Bool {
-  any at, each in pack { at != slot and is_condemned(each.module.id, stock) }
-}
-
-pub spec fn is_unsafe_anywhere(graded: Graded, stock: [Graded]) -> Bool {
-  graded.failed_safety() or stock.any(record => record.key == graded.key and record.failed_safety())
+spec fn keeps_one_unsafe_in_stock(pack: [Graded], slot: Size, stock: [Graded]) -> Bool {
+  any at, each in pack { at != slot and has_unsafe_record(stock, each.key) }
 }
 
 spec fn is_only_unsafe_in_stock(pack: [Graded], stock: [Graded]) -> Bool {
-  not pack.any(each => each.is_unsafe()) and pack.any(each => is_condemned(each.module.id, stock))
-}
-
-spec fn is_condemned(id: Name, records: [Graded]) -> Bool {
-  records.any(record => record.key == spelling.key(id) and record.failed_safety())
+  not pack.any(each => each.failed_safety())
+    and pack.any(each => has_unsafe_record(stock, each.key))
 }
 
 // The offer is for this candidate, gives the repaired pack's spread, and names the first of the
@@ -302,11 +300,11 @@ spec fn applies(objection: Objection, pack: [Graded], slot: Size, candidate: Gra
 
 spec fn blocks(why: Blocked, kept: [Graded], pack: [Graded], stock: [Graded]) -> Bool {
   match why {
-    :keeps_unsafe(id) => kept.any(each => each.module.id == id and each.is_unsafe())
+    :keeps_unsafe(id) => kept.any(each => each.module.id == id and each.failed_safety())
     :keeps_untested(id) => kept.any(each => each.module.id == id and each.grade == :retest)
     :keeps_uneven(measured) => is_too_wide(measured, kept, pack)
     :keeps_unsafe_in_stock(id) =>
-      kept.any(each => each.key == spelling.key(id)) and is_condemned(id, stock)
+      kept.any(each => each.key == spelling.key(id)) and has_unsafe_record(stock, spelling.key(id))
   }
 }
 
@@ -320,7 +318,7 @@ spec fn is_better(a: Offer, b: Offer) -> Bool {
 }
 
 spec fn is_worse(a: Graded, b: Graded) -> Bool {
-  if a.is_unsafe() != b.is_unsafe() { return a.is_unsafe() }
+  if a.failed_safety() != b.failed_safety() { return a.failed_safety() }
   if a.grade != b.grade {
     return a.grade == :recycle
       or b.grade == :retest

@@ -5,11 +5,10 @@ must not panic
 part proofs/repair
 
 import ./advice { Shortage }
-import ./batch { Batch }
+import ./batch { Batch, has_unsafe_record, is_unsafe_anywhere }
 import ./bench { Name }
 import ./grading { Graded }
 import ./group { Group, Piece, Span, is_even, swap_count }
-import ./matching
 import ./search
 import ./seating {
   are_alike, are_modules_of, are_spares, is_listed, is_seat, is_usable, modules_of, seats_of,
@@ -53,8 +52,8 @@ pub fn plan(pack: Batch, stock: Batch, named: [Text], max_swaps: Int) -> Plan fa
   claim if succeeds {
     every each in result.repaired {
       each.is_known_safe()
-        and not pack.modules.any(record => record.key == each.key and record.failed_safety())
-        and not stock.modules.any(record => record.key == each.key and record.failed_safety())
+        and not has_unsafe_record(pack.modules, each.key)
+        and not has_unsafe_record(stock.modules, each.key)
     }
   }
 
@@ -109,9 +108,8 @@ fn find_forced(pack: Batch, stock: Batch, named: [Text]) -> List<Bool> {
   claim result.size == pack.modules.size
   claim every at, each in pack.modules { result[at] == must_come_out(each, stock.modules, named) }
 
-  condemned = stock.unsafe_keys()
   keys = named.map(id => spelling.key(id))
-  pack.modules.map(each => each.is_unsafe() or condemned.has(each.key) or keys.has(each.key))
+  pack.modules.map(each => each.is_unsafe() or stock.shows_unsafe(each) or keys.has(each.key))
 }
 
 fn find_untested(pack: [Graded], forced: [Bool]) -> List<Name> {
@@ -177,7 +175,7 @@ spec fn calls_for_retest(graded: Graded, stock: [Graded], named: [Text]) -> Bool
 }
 
 spec fn must_come_out(graded: Graded, stock: [Graded], named: [Text]) -> Bool {
-  matching.is_unsafe_anywhere(graded, stock) or named.any(id => spelling.key(id) == graded.key)
+  is_unsafe_anywhere(graded, stock) or named.any(id => spelling.key(id) == graded.key)
 }
 
 spec fn can_replace(new: Graded, removed: Graded, pack: [Graded], stock: [Graded]) -> Bool {

@@ -27,6 +27,17 @@ test "it's told to take out a module that the stock shows to be unsafe" {
   expect battery.find_worst(graded(pack_json), graded(stock_json.replace("S5", "p1"))) == 0
 }
 
+test "it can ask which modules a batch shows to be unsafe" {
+  stock = graded(stock_json.replace("S5", "p1"))
+  pack = graded(pack_json)
+  expect pack.modules.map(each => stock.shows_unsafe(each)) == [true, false, false, false]
+  expect stock.unsafe_keys() == Set.of([pack.modules[0].key])
+}
+
+test "it can compare batches" {
+  expect graded(stock_json) == graded(stock_json) and graded(stock_json) != graded(pack_json)
+}
+
 test "it can get a plan for several modules" {
   plan = battery.plan_repair(graded(pack_json), graded(stock_json), ["p1"])
   expect plan.taken_out == [0, 2]
