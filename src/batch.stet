@@ -99,9 +99,13 @@ pub fn grade_all(modules: [Module], types: [ModuleType]) -> Batch fails Problem 
   batch_of(graded)
 }
 
-// Puts each new record in the place of the stock's record of that module. But a module that failed
-// on safety keeps that record unless the new one fails too, since a cell that was drained too far
-// reads well again once it's charged.
+// Whether the stock's record of a module is kept, in spite of a new one. A safety failure isn't
+// cleared, since a cell that was drained too far reads well again once it's charged.
+pub fn outranks(earlier: Graded, later: Graded) -> Bool {
+  earlier.is_unsafe() and not later.is_unsafe()
+}
+
+// Puts each new record in the place of the stock's record of that module, unless that outranks it.
 pub fn apply_remeasured(stock: Batch, remeasured: Batch) -> Batch fails NotInStock {
   // No module is added, dropped or moved.
   claim if succeeds {
@@ -150,7 +154,7 @@ pub fn apply_remeasured(stock: Batch, remeasured: Batch) -> Batch fails NotInSto
   by_key = Map.of(remeasured.modules, each => (each.key, each))
   modules = stock.modules.map(earlier => {
     later = by_key.get(earlier.key) else return earlier
-    if earlier.is_unsafe() and not later.is_unsafe() { earlier } else { later }
+    if outranks(earlier, later) { earlier } else { later }
   })
 
   batch_of(modules)

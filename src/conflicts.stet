@@ -25,17 +25,18 @@ pub fn find(pack: Batch, stock: Batch, remeasured: Batch) -> List<Conflict> {
   prove every key, record in measured_again { record.key == key and remeasured.modules.has(record) }
   stock.modules.filter_map(earlier => {
     latest = measured_again.get(earlier.key) else earlier
-    match (earlier.is_unsafe(), latest.is_unsafe()) {
-      (false, true) => Conflict.unsafe_by_new_readings(latest.module.id)
-      (true, false) => Conflict.new_readings_ignored(earlier.module.id)
-      (true, true) => none
-      (false, false) => compare_grades(try in_pack.get(latest.key), latest)
+    if batch.outranks(earlier, latest) {
+      Conflict.new_readings_ignored(earlier.module.id)
+    } else if latest.is_unsafe() and not earlier.is_unsafe() {
+      Conflict.unsafe_by_new_readings(latest.module.id)
+    } else {
+      compare_grades(try in_pack.get(latest.key), latest)
     }
   })
 }
 
 fn compare_grades(in_pack: Graded, in_stock: Graded) -> Conflict? {
-  if in_pack.grade == in_stock.grade or in_pack.is_unsafe() { return none }
+  if in_pack.grade == in_stock.grade or in_pack.is_unsafe() or in_stock.is_unsafe() { return none }
   :grades_differ(in_stock.module.id, in_pack.grade, in_stock.grade)
 }
 
