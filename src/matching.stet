@@ -5,6 +5,7 @@ must not panic
 import ./batch { Batch, has_unsafe_record, is_unsafe_anywhere }
 import ./bench { Name }
 import ./grading { Grade, Graded }
+import ./repaired_pack { Figures }
 import ./spelling
 import ./spread { Spread }
 import ./standards { AllowedSpread }
@@ -19,6 +20,10 @@ pub data Offer {
   limiting_id: Name,  // The modules are in series, so the pack holds only as much as this one.
   capacity_ah: CorrectedCapacity,
   spread: Spread,
+}
+
+internal fn Offer.figures(self) -> Figures {
+  Figures { limiting_id: @limiting_id, capacity_ah: @capacity_ah, spread: @spread }
 }
 
 pub data Rejection { id: Name, objection: Objection }
@@ -124,22 +129,6 @@ pub fn find_replacements(pack: Batch, slot: Size, stock: Batch) -> Matches fails
   Matches { offers, rejections }
 }
 
-// Returns the ids of the modules that are graded recycle and would stay in the pack, in its order.
-pub fn find_kept_recycle(pack: [Graded], slot: Size) -> List<Name> {
-  claim every id: Name {
-    result.has(id) == any at, each in pack {
-      at != slot and each.grade == :recycle and each.module.id == id
-    }
-  }
-
-  var ids = List<Name>()
-  for at, each in pack {
-    if at != slot and each.grade == :recycle { ids.push(each.module.id) }
-  }
-
-  ids
-}
-
 // Returns the position of the module that most needs replacing, or none if the pack is empty.
 // That's an unsafe one if there is one, then one that has an unsafe record in stock, and otherwise
 // the one with the least capacity in the lowest grade. Of several that tie, it's the first.
@@ -238,13 +227,10 @@ fn consider(pack: [Graded], slot: Size, allowed: AllowedSpread, candidate: Grade
 
   var repaired = copy pack
   repaired[slot] = candidate
-  measured = spread.measure(repaired)
+  Figures { limiting_id, capacity_ah, spread: measured } = repaired_pack.measure(repaired)
   if not measured.is_within(allowed) { return :rejected(:too_uneven(measured)) }
 
-  id = candidate.module.id
-  limiting = repaired.min_by(each => each.readings().capacity_ah) else never
-  capacity_ah = limiting.readings().capacity_ah
-  :offered(Offer { id, limiting_id: limiting.module.id, capacity_ah, spread: measured })
+  :offered(Offer { id: candidate.module.id, limiting_id, capacity_ah, spread: measured })
 }
 
 // The rest of this file states the rules for the claims above.
@@ -275,16 +261,9 @@ spec fn is_only_unsafe_in_stock(pack: [Graded], stock: [Graded]) -> Bool {
     and pack.any(each => has_unsafe_record(stock, each.key))
 }
 
-// The offer is for this candidate, gives the repaired pack's spread, and names the first of the
-// modules that have the least capacity in that pack.
+// The offer is for this candidate, and gives the figures of the pack with it.
 spec fn describes(offer: Offer, pack: [Graded], slot: Size, candidate: Graded) -> Bool {
-  repaired = swapped(pack, slot, candidate)
-  offer.id == candidate.module.id
-    and offer.spread.is_spread_of(repaired)
-    and repaired.all(each => each.corrected is some(x) and x.capacity_ah >= offer.capacity_ah)
-    and repaired.first_where(each => each.corrected?.capacity_ah == offer.capacity_ah)
-      is some(limiting)
-    and limiting.module.id == offer.limiting_id
+  offer.id == candidate.module.id and offer.figures().are_figures_of(swapped(pack, slot, candidate))
 }
 
 spec fn applies(objection: Objection, pack: [Graded], slot: Size, candidate: Graded) -> Bool {

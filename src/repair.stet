@@ -9,6 +9,7 @@ import ./batch { Batch, has_unsafe_record, is_unsafe_anywhere }
 import ./bench { Name }
 import ./grading { Graded }
 import ./group { Group, Piece, Span, is_even, swap_count }
+import ./repaired_pack { Figures }
 import ./search
 import ./seating {
   are_alike, are_modules_of, are_spares, is_listed, is_seat, is_usable, modules_of, seats_of,
@@ -27,6 +28,10 @@ pub data Plan {
   limiting_id: Name,
   capacity_ah: CorrectedCapacity,
   spread: Spread,
+}
+
+internal fn Plan.figures(self) -> Figures {
+  Figures { limiting_id: @limiting_id, capacity_ah: @capacity_ah, spread: @spread }
 }
 
 pub type NoPlan =
@@ -142,14 +147,8 @@ fn describe(take repaired: List<Graded>, pack: [Graded]) -> Plan {
     if each.key != pack[at].key { taken_out.push(at) }
   }
 
-  limiting = repaired.min_by(each => each.readings().capacity_ah) else never
-  Plan {
-    taken_out,
-    limiting_id: limiting.module.id,
-    capacity_ah: limiting.readings().capacity_ah,
-    spread: spread.measure(repaired),
-    repaired,
-  }
+  Figures { limiting_id, capacity_ah, spread: measured } = repaired_pack.measure(repaired)
+  Plan { taken_out, repaired, limiting_id, capacity_ah, spread: measured }
 }
 
 // The rest of this file states the rules for the claims on `plan`.
@@ -191,16 +190,11 @@ spec fn changed_places(repaired: [Graded], pack: [Graded]) -> [Int] {
 
 spec fn swaps_in(repaired: [Graded], pack: [Graded]) -> Int { changed_places(repaired, pack).size }
 
-// The plan lists the places that changed, gives the repaired pack's spread, and names the first of
-// the modules that have the least capacity in that pack.
+// The plan lists the places that changed, and gives the repaired pack's figures.
 spec fn describes(found: Plan, pack: [Graded]) -> Bool {
   found.repaired.size == pack.size
     and found.taken_out == changed_places(found.repaired, pack)
-    and found.spread.is_spread_of(found.repaired)
-    and found.repaired.all(each => each.corrected is some(x) and x.capacity_ah >= found.capacity_ah)
-    and found.repaired.first_where(each => each.corrected?.capacity_ah == found.capacity_ah)
-      is some(limiting)
-    and limiting.module.id == found.limiting_id
+    and found.figures().are_figures_of(found.repaired)
 }
 
 spec fn applies(why: NoPlan, pack: [Graded], stock: [Graded], named: [Text]) -> Bool {

@@ -9,8 +9,9 @@ import ./batch { Batch }
 import ./bench { Name }
 import ./conflicts { Conflict }
 import ./grading { Graded, Reason }
-import ./matching { Blocked, Matches, Objection, Offer }
+import ./matching { Blocked, Matches, Objection }
 import ./repair { Plan }
+import ./repaired_pack { Figures }
 import ./spread { Extremes, Spread }
 import ./standards { AllowedSpread }
 
@@ -115,13 +116,12 @@ fn explain_conflict(conflict: Conflict) -> Text {
 pub fn replacements(pack: Batch, slot: Size, stock: Batch, matches: Matches) -> Text {
   proved require slot < pack.modules.size
 
-  kept_recycle = matching.find_kept_recycle(pack.modules, slot)
-  var text = "{heading(pack.modules[slot], stock)}\n{recycle_warnings(kept_recycle)}"
+  var text = "{heading(pack.modules[slot], stock)}\n{recycle_warnings(pack, [slot])}"
   if matches.offers.is_empty() {
     text.add("Nothing in stock is compatible.\n")
   } else {
     var rows: List<List<Text>> = [["Replacement"] + figure_titles]
-    for offer in matches.offers { rows.push(offer_row(offer)) }
+    for offer in matches.offers { rows.push([offer.id] + figure_cells(offer.figures())) }
     text.add(unicode.format_table(rows, [:left, :left, :right, :right, :right, :right]))
   }
 
@@ -156,9 +156,7 @@ pub fn plan(pack: Batch, stock: Batch, found: Plan) -> Text {
   proved require found.repaired.size == pack.modules.size
   proved require found.taken_out.all(slot => slot < pack.modules.size)
 
-  // Every replacement is vehicle grade, so these are all modules that stay.
-  kept_recycle = found.repaired.filter(each => each.grade == :recycle).map(each => each.module.id)
-  var text = "Swaps: {found.taken_out.size}\n\n{recycle_warnings(kept_recycle)}"
+  var text = "Swaps: {found.taken_out.size}\n\n{recycle_warnings(pack, found.taken_out)}"
   if not found.taken_out.is_empty() {
     var rows: List<List<Text>> = [["Take out", "State", "Put in"]]
     for slot in found.taken_out {
@@ -169,7 +167,7 @@ pub fn plan(pack: Batch, stock: Batch, found: Plan) -> Text {
     text.add("{unicode.format_table(rows, [])}\n")
   }
 
-  row = plan_row(found)
+  row = figure_cells(found.figures())
   text + unicode.format_table([figure_titles, row], [:left, :right, :right, :right, :right])
 }
 
@@ -218,10 +216,9 @@ fn state(removed: Graded, stock: Batch) -> Text {
   }
 }
 
-fn recycle_warnings(kept_recycle: [Name]) -> Text {
-  warnings(
-    kept_recycle.map(id => "{printable(id)} would stay in the pack, and it's graded recycle.")
-  )
+fn recycle_warnings(pack: Batch, taken_out: [Size]) -> Text {
+  kept = repaired_pack.find_kept_recycle(pack.modules, taken_out)
+  warnings(kept.map(id => "{printable(id)} would stay in the pack, and it's graded recycle."))
 }
 
 // A line for each message, and then an empty one, or nothing if there's no message.
@@ -234,24 +231,13 @@ fn warnings(messages: [Text]) -> Text {
 
 const figure_titles: List<Text> = ["Limited by", "Pack Ah", "Spread Ah", "Spread mΩ", "Spread V"]
 
-fn offer_row(offer: Offer) -> List<Text> {
+fn figure_cells(figures: Figures) -> List<Text> {
   [
-    offer.id,
-    offer.limiting_id,
-    "{offer.capacity_ah}",
-    "{offer.spread.capacity_ah}",
-    "{offer.spread.resistance_mohm}",
-    "{offer.spread.voltage_v}",
-  ]
-}
-
-fn plan_row(found: Plan) -> List<Text> {
-  [
-    found.limiting_id,
-    "{found.capacity_ah}",
-    "{found.spread.capacity_ah}",
-    "{found.spread.resistance_mohm}",
-    "{found.spread.voltage_v}",
+    figures.limiting_id,
+    "{figures.capacity_ah}",
+    "{figures.spread.capacity_ah}",
+    "{figures.spread.resistance_mohm}",
+    "{figures.spread.voltage_v}",
   ]
 }
 

@@ -1,6 +1,6 @@
 import ./batch
 import ./bench { Module }
-import ./matching { Rejection }
+import ./matching { Offer, Rejection }
 import ./samples { cell, leaf, leaf_module }
 import ./standards { ModuleType }
 
@@ -64,6 +64,7 @@ fn reports_naming(name: Text) -> List<Text> {
     blocked(pack, 0, no_stock, :keeps_unsafe_in_stock(name)),
     blocked(pack, 0, no_stock, :keeps_untested(name)),
     plan(pack, no_stock, planned),
+    plan(worn_pack, no_stock, Plan { ..planned, repaired: worn_pack.modules }),
     retests([name]),
     no_repair(pack, no_stock, 6, Shortage { taken_out: [0], rest: none }),
     conflicts([:unsafe_by_new_readings(name), :new_readings_ignored(name)]),
@@ -78,7 +79,7 @@ test "no id or type can break a line, move the cursor or reverse the text of any
 
 test "whatever a name holds, the reports have the same number of lines" (name: Text) {
   expect reports_naming("A{name}").map(text => text.count("\n"))
-    == [5, 7, 9, 3, 3, 3, 9, 1, 4, 3, 2]
+    == [5, 7, 9, 3, 3, 3, 7, 9, 1, 4, 3, 2]
 }
 
 test "a Norwegian name is printed as it is" {
