@@ -5,6 +5,7 @@ must not panic
 import ./bench { Name }
 import ./grading { Graded }
 import ./spread { Spread }
+import ./standards { AllowedSpread }
 import ./units { CorrectedCapacity }
 
 // An Offer and a Plan have these three as fields of their own, for the library's users.
@@ -18,6 +19,9 @@ pub fn measure(repaired: [Graded]) -> Figures {
   proved require not repaired.is_empty() and repaired.all(each => each.corrected is not none)
 
   claim result.are_figures_of(repaired)
+  claim every allowed: AllowedSpread {
+    result.spread.is_within(allowed) == spread.is_even(repaired, allowed)
+  }
 
   limiting = repaired.min_by(each => each.readings().capacity_ah) else never
   Figures {
