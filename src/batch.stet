@@ -90,6 +90,7 @@ pub fn grade_all(modules: [Module], types: [ModuleType]) -> Batch fails Problem 
   if first_repeat(modules.map(module => module.id)) is some(id) { fail :repeated_id(id) }
 
   var graded = List<Graded>()
+  graded.reserve(modules.size)
   for module in modules {
     module_type = types.first_where(each => each.name == module.type_name)
       else fail Problem.unknown_type(module.id, module.type_name)
@@ -169,6 +170,7 @@ fn first_repeat(names: [Text]) -> Text? {
   }
 
   var seen = Set<Text>()
+  seen.reserve(names.size)
   for at, name in names {
     invariant every each: Text { seen.has(each) == has_key(names[..at], each) }
 
