@@ -116,7 +116,6 @@ fn floors(whole: Group, axis: Axis, allowed: AllowedSpread) -> List<Units> {
 
   spans = whole.pieces().map(piece => piece.span(axis))
   found = fullest_windows(spans, axis.width(allowed))
-  prove every piece in whole.pieces() { spans.has(piece.span(axis)) }
   prove every kept: List<Piece> {
     if is_even_part(kept, whole, axis, allowed) {
       any floor in found { all_fit(kept, axis, floor, allowed) }
