@@ -167,7 +167,8 @@ new readings by the same limits,** since the library doesn't check that you did.
 - **The advice can be followed in a pack of one type,** in that some safe, vehicle-grade readings would
   suit the rest. The unsafe and the named modules come out, and the rest's readings are exact.
 - **New readings are applied as described,** and all records that call for a warning are found.
-- **The command uses the whole of each file,** and exits with 3 if writing the report fails.
+- **The command uses every module in its files.** If you name none, `replace` takes out an unsafe one
+  whenever the pack has one. If writing the report fails, other than to a closed pipe, it exits with 3.
 
 It's also proved that grading, matching and planning don't crash, given a position that's in the pack
 and a number of swaps that isn't negative. Those two are checked on every call.
@@ -179,7 +180,7 @@ The proofs are about the values that were read and the values that go into a rep
 - It tests reading the files, refusing bad ones, and which spellings of an id count as the same.
 - It tests the text of the reports and errors, including that warnings are printed and in what order.
 - It tests that the command uses the limits that it read, that `replace` takes out the module that you
-  named, the other exit codes, and that battery.stet passes its calls on to the proved code.
+  named or else the worst, the other exit codes, and that battery.stet passes its calls on.
 - It tests which of several equally short plans is chosen, which other modules the advice takes out,
   and that modules bought on that advice get a plan.
 - It tests speed, with a stock of 20,000 for each command, and a limit of 10 s for `repair` with a
